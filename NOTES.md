@@ -1,0 +1,34 @@
+# Notes
+
+## Open questions about the spec
+- **May the postmaster bid?** The brief speaks of "another member's bid", so she is taken to be a member, who bids on the same terms. She also enters the results and grants credits, so every result and every grant is shown to all members.
+- **Who are "the others" that share a lost deposit?** They're taken to be that day's clean senders, in equal shares. What doesn't divide evenly goes to the pot, and so does all of it if nobody sent cleanly.
+- **Is it secret that a bid exists?** Only what's in it is. Everyone sees how many bids have come, so that the postmaster can tell when to close.
+- **Does the ramp end?** The postmaster sets a goal, which is the server's full daily volume. Clean sending raises the allowance that far and no further, and the rounds go on.
+
+## Rules that must always hold
+Who may do what:
+- A visitor sees only the sign-in form. People join by the postmaster's invitation.
+- A member sees the allowance, every closed round, the ramp, everyone's credits and the ledger. They place, change and withdraw their own bid, and can give their own credits back to the pot.
+- Only a postmaster starts the ramp, changes its goal, closes a round, enters its results, grants credits from the pot, and invites or disables people.
+
+Bids and awards:
+- Nobody, not even the postmaster, can see another member's bid before the round is closed.
+- Nobody can place, change or withdraw a bid for someone else, or after the round is closed.
+- The awards for a day never add up to more than its allowance.
+- Nobody gets room while a higher bid goes short. Nobody gets more than they asked for, or pays more than they offered.
+- Once a round is closed its awards never change, and nor do its results once they're entered.
+
+Credits:
+- Nobody can pledge credits that they lack, even from two windows at once.
+- Credits only move between members and the common pot, so their total never changes.
+- Every movement is in the ledger, which is never rewritten.
+- A clean sender gets their whole deposit back. A dirty sender loses theirs, and gets no share of anyone's.
+
+The ramp:
+- A day with a dirty list never raises the allowance, and a day without one never lowers it.
+
+## Other rules that a user would notice
+- Rounds are numbered days, and aren't tied to the calendar. Entering one day's results opens the bidding for the next.
+- A member has one bid in a round. A round with no bids can't be closed.
+- A bid stands even if its member is disabled. Once it's dealt with, the postmaster can return their credits to the pot.
