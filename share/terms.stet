@@ -4,3 +4,6 @@
 pub const total_credits = 100_000
 
 pub type Credits = Int where 0 <= it <= total_credits
+
+// What someone may type as a number of credits to move.
+pub type Amount = Int where 1 <= it <= total_credits, "Enter a whole number from 1 to 100,000."

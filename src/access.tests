@@ -2,6 +2,7 @@ import server/access_test { Customer }
 import server/scenarios { anonymous }
 import server/two_worlds
 import ./account { joined, signed_in }
+import ./credits { funded }
 import ./main { play }
 import ./people { invited }
 
@@ -33,13 +34,13 @@ test "only a postmaster can tell what a member's email address is" with scenario
 
 // This is called for each of two members, on one server.
 fn set_up_users(name: Str) -> Customer {
-  (member, signed_out, postmaster) = (joined(name), joined("old-{name}"), signed_in("admin"))
+  (member, signed_out, postmaster) = (funded(name, 5_000), joined("old-{name}"), signed_in("admin"))
   expect signed_out.post("/_calls/sign_out", "").status() == 204
   (leaver, leaver_id) = invited("left-{name}", :postmaster)
   Customer {
     people: [member],
     staff: [copy postmaster],
-    staff_only: ["/_calls/people/*"],
+    staff_only: ["/_calls/people/*", "/_calls/credits/grant", "/_calls/credits/reclaim"],
     refused: [(signed_out, "/_calls/account/me")],
     leavers: [(leaver, postmaster.new_call(Server.people.set_disabled(leaver_id, true)))],
   }

@@ -1,8 +1,11 @@
-// Who holds the cooperative's credits.
+// Who holds the cooperative's credits, and the ways to move them outside a round.
+import calls
 import fields
-import server/backend { User }
+import server/backend { Staff, Tx, User }
+import ../share/terms { Amount }
 import ./account
-import ./state { database }
+import ./ledger
+import ./state { database, State }
 
 pub data Holder { key id: Text, name: Text, balance: Int, deposit: Int, has_left: Bool }
 pub data Holdings { pot: Int, holders: List<Holder> }
@@ -23,4 +26,47 @@ export query holdings(_user: User) -> Holdings {
 
   holders = everyone.filter(holder => not holder.has_left or holder.balance + holder.deposit > 0)
   Holdings { pot: db.pot, holders }
+}
+
+// Gives `amount` to each of these members, or to none of them if the pot can't cover it.
+export mutation grant(
+  _: Staff,
+  edit db: State,
+  edit tx: Tx,
+  member_ids: List<Text>,
+  amount: Amount,
+) {
+  recipients = Set.of(member_ids)
+  if recipients.size == 0 { fail calls.invalid("Choose at least one member.") }
+
+  too_little = "The pot holds only {db.pot.with_noun("credit", "credits")}."
+  for member_id in recipients {
+    if tx.members.get(member_id)?.disabled != false {
+      fail calls.invalid("Someone that you chose is no longer a member.")
+    }
+
+    if amount > db.pot { fail calls.invalid(too_little, field: "amount") }
+    ledger.move(edit db, tx, member_id, :grant, amount)
+  }
+}
+
+export mutation give_back(edit db: State, edit tx: Tx, amount: Amount) {
+  spare = db.wallet(tx.user_id).balance
+  if amount > spare {
+    fail calls.invalid(
+      "You can spare only {spare.with_noun("credit", "credits")}.",
+      field: "amount",
+    )
+  }
+
+  ledger.move(edit db, tx, tx.user_id, :gift, amount)
+}
+
+// Returns to the pot the balance of someone who has left.
+export mutation reclaim(_: Staff, edit db: State, edit tx: Tx, member_id: Text) {
+  if tx.members.get(member_id)?.disabled != true {
+    fail calls.invalid("Credits can only be taken back from someone who has been disabled.")
+  }
+
+  ledger.move(edit db, tx, member_id, :reclaim, db.wallet(member_id).balance)
 }

@@ -3,6 +3,7 @@
 import server/members
 import server/saved_state
 import server/store
+import ../share/movements { Movement }
 import ../share/terms { Credits, total_credits }
 import ./roles { Role }
 
@@ -15,11 +16,18 @@ pub data Wallet { balance: Credits = 0, deposit: Credits = 0 }
 
 pub fn Wallet.total(self) -> Int { @balance + @deposit }
 
+// One line of the ledger. `day` is the round that it belongs to, if any.
+pub data Entry { at: Moment, member_id: Text, movement: Movement, amount: Credits, day: Int? }
+
+// How much richer the entry made its member, counting their deposit as theirs.
+pub fn Entry.gain(self) -> Int { -@movement.gain_for(:pot, @amount) }
+
 pub type State {
   // By user id. Show these to others, and not email addresses.
   pub names: store.Table<Text, UserName> = store.Table(),
   pub wallets: store.Table<Text, Wallet> = store.Table(),  // by user id
   pub pot: Credits = total_credits,
+  pub ledger: store.Table<Int, Entry> = store.Table(),  // by line number, from 1
 }
 
 pub fn State.wallet(self, member_id: Str) -> Wallet { @wallets.get(member_id) else Wallet {} }
@@ -45,11 +53,24 @@ pub State is saved_state.Stored {
 
   // These run after every change. If one is broken, nothing is saved.
   fn rules(before: State, after: State, edit tx: saved_state.Tx) {
-    State { names, wallets: _, pot: _ } = after
+    State { names, wallets, pot: _, ledger } = after
     is_postmaster = tx.role >= Role.postmaster.rank()
 
     only_own_name = names.all_changes(before.names, (member_id, _, _) => member_id == tx.user_id)
     tx.guard_rule("only a postmaster can set someone else's name", only_own_name or is_postmaster)
+
+    only_gives = wallets.all_changes(before.wallets, (member_id, _, _) => {
+      (was, now) = (before.wallet(member_id), after.wallet(member_id))
+      member_id == tx.user_id and now.balance <= was.balance and now.deposit == was.deposit
+    })
+
+    kept_only_gives =
+      tx.keeps_rule("a member can only give away their own credits", only_gives or is_postmaster)
+    proved require kept_only_gives
+
+    is_only_added_to = ledger.all_old_rows(before.ledger, _ => false)
+    kept_ledger = tx.keeps_rule("the ledger is never rewritten", is_only_added_to)
+    proved require kept_ledger
   }
 
   // These are also tested on the rows that a new release starts with.
@@ -60,5 +81,16 @@ pub State is saved_state.Stored {
       members_gain == before.pot - after.pot,
     )
     proved require kept_total
+
+    ledger_adds_up = after.ledger.totals_match(
+      before.ledger,
+      key: entry => entry.member_id,
+      amount: entry => entry.gain(),
+      totals: after.wallets,
+      totals_before: before.wallets,
+      total: wallet => wallet.total(),
+    )
+    kept_ledger = checks.keeps_rule("every movement is in the ledger", ledger_adds_up)
+    proved require kept_ledger
   }
 }

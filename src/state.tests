@@ -1,11 +1,18 @@
 // These tests break each rule on purpose. The mutations never do, so nothing else would notice if
 // a rule were weakened or removed.
 
+import ./ledger
+
 // Ann has 100 credits.
 fn sample_state() -> State {
-  var sample = State { pot: total_credits - 100 }
-  sample.wallets.put("ann", Wallet { balance: 100 })
+  var sample = State {}
+  move(edit sample, "ann", :grant, 100)
   sample
+}
+
+fn move(edit db: State, member_id: Str, movement: Movement, amount: Credits) {
+  tx = saved_state.fake_tx("", Moment.epoch())
+  ledger.move(edit db, tx, member_id, movement, amount)
 }
 
 // Returns the name of the rule that stops this user's edit, if one does. Pat is the postmaster.
@@ -28,4 +35,27 @@ test "the total of all credits stays fixed" {
   expect broken_rule("pat", db => db.pot += each(1, -1)) == rule
   expect broken_rule("pat", db => db.wallets.put("bo", Wallet { deposit: 1 })) == rule
   expect broken_rule("pat", db => db.wallets.remove("ann")) == rule
+}
+
+test "a member can only give away their own credits" {
+  rule = "a member can only give away their own credits"
+  expect broken_rule("ann", db => move(edit db, "ann", :gift, 5)) is none
+  expect broken_rule("pat", db => move(edit db, "ann", :grant, 5)) is none
+  expect broken_rule("ann", db => move(edit db, "ann", each(:grant, :hold), 5)) == rule
+  expect broken_rule("bo", db => move(edit db, "ann", :gift, 5)) == rule
+}
+
+test "every movement is in the ledger, which is never rewritten" {
+  unrecorded = broken_rule("pat", db => {
+    db.wallets.put("bo", Wallet { balance: 1 })
+    db.pot -= 1
+  })
+
+  expect unrecorded == "every movement is in the ledger"
+  redated = broken_rule("pat", db => {
+    first = copy db.ledger.all().keys()[0]
+    _ = db.ledger.update(first, entry => { entry.at += 1h })
+  })
+
+  expect redated == "the ledger is never rewritten"
 }
