@@ -6,6 +6,7 @@
 :root { --radius: 0.75rem }
 
 .brand svg { color: var(--primary-text); filter: drop-shadow(0 0 6px currentColor) }
+.tight { --gap: 0.4rem }
 .whoami { color: inherit; text-decoration: none }
 
 .sign-in { width: 100%; max-width: 24rem; margin-inline: auto }

@@ -1,5 +1,5 @@
 import test_tabs { css }
-import server/scenarios { TestClient }
+import server/scenarios { TestClient, becomes_true }
 import ./account { joined, signed_in }
 import ./main { play }
 import ./people { id_of, invited }
@@ -27,7 +27,7 @@ pub fn books(member: TestClient) -> Text {
 
 test "every credit starts in the common pot" with test_tabs {
   play(() => {
-    tab = joined("ann").open_tab("/")
+    tab = joined("ann").open_tab("/credits")
     expect tab.texts(css(".stats dd")) == ["100,000", "0", "0", "100,000"]
     expect tab.texts(css(".holders td")) == ["Pat", "0", "0", "ann", "0", "0"]
   })
@@ -56,7 +56,7 @@ test "a member can give back what they have, and no more" {
   })
 }
 
-test "credits are only taken back from someone who has left" {
+test "credits are only taken back from someone who has left" with test_tabs {
   play(() => {
     (pat, _) = (signed_in("admin"), funded("ann", 100))
     ann_id = id_of(pat, "ann")
@@ -64,7 +64,9 @@ test "credits are only taken back from someone who has left" {
     pat.send(Server.people.set_disabled(ann_id, true))
     expect pat.send(Server.credits.grant([ann_id], 1)) fails e and e.kind is :invalid
     expect books(pat) == "pot 99900, Pat 0, ann 100"
-    pat.send(Server.credits.reclaim(ann_id))
+    tab = pat.open_tab("/credits")
+    tab.click("Return ann's credits")
+    tab.click("Return")
     expect books(pat) == "pot 100000, Pat 0"
   })
 }
@@ -76,5 +78,29 @@ test "withdrawing an invitation returns its credits to the pot" {
     pat.send(Server.credits.grant([id_of(pat, "ann")], 100))
     pat.send(Server.people.withdraw(id_of(pat, "ann")))
     expect books(pat) == "pot 100000, Pat 0"
+  })
+}
+
+test "the postmaster grants credits, a member gives some back, and both see it" with test_tabs {
+  play(() => {
+    (ann, pat) = (joined("ann").open_tab("/credits"), signed_in("admin").open_tab("/credits"))
+    pat.click("Grant credits")
+    pat.type("Credits for each", "1500")
+    pat.click("Grant")
+    expect pat.is_visible("Choose at least one member.")
+    pat.click("Choose everyone")
+    pat.click("Grant")
+
+    expect not ann.is_visible("Grant credits")
+    ann.click("Give back")
+    ann.type("Credits to give", "200")
+    ann.click("Give")
+    expect ann.texts(css(".stats dd")) == ["97,200", "2,800", "0", "100,000"]
+    expect ann.texts(css(".holders td")) == ["Pat", "1,500", "0", "ann", "1,300", "0"]
+    expect becomes_true(15s, () => pat.is_visible("97,200"))
+    expect pat.texts(css(".ledger td:nth-child(1)")) == ["ann", "ann", "Pat"]
+    expect pat.texts(css(".ledger td:nth-child(3)")) == ["−200", "+1,500", "+1,500"]
+    pat.visit("/credits?search=ann+granted")
+    expect pat.texts(css(".ledger td:nth-child(2)")) == ["Granted from the pot"]
   })
 }

@@ -2,6 +2,7 @@
 import avatar { Avatar }
 import icons { Icon }
 import router
+import widgets/dialog
 import ../../src/account
 import ./sign_in { SignInAgain }
 
@@ -31,7 +32,8 @@ pub view Shell(children: view()) in Layout {
     <header>
       <a class="brand" href="/"><Icon name={icons.flame}/>"Warm-Up Auction"</a>
       <nav>
-        <NavLink section=""><Icon name={icons.coins}/>"Credits"</NavLink>
+        <NavLink section=""><Icon name={icons.gauge}/>"Auction"</NavLink>
+        <NavLink section="credits"><Icon name={icons.coins}/>"Credits"</NavLink>
         if @me.is_postmaster {
           <NavLink section="people"><Icon name={icons.users}/>"People"</NavLink>
         }
@@ -48,6 +50,7 @@ pub view Shell(children: view()) in Layout {
     </header>
     children()
   </div>
+  <dialog.ConfirmDialog/>
 }
 
 // `section` is the first segment of the addresses for which the link is marked as current.
