@@ -7,3 +7,32 @@ pub type Credits = Int where 0 <= it <= total_credits
 
 // What someone may type as a number of credits to move.
 pub type Amount = Int where 1 <= it <= total_credits, "Enter a whole number from 1 to 100,000."
+
+// Room is sold in blocks of this many messages, and a price is in credits for one block.
+pub const block_size = 100
+pub const max_messages = 1_000_000
+pub const least_price = 1
+pub const deposit_per_block = 5
+
+pub type Messages = Int where 0 <= it <= max_messages, "Enter a whole number from 0 to 1,000,000."
+
+// A size for a bid or an allowance.
+pub type Volume = Int
+  where block_size <= it <= max_messages and it % block_size == 0,
+    "Enter a multiple of 100, from 100 to 1,000,000."
+
+pub type Price = Int where least_price <= it <= 1_000, "Offer a whole number from 1 to 1,000."
+
+pub type Mailing = Text
+  where not it.is_blank() and it.char_count() <= 60, "Name your mailing, in up to 60 characters."
+
+// `price` is the most that the member will pay.
+pub data Bid { mailing: Mailing, messages: Volume, price: Price }
+
+pub fn cost(messages: Messages, price: Price) -> Size { messages / block_size * price }
+pub fn deposit_for(messages: Messages) -> Size { messages / block_size * deposit_per_block }
+
+// The most that a bid could take from its member's balance.
+pub fn Bid.pledge(self) -> Size { cost(@messages, @price) + deposit_for(@messages) }
+
+expect Bid { mailing: "News", messages: 600, price: 12 }.pledge() == 72 + 30
