@@ -1,18 +1,23 @@
+import calls { Edit, Seen }
 import server/access_test { Customer }
 import server/scenarios { anonymous }
 import server/two_worlds
+import ../share/terms { Bid }
 import ./account { joined, signed_in }
+import ./bids
 import ./credits { funded }
 import ./main { play }
 import ./people { invited }
+import ./rounds { started }
 
 // This finds each export by itself, and fails if a member can see or change what's another's, or
 // use what's only for a postmaster. What the whole cooperative is meant to see is listed here.
 test "each route keeps users apart" with scenarios {
   set_time_limit(5m)
-  access_test.run(play, set_up_users, [
+  access_test.run(play_while_bidding, set_up_users, [
     :shared("/_calls/account/join"),
     :shared("/_calls/reset/*"),
+    :shared("/_calls/bids/count"),
     :shared("/_calls/credits/holdings"),
     :shared("/_calls/statement/lines"),
   ])
@@ -33,15 +38,29 @@ test "only a postmaster can tell what a member's email address is" with scenario
   })
 }
 
+fn play_while_bidding(scene: fn()) {
+  play(() => {
+    _ = started()
+    scene()
+  })
+}
+
 // This is called for each of two members, on one server.
 fn set_up_users(name: Str) -> Customer {
   (member, signed_out, postmaster) = (funded(name, 5_000), joined("old-{name}"), signed_in("admin"))
   expect signed_out.post("/_calls/sign_out", "").status() == 204
   (leaver, leaver_id) = invited("left-{name}", :postmaster)
+
+  bid = Bid { mailing: "{name} news", messages: 100, price: 7 }
+  _ = member.send(Server.bids.place(1, Edit<Bid?>.of(none, bid)))
+  member.send(Server.bids.withdraw(1, Seen.of(bid)))
+  _ = member.send(Server.bids.place(1, Edit<Bid?>.of(none, bid)))
   Customer {
     people: [member],
     staff: [copy postmaster],
-    staff_only: ["/_calls/people/*", "/_calls/credits/grant", "/_calls/credits/reclaim"],
+    staff_only: [
+      "/_calls/people/*", "/_calls/rounds/*", "/_calls/credits/grant", "/_calls/credits/reclaim",
+    ],
     refused: [(signed_out, "/_calls/account/me")],
     leavers: [(leaver, postmaster.new_call(Server.people.set_disabled(leaver_id, true)))],
   }

@@ -3,6 +3,7 @@ import calls
 import fields
 import server/backend { Staff, Tx, User }
 import ../share/terms { Amount }
+import ./access
 import ./account
 import ./ledger
 import ./state { database, State }
@@ -50,8 +51,9 @@ export mutation grant(
   }
 }
 
-export mutation give_back(edit db: State, edit tx: Tx, amount: Amount) {
-  spare = db.wallet(tx.user_id).balance
+export mutation give_back(user: User, edit db: State, edit tx: Tx, amount: Amount) {
+  pledge = access.own_envelope(db, user)?.bid.pledge() else 0
+  spare = db.wallet(user.id).balance - pledge
   if amount > spare {
     fail calls.invalid(
       "You can spare only {spare.with_noun("credit", "credits")}.",
@@ -59,13 +61,22 @@ export mutation give_back(edit db: State, edit tx: Tx, amount: Amount) {
     )
   }
 
-  ledger.move(edit db, tx, tx.user_id, :gift, amount)
+  ledger.move(edit db, tx, user.id, :gift, amount)
 }
 
 // Returns to the pot the balance of someone who has left.
 export mutation reclaim(_: Staff, edit db: State, edit tx: Tx, member_id: Text) {
   if tx.members.get(member_id)?.disabled != true {
     fail calls.invalid("Credits can only be taken back from someone who has been disabled.")
+  }
+
+  return_balance(edit db, tx, member_id)
+}
+
+pub fn return_balance(edit db: State, tx: Tx, member_id: Str) {
+  // Taking just the part that isn't pledged would give away the size of the pledge.
+  if db.bids.has(member_id) {
+    fail calls.invalid("Their bid still stands. Try again once the round is closed.")
   }
 
   ledger.move(edit db, tx, member_id, :reclaim, db.wallet(member_id).balance)

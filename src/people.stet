@@ -11,7 +11,7 @@ import server/password_reset
 import ./account
 import ./account { UserName }
 import ./account_mail
-import ./ledger
+import ./credits
 import ./roles
 import ./roles { Role }
 import ./state { database, State }
@@ -75,7 +75,7 @@ Invitation is backend.Change {
 // stays, since the ledger may mention them.
 export mutation withdraw(staff: Staff, edit db: State, edit tx: Tx, id: Text) {
   members.withdraw_invitation(edit tx, id, members.as_staff(staff), database)
-  ledger.move(edit db, tx, id, :reclaim, db.wallet(id).balance)
+  credits.return_balance(edit db, tx, id)
 }
 
 export mutation set_role(staff: Staff, edit _db: State, edit tx: Tx, id: Text, role: Role) {

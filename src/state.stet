@@ -1,10 +1,11 @@
 // What the server saves, and the rules that it follows. Rows are held in memory, and each change is
 // synced to a log on disk before the reply is sent.
 import server/members
+import server/private_rows { Private }
 import server/saved_state
 import server/store
 import ../share/movements { Movement }
-import ../share/terms { Credits, total_credits }
+import ../share/terms { Bid, Credits, Volume, max_messages, total_credits }
 import ./roles { Role }
 
 // A form shows the message that follows each `where`.
@@ -22,13 +23,25 @@ pub data Entry { at: Moment, member_id: Text, movement: Movement, amount: Credit
 // How much richer the entry made its member, counting their deposit as theirs.
 pub fn Entry.gain(self) -> Int { -@movement.gain_for(:pot, @amount) }
 
+pub data Envelope { bid: Bid, placed_at: Moment }
+
+pub data Round { allowance: Volume }
+
 pub type State {
   // By user id. Show these to others, and not email addresses.
   pub names: store.Table<Text, UserName> = store.Table(),
   pub wallets: store.Table<Text, Wallet> = store.Table(),  // by user id
   pub pot: Credits = total_credits,
   pub ledger: store.Table<Int, Entry> = store.Table(),  // by line number, from 1
+  pub goal: Volume = max_messages,  // the server's full daily volume
+  pub day: Size = 0,  // the latest round, or 0 before the warm-up starts
+  pub rounds: store.Table<Int, Round> = store.Table(),  // by day
+
+  // The open round's bids, by user id. They take nothing from a wallet, which everyone can see.
+  pub bids: store.Table<Text, Private<Envelope>> = store.Table(),
 }
+
+pub fn State.is_bidding(self) -> Bool { @rounds.has(@day) }
 
 pub fn State.wallet(self, member_id: Str) -> Wallet { @wallets.get(member_id) else Wallet {} }
 
@@ -53,7 +66,7 @@ pub State is saved_state.Stored {
 
   // These run after every change. If one is broken, nothing is saved.
   fn rules(before: State, after: State, edit tx: saved_state.Tx) {
-    State { names, wallets, pot: _, ledger } = after
+    State { names, wallets, pot: _, ledger, goal, day, rounds, bids } = after
     is_postmaster = tx.role >= Role.postmaster.rank()
 
     only_own_name = names.all_changes(before.names, (member_id, _, _) => member_id == tx.user_id)
@@ -71,6 +84,21 @@ pub State is saved_state.Stored {
     is_only_added_to = ledger.all_old_rows(before.ledger, _ => false)
     kept_ledger = tx.keeps_rule("the ledger is never rewritten", is_only_added_to)
     proved require kept_ledger
+
+    leaves_rounds = goal == before.goal
+      and day == before.day
+      and rounds.all_changes(before.rounds, (_, _, _) => false)
+    kept_referee =
+      tx.keeps_rule("only a postmaster runs the rounds", leaves_rounds or is_postmaster)
+    proved require kept_referee
+
+    only_own_bid = bids.all_changes(
+      before.bids,
+      (member_id, _, _) => member_id == tx.user_id and before.is_bidding(),
+    )
+    kept_own_bid =
+      tx.keeps_rule("only its member changes a bid, while bidding is open", only_own_bid)
+    proved require kept_own_bid
   }
 
   // These are also tested on the rows that a new release starts with.
@@ -92,5 +120,25 @@ pub State is saved_state.Stored {
     )
     kept_ledger = checks.keeps_rule("every movement is in the ledger", ledger_adds_up)
     proved require kept_ledger
+
+    // This could be broken either by raising a bid or by lowering a balance.
+    are_covered = after.bids.all_changes(
+      before.bids,
+      (member_id, _, _) => after.covers_pledge(member_id),
+    )
+      and after.wallets.all_changes(before.wallets, (member_id, _, _) => {
+        after.wallet(member_id).balance >= before.wallet(member_id).balance
+          or after.covers_pledge(member_id)
+      })
+
+    kept_covered = checks.keeps_rule("nobody pledges credits that they lack", are_covered)
+    proved require kept_covered
   }
+}
+
+// This looks inside anyone's bid, so it's private to the invariants.
+fn State.covers_pledge(self, member_id: Str) -> Bool {
+  sealed = @bids.get(member_id) else return true
+  envelope = sealed.read(private_rows.read_as(member_id)) else return false
+  envelope.bid.pledge() <= @wallet(member_id).balance
 }

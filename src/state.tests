@@ -3,11 +3,19 @@
 
 import ./ledger
 
-// Ann has 100 credits.
+// Bidding is open for day 1. Ann has 100 credits, and has pledged 60 of them.
 fn sample_state() -> State {
-  var sample = State {}
+  var sample = State { day: 1 }
+  sample.rounds.put(1, Round { allowance: 1_000 })
+  force_bid(edit sample, "ann", 55)
   move(edit sample, "ann", :grant, 100)
   sample
+}
+
+// The bid is for one block, so it pledges its price and 5 more.
+fn force_bid(edit db: State, member_id: Str, price: Int) {
+  bid = Bid { mailing: "News", messages: 100, price }
+  db.bids.put(member_id, Private(member_id, Envelope { bid, placed_at: Moment.epoch() }))
 }
 
 fn move(edit db: State, member_id: Str, movement: Movement, amount: Credits) {
@@ -58,4 +66,27 @@ test "every movement is in the ledger, which is never rewritten" {
   })
 
   expect redated == "the ledger is never rewritten"
+}
+
+test "only a postmaster runs the rounds" {
+  rule = "only a postmaster runs the rounds"
+  expect broken_rule("pat", db => { db.goal = 5_000 }) is none
+  expect broken_rule("ann", db => { db.goal = 5_000 }) == rule
+  expect broken_rule("ann", db => { db.day = 2 }) == rule
+  expect broken_rule("ann", db => db.rounds.put(2, Round { allowance: 100 })) == rule
+}
+
+test "only its member changes a bid, while bidding is open" {
+  rule = "only its member changes a bid, while bidding is open"
+  expect broken_rule("ann", db => db.bids.remove("ann")) is none
+  expect broken_rule(each("bo", "pat"), db => db.bids.remove("ann")) == rule
+  expect broken_rule(each("bo", "pat"), db => force_bid(edit db, "ann", 1)) == rule
+}
+
+test "nobody pledges credits that they lack" {
+  rule = "nobody pledges credits that they lack"
+  expect broken_rule("ann", db => force_bid(edit db, "ann", 95)) is none
+  expect broken_rule("ann", db => force_bid(edit db, "ann", 96)) == rule
+  expect broken_rule("ann", db => move(edit db, "ann", :gift, 40)) is none
+  expect broken_rule("ann", db => move(edit db, "ann", :gift, 41)) == rule
 }

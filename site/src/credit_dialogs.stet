@@ -14,6 +14,7 @@ pub view GrantDialog(holders: List<Holder>, on.close) {
   live matches = @everyone.filter(option => text_search.contains(option.label, @search))
 
   <Dialog aria-label="Grant credits from the pot" on.close={on.close()}>
+    // allow(unchecked-edit): A grant only adds, and replaces nothing that the form shows.
     <form
       on.submit={
         await Server.credits.grant(form)
