@@ -1,11 +1,25 @@
 // Who may look inside a sealed bid. A claim in main.stet shows that no query or mutation has any
 // other way in.
-import server/backend { User }
+import server/backend { Staff, User }
 import server/private_rows
+import ./auction { Entrant }
 import ./state { Envelope, State }
 
 // The caller's own bid, whatever their role.
 pub fn own_envelope(db: State, user: User) -> Envelope? {
   sealed = try db.bids.get(user.id)
   sealed.read(private_rows.read_as(user.id)) else panic("a bid is saved under its owner's id")
+}
+
+// Takes every bid out of its envelope. It's for closing a round, and `State.rules` stops any other
+// change that calls it, since that would have removed other people's bids.
+pub fn unseal_bids(edit db: State, _postmaster: Staff) -> List<Entrant> {
+  var entrants = List<Entrant>()
+  for sealed in db.bids.all().values() {
+    Envelope { bid, placed_at } = sealed.read(private_rows.read_as(sealed.owner)) else never
+    entrants.push(Entrant { member_id: sealed.owner, bid, placed_at })
+  }
+
+  db.bids.clear()
+  entrants
 }

@@ -19,6 +19,7 @@ test "each route keeps users apart" with scenarios {
     :shared("/_calls/reset/*"),
     :shared("/_calls/bids/count"),
     :shared("/_calls/credits/holdings"),
+    :shared("/_calls/days/*"),
     :shared("/_calls/statement/lines"),
   ])
 }

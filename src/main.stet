@@ -14,11 +14,18 @@ import server/private_rows
 import server/saved_state
 import ./access
 import ./people
+import ./rounds
 import ./routes
 import ./state { database }
 
 // Nothing else can look inside a sealed bid.
-claim never uses private_rows.read_as except [access.own_envelope, state.State.invariants]
+claim never uses private_rows.read_as except [
+  access.own_envelope,
+  access.unseal_bids,
+  state.State.invariants,
+]
+
+claim never uses access.unseal_bids except [rounds.close]
 
 fn main() {
   system.private_file_modes()  // so that this machine's other users can't read what it saves

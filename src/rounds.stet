@@ -1,8 +1,11 @@
 // What the postmaster does to move the warm-up along.
 import calls { Edit }
-import server/backend { Staff }
-import ../share/terms { Volume }
-import ./state { Round, State }
+import server/backend { Staff, Tx }
+import ../share/terms { Volume, cost, deposit_for }
+import ./access
+import ./auction
+import ./ledger
+import ./state { Auction, Round, State }
 
 export mutation start(_: Staff, edit db: State, allowance: Volume, goal: Volume) {
   if db.day > 0 { fail calls.invalid("The warm-up has already started.") }
@@ -29,4 +32,31 @@ export mutation set_goal(_: Staff, edit db: State, goal: Edit<Volume>) -> Volume
   }
 
   db.goal
+}
+
+// Opens the bids and charges the winners. `day` is the one that the postmaster was shown, so a
+// screen that's behind can't close a later round.
+export mutation close(postmaster: Staff, edit db: State, edit tx: Tx, day: Int) {
+  var round = round_on(db, day)
+  if day != db.day or round.auction is not none {
+    fail calls.invalid("Day {day} has already been closed.")
+  }
+
+  if db.bids.size() == 0 {
+    fail calls.invalid("Nobody has bid yet, so there's nothing to close.")
+  }
+
+  awards = auction.allocate(round.allowance, access.unseal_bids(edit db, postmaster))
+  price = auction.clearing_price(awards)
+  for award in awards {
+    ledger.move(edit db, tx, award.member_id, :payment, cost(award.messages, price), day)
+    ledger.move(edit db, tx, award.member_id, :hold, deposit_for(award.messages), day)
+  }
+
+  round.auction = Auction { closed_at: tx.now, price, awards }
+  db.rounds.put(day, round)
+}
+
+fn round_on(db: State, day: Int) -> Round {
+  db.rounds.get(day) else fail calls.invalid("The warm-up has no day {day} yet.")
 }

@@ -1,5 +1,11 @@
-import server/scenarios { TestClient }
+import calls { Seen }
+import tasks
+import server/scenarios { TestClient, wait }
+import ../share/terms { Bid }
 import ./account { joined, signed_in }
+import ./bids { bid, bidding }
+import ./credits { books, funded }
+import ./days
 import ./main { play }
 
 with scenarios
@@ -10,6 +16,31 @@ pub fn started() -> TestClient {
   pat.send(Server.rounds.start(1_000, 10_000))
   pat
 }
+
+pub data Coop { pat: TestClient, ann: TestClient, bo: TestClient, cy: TestClient }
+
+// Three members have 1,000 credits each, and have bid for more than day 1's allowance. When it's
+// closed, Ann will win 600 messages, Bo 400 and Cy none, at Bo's price of 8.
+pub fn with_three_bids() -> Coop {
+  coop = Coop {
+    pat: started(),
+    ann: funded("ann", 1_000),
+    bo: funded("bo", 1_000),
+    cy: funded("cy", 1_000),
+  }
+
+  bid(coop.cy, 1, 300, 4)
+  bid(coop.ann, 1, 600, 12)
+  bid(coop.bo, 1, 700, 8)
+  coop
+}
+
+fn awards_on(member: TestClient, day: Int) -> Text {
+  placings = member.send(Server.days.one(day)).placings
+  placings.map(placing => "{placing.name} {placing.awarded}").join(", ")
+}
+
+// ## Starting
 
 test "only a postmaster starts the warm-up, and only once" {
   play(() => {
@@ -28,5 +59,81 @@ test "the goal can be changed, but not to less than the allowance" {
     lowering = Server.rounds.set_goal(Edit.of(10_000, 1_000))
     expect joined("ann").send(lowering) fails e and e.kind is :forbidden
     expect pat.send(lowering) == 1_000
+  })
+}
+
+// ## Closing
+
+const books_after_closing = "pot 97080, Pat 0, ann 922+30, bo 948+20, cy 1000"
+
+test "closing charges each winner once, even if the server crashes or its disk fails" {
+  play(() => {
+    Coop { pat, cy, .. } = with_three_bids()
+    same_call = pat.with_header("idempotency-key", "close")
+    _ = simulate(() => same_call.post_call(Server.rounds.close(1)))
+    same_call.send(Server.rounds.close(1))
+    expect awards_on(cy, 1) == "ann 600, bo 400, cy 0"
+    expect books(cy) == books_after_closing
+  })
+}
+
+test "only a postmaster closes a round, and after that no bid can come or go" {
+  play(() => {
+    Coop { pat, ann, cy, .. } = with_three_bids()
+    anns_bid = ann.send(Server.bids.mine()).bid else panic("she has bid")
+    expect ann.send(Server.rounds.close(1)) fails e and e.kind is :forbidden
+    pat.send(Server.rounds.close(1))
+
+    too_late = "Bidding for day 1 has closed."
+    expect cy.send(bidding(1, 100, 99)) fails e and e.message == too_late
+    expect ann.send(Server.bids.withdraw(1, Seen.of(anns_bid))) fails e and e.message == too_late
+    expect pat.send(Server.rounds.close(1)) fails e
+      and e.message == "Day 1 has already been closed."
+    expect books(cy) == books_after_closing
+  })
+}
+
+test "a round with no bids stays open" {
+  play(() => {
+    expect started().send(Server.rounds.close(1)) fails e
+      and e.message.starts_with("Nobody has bid yet")
+  })
+}
+
+test "a bid that's changed loses its place in a tie, and one that's only saved again keeps it" {
+  play(() => {
+    (pat, ann, bo) = (started(), funded("ann", 500), funded("bo", 500))
+    first = ann.send(bidding(1, 800, 5))
+    wait(1s)
+    bid(bo, 1, 800, 5)
+    wait(1s)
+    (messages, expected) = each((800, "ann 800, bo 200"), (900, "bo 800, ann 200"))
+    _ = ann.send(Server.bids.place(1, Edit.of(first, Bid { mailing: "News", messages, price: 5 })))
+    pat.send(Server.rounds.close(1))
+    expect awards_on(bo, 1) == expected
+  })
+}
+
+test "a bid that races the close either counts or is refused" {
+  play(() => {
+    (pat, di) = (with_three_bids().pat, funded("di", 1_000))
+    simulate(only: [], () => {
+      replies = tasks.map_index(2, i => {
+        if i == 0 {
+          pat.post_call(Server.rounds.close(1))
+        } else {
+          di.post_call(bidding(1, 300, 10))
+        }
+      })
+
+      expect awards_on(di, 1)
+        == if replies[1].status() == 200 {
+          "ann 600, di 300, bo 100, cy 0"
+        } else {
+          "ann 600, bo 400, cy 0"
+        }
+
+      expect di.send(Server.bids.count()) == 0
+    })
   })
 }

@@ -5,6 +5,7 @@ import ./account
 import ./account_mail
 import ./bids
 import ./credits
+import ./days
 import ./people
 import ./reset
 import ./rounds
@@ -23,6 +24,7 @@ pub fn add(edit router: backend.Router) {
   account.add_routes(edit router)
   bids.add_routes(edit router)
   credits.add_routes(edit router)
+  days.add_routes(edit router)
   people.add_routes(edit router)
   reset.add_routes(edit router)
   rounds.add_routes(edit router)

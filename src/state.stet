@@ -5,7 +5,8 @@ import server/private_rows { Private }
 import server/saved_state
 import server/store
 import ../share/movements { Movement }
-import ../share/terms { Bid, Credits, Volume, max_messages, total_credits }
+import ../share/terms { Bid, Credits, Price, Volume, max_messages, total_credits }
+import ./auction { Award }
 import ./roles { Role }
 
 // A form shows the message that follows each `where`.
@@ -25,7 +26,16 @@ pub fn Entry.gain(self) -> Int { -@movement.gain_for(:pot, @amount) }
 
 pub data Envelope { bid: Bid, placed_at: Moment }
 
-pub data Round { allowance: Volume }
+// `awards` has every bid, with the best first.
+pub data Auction { closed_at: Moment, price: Price, awards: List<Award> }
+
+// `auction` is none while the bidding is open.
+pub data Round { allowance: Volume, auction: Auction? = none }
+
+pub fn Round.awarded(self) -> Int {
+  closed = @auction else return 0
+  closed.awards.sum(award => award.messages)
+}
 
 pub type State {
   // By user id. Show these to others, and not email addresses.
@@ -41,7 +51,7 @@ pub type State {
   pub bids: store.Table<Text, Private<Envelope>> = store.Table(),
 }
 
-pub fn State.is_bidding(self) -> Bool { @rounds.has(@day) }
+pub fn State.is_bidding(self) -> Bool { @rounds.get(@day) is some(round) and round.auction is none }
 
 pub fn State.wallet(self, member_id: Str) -> Wallet { @wallets.get(member_id) else Wallet {} }
 
@@ -96,9 +106,21 @@ pub State is saved_state.Stored {
       before.bids,
       (member_id, _, _) => member_id == tx.user_id and before.is_bidding(),
     )
-    kept_own_bid =
-      tx.keeps_rule("only its member changes a bid, while bidding is open", only_own_bid)
+    is_closing = before.is_bidding() and rounds.get(before.day)?.auction is not none
+    kept_own_bid = tx.keeps_rule(
+      "only its member changes a bid, while bidding is open",
+      if is_closing { bids.size() == 0 } else { only_own_bid },
+    )
     proved require kept_own_bid
+
+    is_history_fixed = rounds.all_changes(before.rounds, (_, old_round, new_round) => {
+      was = old_round else return true
+      now = new_round else return false
+      now.allowance == was.allowance and (was.auction is none or now.auction == was.auction)
+    })
+
+    kept_history = tx.keeps_rule("what a round has decided never changes", is_history_fixed)
+    proved require kept_history
   }
 
   // These are also tested on the rows that a new release starts with.
@@ -133,6 +155,14 @@ pub State is saved_state.Stored {
 
     kept_covered = checks.keeps_rule("nobody pledges credits that they lack", are_covered)
     proved require kept_covered
+
+    awards_fit = after.rounds.all_changes(before.rounds, (_, _, new_round) => {
+      round = new_round else return true
+      round.awarded() <= round.allowance
+    })
+
+    kept_allowance = checks.keeps_rule("awards never exceed the allowance", awards_fit)
+    proved require kept_allowance
   }
 }
 

@@ -3,13 +3,25 @@
 
 import ./ledger
 
-// Bidding is open for day 1. Ann has 100 credits, and has pledged 60 of them.
+// Bidding is open for day 2. Ann has 100 credits, and has pledged 60 of them.
 fn sample_state() -> State {
-  var sample = State { day: 1 }
-  sample.rounds.put(1, Round { allowance: 1_000 })
+  var sample = State { day: 2 }
+  sample.rounds.put(1, closed_round([600]))
+  sample.rounds.put(2, Round { allowance: 1_000 })
   force_bid(edit sample, "ann", 55)
   move(edit sample, "ann", :grant, 100)
   sample
+}
+
+fn closed_round(sizes: [Int]) -> Round {
+  (bid, at) = (Bid { mailing: "News", messages: 1_000, price: 1 }, Moment.epoch())
+  awards = sizes.map(messages => Award { member_id: "bo", bid, placed_at: at, messages })
+  Round { allowance: 1_000, auction: Auction { closed_at: at, price: 1, awards } }
+}
+
+fn force_close(edit db: State, sizes: [Int]) {
+  db.bids.clear()
+  db.rounds.put(2, closed_round(sizes))
 }
 
 // The bid is for one block, so it pledges its price and 5 more.
@@ -72,8 +84,8 @@ test "only a postmaster runs the rounds" {
   rule = "only a postmaster runs the rounds"
   expect broken_rule("pat", db => { db.goal = 5_000 }) is none
   expect broken_rule("ann", db => { db.goal = 5_000 }) == rule
-  expect broken_rule("ann", db => { db.day = 2 }) == rule
-  expect broken_rule("ann", db => db.rounds.put(2, Round { allowance: 100 })) == rule
+  expect broken_rule("ann", db => { db.day = 3 }) == rule
+  expect broken_rule("ann", db => db.rounds.put(3, Round { allowance: 100 })) == rule
 }
 
 test "only its member changes a bid, while bidding is open" {
@@ -81,6 +93,7 @@ test "only its member changes a bid, while bidding is open" {
   expect broken_rule("ann", db => db.bids.remove("ann")) is none
   expect broken_rule(each("bo", "pat"), db => db.bids.remove("ann")) == rule
   expect broken_rule(each("bo", "pat"), db => force_bid(edit db, "ann", 1)) == rule
+  expect broken_rule("pat", db => db.rounds.put(2, closed_round([]))) == rule
 }
 
 test "nobody pledges credits that they lack" {
@@ -89,4 +102,18 @@ test "nobody pledges credits that they lack" {
   expect broken_rule("ann", db => force_bid(edit db, "ann", 96)) == rule
   expect broken_rule("ann", db => move(edit db, "ann", :gift, 40)) is none
   expect broken_rule("ann", db => move(edit db, "ann", :gift, 41)) == rule
+}
+
+test "awards never exceed the allowance" {
+  expect broken_rule("pat", db => force_close(edit db, [600, 400])) is none
+  expect broken_rule("pat", db => force_close(edit db, [600, 401]))
+    == "awards never exceed the allowance"
+}
+
+test "what a round has decided never changes" {
+  rule = "what a round has decided never changes"
+  expect broken_rule("pat", db => db.rounds.put(1, closed_round([500]))) == rule
+  expect broken_rule("pat", db => db.rounds.put(1, Round { allowance: 1_000 })) == rule
+  expect broken_rule("pat", db => db.rounds.put(2, Round { allowance: 2_000 })) == rule
+  expect broken_rule("pat", db => db.rounds.remove(1)) == rule
 }

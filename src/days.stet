@@ -1,0 +1,75 @@
+// The rounds, as every member may see them. Nothing here reads a sealed bid.
+import calls
+import fields
+import server/backend { User }
+import ../share/terms { Bid, cost, deposit_for }
+import ./account
+import ./state { Round, State }
+
+pub type Stage = bidding | sending | settled
+
+// One bid of a closed round. `rank` counts from 1.
+pub data Placing {
+  key member_id: Text,
+  rank: Int,
+  name: Text,
+  bid: Bid,
+  awarded: Int,
+  paid: Int,
+  deposit: Int,
+}
+
+pub Placing is fields.Fields
+
+// `price` and `closed_at` are none, and `placings` is empty, until the round is closed.
+pub data Day {
+  number: Int,
+  stage: Stage,
+  allowance: Int,
+  price: Int?,
+  closed_at: Moment?,
+  placings: List<Placing>,
+}
+
+// The round that's under way, or none before the warm-up starts.
+export query current(_user: User, db: State) -> Day? {
+  shown(db, db.day, try db.rounds.get(db.day))
+}
+
+export query one(_user: User, db: State, number: Int) -> Day {
+  round = db.rounds.get(number) else fail calls.not_found("The warm-up has no day {number} yet.")
+  shown(db, number, round)
+}
+
+fn shown(db: State, number: Int, round: Round) -> Day {
+  Day {
+    number,
+    stage: stage_of(round),
+    allowance: round.allowance,
+    price: round.auction?.price,
+    closed_at: round.auction?.closed_at,
+    placings: placings_of(db, round),
+  }
+}
+
+fn stage_of(round: Round) -> Stage {
+  if round.auction is none { :bidding } else { :sending }
+}
+
+fn placings_of(db: State, round: Round) -> List<Placing> {
+  auction = round.auction else return []
+  var placings = List<Placing>()
+  for i, award in auction.awards {
+    placings.push(Placing {
+      member_id: award.member_id,
+      rank: i + 1,
+      name: account.name_of(db, award.member_id),
+      bid: award.bid,
+      awarded: award.messages,
+      paid: cost(award.messages, auction.price),
+      deposit: deposit_for(award.messages),
+    })
+  }
+
+  placings
+}
