@@ -60,7 +60,8 @@ fn set_up_users(name: Str) -> Customer {
     people: [member],
     staff: [copy postmaster],
     staff_only: [
-      "/_calls/people/*", "/_calls/rounds/*", "/_calls/credits/grant", "/_calls/credits/reclaim",
+      "/_calls/people/*", "/_calls/rounds/*", "/_calls/reports/*", "/_calls/credits/grant",
+      "/_calls/credits/reclaim",
     ],
     refused: [(signed_out, "/_calls/account/me")],
     leavers: [(leaver, postmaster.new_call(Server.people.set_disabled(leaver_id, true)))],

@@ -2,6 +2,7 @@
 import calls
 import fields
 import server/backend { User }
+import ../share/results { Outcome }
 import ../share/terms { Bid, cost, deposit_for }
 import ./account
 import ./state { Round, State }
@@ -17,6 +18,7 @@ pub data Placing {
   awarded: Int,
   paid: Int,
   deposit: Int,
+  outcome: Outcome?,
 }
 
 pub Placing is fields.Fields
@@ -53,7 +55,13 @@ fn shown(db: State, number: Int, round: Round) -> Day {
 }
 
 fn stage_of(round: Round) -> Stage {
-  if round.auction is none { :bidding } else { :sending }
+  if round.auction is none {
+    :bidding
+  } else if round.outcomes is none {
+    :sending
+  } else {
+    :settled
+  }
 }
 
 fn placings_of(db: State, round: Round) -> List<Placing> {
@@ -68,6 +76,7 @@ fn placings_of(db: State, round: Round) -> List<Placing> {
       awarded: award.messages,
       paid: cost(award.messages, auction.price),
       deposit: deposit_for(award.messages),
+      outcome: round.outcomes?.get(i),
     })
   }
 

@@ -17,7 +17,7 @@ export mutation start(_: Staff, edit db: State, allowance: Volume, goal: Volume)
   open_next_round(edit db, allowance)
 }
 
-fn open_next_round(edit db: State, allowance: Volume) {
+pub fn open_next_round(edit db: State, allowance: Volume) {
   db.day += 1
   db.rounds.insert(db.day, Round { allowance })
 }
@@ -57,6 +57,6 @@ export mutation close(postmaster: Staff, edit db: State, edit tx: Tx, day: Int) 
   db.rounds.put(day, round)
 }
 
-fn round_on(db: State, day: Int) -> Round {
+pub fn round_on(db: State, day: Int) -> Round {
   db.rounds.get(day) else fail calls.invalid("The warm-up has no day {day} yet.")
 }

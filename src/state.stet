@@ -5,6 +5,7 @@ import server/private_rows { Private }
 import server/saved_state
 import server/store
 import ../share/movements { Movement }
+import ../share/results { Outcome }
 import ../share/terms { Bid, Credits, Price, Volume, max_messages, total_credits }
 import ./auction { Award }
 import ./roles { Role }
@@ -29,13 +30,11 @@ pub data Envelope { bid: Bid, placed_at: Moment }
 // `awards` has every bid, with the best first.
 pub data Auction { closed_at: Moment, price: Price, awards: List<Award> }
 
-// `auction` is none while the bidding is open.
-pub data Round { allowance: Volume, auction: Auction? = none }
+pub fn Auction.awarded(self) -> Int { @awards.sum(award => award.messages) }
 
-pub fn Round.awarded(self) -> Int {
-  closed = @auction else return 0
-  closed.awards.sum(award => award.messages)
-}
+// `auction` is none while the bidding is open, and `outcomes` is none until the results are in.
+// The winners come first in the awards, and have an outcome each, in the same order.
+pub data Round { allowance: Volume, auction: Auction? = none, outcomes: List<Outcome>? = none }
 
 pub type State {
   // By user id. Show these to others, and not email addresses.
@@ -116,7 +115,9 @@ pub State is saved_state.Stored {
     is_history_fixed = rounds.all_changes(before.rounds, (_, old_round, new_round) => {
       was = old_round else return true
       now = new_round else return false
-      now.allowance == was.allowance and (was.auction is none or now.auction == was.auction)
+      now.allowance == was.allowance
+        and (was.auction is none or now.auction == was.auction)
+        and (was.outcomes is none or now.outcomes == was.outcomes)
     })
 
     kept_history = tx.keeps_rule("what a round has decided never changes", is_history_fixed)
@@ -156,11 +157,11 @@ pub State is saved_state.Stored {
     kept_covered = checks.keeps_rule("nobody pledges credits that they lack", are_covered)
     proved require kept_covered
 
-    awards_fit = after.rounds.all_changes(before.rounds, (_, _, new_round) => {
-      round = new_round else return true
-      round.awarded() <= round.allowance
-    })
-
+    awards_fit = after.rounds.all_new_values(
+      before.rounds,
+      round => (round.auction, round.allowance),
+      ((auction, allowance)) => (auction?.awarded() else 0) <= allowance,
+    )
     kept_allowance = checks.keeps_rule("awards never exceed the allowance", awards_fit)
     proved require kept_allowance
   }

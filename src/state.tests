@@ -6,7 +6,7 @@ import ./ledger
 // Bidding is open for day 2. Ann has 100 credits, and has pledged 60 of them.
 fn sample_state() -> State {
   var sample = State { day: 2 }
-  sample.rounds.put(1, closed_round([600]))
+  sample.rounds.put(1, Round { ..closed_round([600]), outcomes: [] })
   sample.rounds.put(2, Round { allowance: 1_000 })
   force_bid(edit sample, "ann", 55)
   move(edit sample, "ann", :grant, 100)
@@ -112,7 +112,9 @@ test "awards never exceed the allowance" {
 
 test "what a round has decided never changes" {
   rule = "what a round has decided never changes"
-  expect broken_rule("pat", db => db.rounds.put(1, closed_round([500]))) == rule
+  expect broken_rule("pat", db => db.rounds.put(1, Round { ..closed_round([500]), outcomes: [] }))
+    == rule
+  expect broken_rule("pat", db => db.rounds.put(1, closed_round([600]))) == rule
   expect broken_rule("pat", db => db.rounds.put(1, Round { allowance: 1_000 })) == rule
   expect broken_rule("pat", db => db.rounds.put(2, Round { allowance: 2_000 })) == rule
   expect broken_rule("pat", db => db.rounds.remove(1)) == rule

@@ -1,0 +1,103 @@
+import server/scenarios { TestClient, kill, start }
+import ./bids { bid, bidding }
+import ./credits { books }
+import ./days
+import ./main { play }
+import ./people { id_of }
+import ./rounds { Coop, with_three_bids }
+
+with scenarios
+
+// The call that reports what each winner sent and how much of it bounced, with the best bid first.
+pub fn reporting(pat: TestClient, day: Int, figures: [(Int, Int)]) -> calls.ExportCall<()> {
+  placings = pat.send(Server.days.one(day)).placings
+  var lines = List<Figures>()
+  for i, (sent, bounced) in figures {
+    lines.push(Figures { member_id: placings[i].member_id, sent, bounced })
+  }
+
+  Server.reports.enter(day, lines)
+}
+
+// Day 1 is closed. Ann has won 600 messages, with a deposit of 30, and Bo 400, with one of 20.
+pub fn with_two_senders() -> Coop {
+  coop = with_three_bids()
+  coop.pat.send(Server.rounds.close(1))
+  coop
+}
+
+fn open_round(member: TestClient) -> Text {
+  day = member.send(Server.days.current()) else panic("the warm-up has started")
+  "day {day.number}: {day.stage.name} for {day.allowance}"
+}
+
+test "clean sending returns the deposits and raises the allowance, and a restart loses nothing" {
+  play(() => {
+    Coop { pat, cy, .. } = with_two_senders()
+    pat.send(reporting(pat, 1, [(600, 12), (400, 0)]))
+    bid(cy, 2, 100, 1)
+    kill()
+    start([])
+    expect books(cy) == "pot 97080, Pat 0, ann 952, bo 968, cy 1000"
+    expect open_round(cy) == "day 2: bidding for 1500"
+    expect cy.send(Server.bids.mine()).bid?.messages == 100
+  })
+}
+
+test "a dirty list shrinks the allowance and its deposit is shared once, even through a crash" {
+  play(() => {
+    Coop { pat, cy, .. } = with_two_senders()
+    (same_call, entering) =
+      (pat.with_header("idempotency-key", "day-1"), reporting(pat, 1, [(600, 0), (400, 9)]))
+    _ = simulate(() => same_call.post_call(entering))
+    same_call.send(entering)
+    expect books(cy) == "pot 97080, Pat 0, ann 972, bo 948, cy 1000"
+    expect open_round(cy) == "day 2: bidding for 700"
+  })
+}
+
+test "a share is paid even if the pot was empty" {
+  play(() => {
+    pat = with_two_senders().pat
+    pat.send(Server.credits.grant([id_of(pat, "admin")], 97_080))
+    pat.send(reporting(pat, 1, [(600, 0), (400, 9)]))
+    expect books(pat) == "pot 0, Pat 97080, ann 972, bo 948, cy 1000"
+  })
+}
+
+test "if every list is dirty, the deposits go to the pot" {
+  play(() => {
+    pat = with_two_senders().pat
+    pat.send(reporting(pat, 1, [(600, 13), (400, 400)]))
+    expect books(pat) == "pot 97130, Pat 0, ann 922, bo 948, cy 1000"
+  })
+}
+
+test "results have to come from a postmaster, cover every winner, and be possible" {
+  play(() => {
+    Coop { pat, ann, .. } = with_two_senders()
+    expect ann.send(reporting(pat, 1, [(600, 0), (400, 99)])) fails e and e.kind is :forbidden
+
+    wrong_lines = "Enter one line for each of the day's winners."
+    expect pat.send(reporting(pat, 1, [(600, 0)])) fails e and e.message == wrong_lines
+    expect pat.send(reporting(pat, 1, [(600, 0), (400, 0), (0, 0)])) fails e
+      and e.message == wrong_lines
+    expect pat.send(reporting(pat, 1, [(600, 0), (401, 0)])) fails e and e.field == "lines[1].sent"
+    expect pat.send(reporting(pat, 1, [(5, 6), (400, 0)])) fails e and e.field == "lines[0].bounced"
+    expect open_round(pat) == "day 1: sending for 1000"
+  })
+}
+
+test "a screen that's a day behind can't bid in, close or settle the new round" {
+  play(() => {
+    Coop { pat, ann, bo, .. } = with_two_senders()
+    entering = reporting(pat, 1, [(600, 0), (400, 0)])
+    pat.send(entering)
+    bid(bo, 2, 100, 1)
+    expect ann.send(bidding(1, 100, 1)) fails e and e.message == "Bidding for day 1 has closed."
+    expect pat.send(Server.rounds.close(1)) fails e and e.message.contains("already been closed")
+    expect pat.send(entering) fails e and e.message.contains("already been entered")
+    expect pat.send(Server.reports.enter(2, [])) fails e and e.message.starts_with("Close day 2")
+    expect open_round(pat) == "day 2: bidding for 1500"
+  })
+}
