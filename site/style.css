@@ -3,11 +3,41 @@
 /* The app is a control room at night, lit in amber. index.html keeps it dark on every device. */
 @palette { color: #ffab3d; gray: cool }
 
-:root { --radius: 0.75rem }
+:root { --radius: 0.75rem; --panel: #070a13 }
 
 .brand svg { color: var(--primary-text); filter: drop-shadow(0 0 6px currentColor) }
 .tight { --gap: 0.4rem }
 .whoami { color: inherit; text-decoration: none }
+
+.pair { display: grid; grid-template-columns: 1fr 1fr; gap: 1rem }
+.pair input { width: 100% }
+.stage { margin-inline-start: 0.3em; color: var(--primary-text); font-weight: 400 }
+
+/* The gauge's panel, with a card beside it where there's room. */
+.floor { display: flex; flex-wrap: wrap; gap: 1.25rem }
+.floor > .panel { flex: 3 1 26rem }
+.floor > .card { flex: 2 1 19rem; display: flex; flex-direction: column; max-width: none; margin: 0 }
+.floor > .card > footer { margin-top: auto; justify-content: end }
+
+.panel {
+  display: grid;
+  align-content: center;
+  gap: 1rem;
+  min-width: 0;
+  padding: 1.5rem;
+  border: 1px solid var(--border);
+  border-radius: calc(var(--radius) * 1.5);
+  background: radial-gradient(ellipse at 50% 35%, #131c36, var(--panel) 70%);
+}
+
+.envelopes { display: grid; gap: 0.15rem; text-align: center }
+.envelopes p { font-weight: 600 }
+.envelopes svg { width: 1.4rem; height: 1.4rem; margin-inline: 0.15rem; color: var(--primary-text); filter: drop-shadow(0 0 6px #ffab3d99) }
+
+/* A short bill, with one figure to a line. */
+.tally { display: grid; grid-template-columns: 1fr; gap: 0.4rem; font-variant-numeric: tabular-nums }
+.tally > div { display: flex; justify-content: space-between; gap: 1rem }
+.tally > .sum { padding-top: 0.5rem; border-top: 1px solid var(--border); font-weight: 600 }
 
 .sign-in { width: 100%; max-width: 24rem; margin-inline: auto }
 .signed-out { visibility: hidden }

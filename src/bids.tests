@@ -1,5 +1,6 @@
 import tasks
-import server/scenarios { TestClient, anonymous }
+import test_tabs { BrowserTab, css }
+import server/scenarios { TestClient, anonymous, becomes_true, wait }
 import ./credits { books, funded }
 import ./main { play }
 import ./people { id_of }
@@ -62,5 +63,73 @@ test "a leaver's bid stands, and their credits can't be taken from under it" {
     pat.send(Server.people.set_disabled(id_of(pat, "ann"), true))
     expect pat.send(Server.credits.reclaim(id_of(pat, "ann"))) fails e
       and e.message.starts_with("Their bid still stands.")
+  })
+}
+
+// ## Through the page
+
+fn fill_in(tab: BrowserTab, messages: Str, price: Str) {
+  tab.type("Mailing", "Seed swap news")
+  tab.type("Messages", messages)
+  tab.type("Credits per 100", price)
+}
+
+test "a member seals, changes and withdraws a bid, and the others only see a count" with test_tabs {
+  play(() => {
+    (pat, ann) = (started().open_tab("/"), funded("ann", 1_000).open_tab("/"))
+    expect ann.texts(css(".reading strong")) == ["1,000"] and ann.is_visible("No bids yet")
+    fill_in(ann, "600", "12")
+    expect ann.texts(css(".tally dd")) == ["72", "30", "102 of your 1,000 credits"]
+    ann.click("Seal bid")
+    expect ann.is_visible("Sealed")
+      and ann.attribute(css(".band"), "stroke-dasharray") == "60.00 200"
+    expect becomes_true(15s, () => pat.is_visible("1 sealed bid"))
+    expect pat.count(css(".band")) == 0 and pat.value("Mailing") == ""
+
+    ann.type("Messages", "300")
+    expect ann.is_visible("Still sealed: 600 at 12")
+    ann.click("Change bid")
+    ann.reload()
+    expect ann.texts(css(".tally dd")) == ["36", "15", "51 of your 1,000 credits"]
+    ann.click("Withdraw")
+    expect ann.is_visible("No bids yet") and ann.value("Messages") == ""
+  })
+}
+
+test "a bid that's too dear is explained, and what was typed stays" with test_tabs {
+  play(() => {
+    (_, tab) = (started(), funded("ann", 100).open_tab("/"))
+    fill_in(tab, "600", "12")
+    tab.click("Seal bid")
+    expect tab.is_visible("That bid pledges 102 credits, and you have 100.")
+    expect tab.value("Messages") == "600" and tab.is_visible("No bids yet")
+  })
+}
+
+test "a late bid from a second window doesn't add to the first, or replace it" with test_tabs {
+  play(() => {
+    (_, ann) = (started(), funded("ann", 110))
+    (laptop, phone) = (ann.open_tab("/"), ann.open_tab("/", browser: "phone"))
+    fill_in(laptop, "600", "12")
+    fill_in(phone, "500", "15")
+    phone.set_network(:late_request(2s))
+    phone.click("Seal bid")
+    laptop.click("Seal bid")
+    wait(20s)
+    expect ann.send(Server.bids.mine()).bid?.messages == 600
+    expect phone.is_visible("1 sealed bid") and phone.is_visible("Still sealed: 600 at 12")
+  })
+}
+
+test "a bid is sealed once, whatever the network does" with test_tabs {
+  play(() => {
+    (_, tab) = (started(), funded("ann", 110).open_tab("/"))
+    fill_in(tab, "600", "12")
+    tab.set_network(each(:lost_request(1), :lost_reply(1), :repeat(5s)))
+    tab.click("Seal bid")
+    wait(45s)
+    expect tab.is_visible("Sealed")
+      and tab.is_visible("1 sealed bid")
+      and tab.count(css(".form-error")) == 0
   })
 }

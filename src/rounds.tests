@@ -1,6 +1,7 @@
 import calls { Seen }
 import tasks
-import server/scenarios { TestClient, wait }
+import test_tabs { css }
+import server/scenarios { TestClient, becomes_true, wait }
 import ../share/terms { Bid }
 import ./account { joined, signed_in }
 import ./bids { bid, bidding }
@@ -59,6 +60,20 @@ test "the goal can be changed, but not to less than the allowance" {
     lowering = Server.rounds.set_goal(Edit.of(10_000, 1_000))
     expect joined("ann").send(lowering) fails e and e.kind is :forbidden
     expect pat.send(lowering) == 1_000
+  })
+}
+
+test "the postmaster opens day 1, and a waiting member's screen follows" with test_tabs {
+  play(() => {
+    (ann, pat) = (joined("ann").open_tab("/"), signed_in("admin").open_tab("/"))
+    expect ann.is_visible("The server is still cold") and not ann.is_visible("Open day 1")
+    pat.type("First allowance", "250")
+    pat.click("Open day 1")
+    expect pat.is_visible("Enter a multiple of 100, from 100 to 1,000,000.")
+    pat.type("First allowance", "300")
+    pat.click("Open day 1")
+    expect becomes_true(15s, () => ann.texts(css(".reading strong")) == ["300"])
+    expect ann.is_visible("You have no credits. Ask the postmaster for a grant.")
   })
 }
 

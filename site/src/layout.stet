@@ -3,6 +3,8 @@ import avatar { Avatar }
 import icons { Icon }
 import router
 import widgets/dialog
+import widgets/toasts
+import widgets/tooltips
 import ../../src/account
 import ./sign_in { SignInAgain }
 
@@ -51,6 +53,8 @@ pub view Shell(children: view()) in Layout {
     children()
   </div>
   <dialog.ConfirmDialog/>
+  <toasts.ToastList/>
+  <tooltips.Tooltips/>
 }
 
 // `section` is the first segment of the addresses for which the link is marked as current.
