@@ -3,9 +3,19 @@
 /* The app is a control room at night, lit in amber. index.html keeps it dark on every device. */
 @palette { color: #ffab3d; gray: cool }
 
-:root { --radius: 0.75rem; --panel: #070a13 }
+:root {
+  --radius: 0.6rem;
+  --font-size: 0.9375rem;
+  --background: #0b0f1a;
+  --card: #111726;
+  --popover: #151c2e;
+  --muted: #1a2236;
+  --accent: #1d2740;
+  --border: #232c42;
+  --panel: #070a13;
+}
 
-.brand svg { color: var(--primary-text); filter: drop-shadow(0 0 6px currentColor) }
+.brand svg { box-shadow: 0 0 14px #ffab3d88 }
 .tight { --gap: 0.4rem }
 .whoami { color: inherit; text-decoration: none }
 
@@ -34,9 +44,20 @@
 .envelopes p { font-weight: 600 }
 .envelopes svg { width: 1.4rem; height: 1.4rem; margin-inline: 0.15rem; color: var(--primary-text); filter: drop-shadow(0 0 6px #ffab3d99) }
 
+.legend { display: flex; flex-wrap: wrap; justify-content: center; gap: 0.4rem 1.25rem; margin: 0; padding: 0; color: var(--muted-foreground); font-size: 0.875rem }
+.legend li { display: flex; align-items: center; gap: 0.45rem; margin: 0 }
+.legend b { color: var(--foreground) }
+
+.bidder { display: flex; align-items: center; gap: 0.75rem; padding-block: 0.25rem }
+.bidder small { display: block }
+
+/* Large figures, two to a row, at the foot of a card. */
+.figures { display: grid; grid-template-columns: 1fr 1fr; gap: 1.25rem; margin-top: auto; padding-top: 1.25rem; border-top: 1px solid var(--border) }
+.figures dd { font-size: 1.6rem; font-weight: 600 }
+
 /* A short bill, with one figure to a line. */
 .tally { display: grid; grid-template-columns: 1fr; gap: 0.4rem; font-variant-numeric: tabular-nums }
-.tally > div { display: flex; justify-content: space-between; gap: 1rem }
+.tally > div { display: flex; align-items: baseline; justify-content: space-between; gap: 1rem }
 .tally > .sum { padding-top: 0.5rem; border-top: 1px solid var(--border); font-weight: 600 }
 
 .sign-in { width: 100%; max-width: 24rem; margin-inline: auto }

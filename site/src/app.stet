@@ -5,6 +5,7 @@ import ./layout { Layout }
 import ./account_screen
 import ./auction_screen
 import ./credits_screen
+import ./day_screen
 import ./people_screen
 import ./reset_screens
 import ./sign_in { SignInForm }

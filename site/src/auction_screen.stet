@@ -1,7 +1,11 @@
 // The first screen, which shows the round that's under way.
+import icons { Icon }
+import widgets/dialog
 import ../../src/account
 import ../../src/bids
 import ../../src/days
+import ../../src/rounds
+import ./closed_round { ClosedRound }
 import ./cold_start { ColdStart }
 import ./day_heading { DayHeading }
 import ./layout { Shell }
@@ -15,10 +19,35 @@ view AuctionScreen() at "/" in Shell {
 
   <main class="flow">
     if @current is some(day) {
-      <header><DayHeading day={day}/></header>
-      <OpenRound day={day} position={@position} bid_count={@bid_count}/>
+      <header>
+        <DayHeading day={day}/>
+        if @me.is_postmaster and day.stage is :bidding {
+          <CloseButton day={day.number} disabled={@bid_count == 0}/>
+        }
+      </header>
+      if day.stage is :bidding {
+        <OpenRound day={day} position={@position} bid_count={@bid_count}/>
+      } else {
+        <ClosedRound day={day} my_id={@me.id}/>
+      }
     } else {
       <ColdStart is_postmaster={@me.is_postmaster}/>
     }
   </main>
+}
+
+view CloseButton(day: Int, ...button) {
+  <button
+    on.click={
+      // Another postmaster may move on to the next day while this one is being asked.
+      asked_day = day
+      detail = "The winners are charged and everyone sees every bid. This can't be undone."
+      if await dialog.confirm("Close day {asked_day}?", detail: detail, accept: "Open the bids") {
+        await Server.rounds.close(asked_day)
+      }
+    }
+    ...
+  >
+    <Icon name={icons.gavel}/>"Close the round"
+  </button>
 }

@@ -1,0 +1,87 @@
+// A round whose bids have been opened.
+import ../../share/results
+import ../../src/days { Day, Placing }
+import ./gauge { Band, Gauge, Swatch }
+import ./layout { Figure }
+import ./placings_table { PlacingsTable }
+
+pub view ClosedRound(day: Day, my_id: Str) {
+  live winners = day.placings.filter(placing => placing.awarded > 0)
+  live bands =
+    @winners.map(winner => Band { label: winner.name, messages: winner.awarded, rank: winner.rank })
+
+  <div class="floor">
+    <div class="panel">
+      <Gauge allowance={day.allowance} bands={@bands}>
+        <strong>{@winners.sum(winner => winner.awarded).with_commas()}</strong>
+        <span>"of {day.allowance.with_commas()} awarded"</span>
+      </Gauge>
+      <ul class="legend">
+        for winner in @winners {
+          <li><Swatch rank={winner.rank}/>"{winner.name} "<b>{winner.awarded.with_commas()}</b></li>
+        }
+      </ul>
+    </div>
+    <div class="card stack">
+      if day.placings.first_where(placing => placing.member_id == my_id) is some(mine) {
+        <OwnPlacing placing={mine}/>
+      } else {
+        <h2>"You didn't bid on this day"</h2>
+      }
+      <RoundFigures day={day}/>
+    </div>
+  </div>
+  <section>
+    <h2>"The bids, highest first"</h2>
+    <PlacingsTable day={day}/>
+  </section>
+}
+
+view OwnPlacing(placing: Placing) {
+  live bid = placing.bid
+
+  <hgroup>
+    <h2>
+      if placing.awarded == 0 {
+        "You didn't win any room"
+      } else {
+        "You won room for {placing.awarded.with_commas()} messages"
+      }
+    </h2>
+    <p>
+      "You asked for {@bid.messages.with_commas()} for “{@bid.mailing}”, at up to {@bid.price} per 100."
+    </p>
+  </hgroup>
+  if placing.awarded > 0 {
+    <dl class="tally own">
+      <Figure label="You paid" value={placing.paid}/>
+      if placing.outcome is some(outcome) {
+        <Figure
+          label={if outcome.forfeit > 0 { "Deposit lost" } else { "Deposit returned" }}
+          value={placing.deposit}
+        />
+        if outcome.share > 0 {
+          <Figure label="Your share of lost deposits" value={outcome.share}/>
+        }
+      } else {
+        <Figure label="Deposit held" value={placing.deposit}/>
+        <Figure
+          label="Bounces allowed, if you send them all"
+          value={placing.awarded * results.bounce_limit_percent / 100}
+        />
+      }
+    </dl>
+  }
+}
+
+view RoundFigures(day: Day) {
+  <dl class="figures">
+    if day.price is some(price) { <Figure label="Price per 100" value={price}/> }
+    <Figure label="Messages asked for" value={day.placings.sum(placing => placing.bid.messages)}/>
+    <Figure label="Credits paid to the pot" value={day.placings.sum(placing => placing.paid)}/>
+    <Figure
+      label="Credits put up as deposits"
+      value={day.placings.sum(placing => placing.deposit)}
+    />
+  </dl>
+}

@@ -1,0 +1,57 @@
+import test_tabs { BrowserTab, css }
+import server/scenarios { becomes_true }
+import ./main { play }
+import ./reports { reporting, with_two_senders }
+import ./rounds { Coop, with_three_bids }
+
+with scenarios
+
+// Reads the table that has this class, with a bar between each row's cells.
+pub fn rows(tab: BrowserTab, class: Str) -> List<Text> {
+  cells = tab.texts(css(".{class} td"))
+  cells.chunks(tab.count(css(".{class} th"))).map(row => row.join(" | "))
+}
+
+test "closing the round fills everyone's gauge, highest bid first" with test_tabs {
+  play(() => {
+    coop = with_three_bids()
+    (pat, bo) = (coop.pat.open_tab("/"), coop.bo.open_tab("/"))
+    expect not bo.is_visible("Close the round")
+    pat.click("Close the round")
+    pat.click("Open the bids")
+
+    expect becomes_true(15s, () => bo.is_visible("You won room for 400 messages"))
+    expect bo.texts(css(".own dd")) == ["32", "20", "8"]
+    expect bo.texts(css(".floor .figures dd")) == ["8", "1,600", "80", "50"]
+    expect bo.texts(css(".floor .legend li")) == ["ann 600", "bo 400"]
+    expect bo.count(css(".band")) == 2
+    expect bo.attribute(css(".band.rank-1"), "stroke-dasharray") == "60.00 200"
+    expect bo.attribute(css(".band.rank-2"), "stroke-dasharray") == "40.00 200"
+    expect bo.attribute(css(".band.rank-2"), "stroke-dashoffset") == "-60.00"
+    expect rows(bo, "placings") == [
+      "ann News | 12 | 600 | 600 | 48 | 30 | Filled",
+      "bo News | 8 | 700 | 400 | 32 | 20 | Partly filled",
+      "cy News | 4 | 300 | 0 | 0 | 0 | No room",
+    ]
+  })
+}
+
+test "a day's record shows what became of each deposit" with test_tabs {
+  play(() => {
+    Coop { pat, ann, bo, .. } = with_two_senders()
+    pat.send(reporting(pat, 1, [(550, 2), (400, 9)]))
+    tab = ann.open_tab("/ramp/1")
+    expect tab.texts(css(".own dd")) == ["48", "30", "20"] and tab.is_visible("Deposit returned")
+    expect rows(tab, "placings") == [
+      "ann News | 12 | 600 | 600 | 48 | 30 | 2 of 550 | Clean 30 back, plus 20",
+      "bo News | 8 | 700 | 400 | 32 | 20 | 9 of 400 | Dirty 20 lost",
+      "cy News | 4 | 300 | 0 | 0 | 0 | – | No room",
+    ]
+
+    expect bo.open_tab("/ramp/1").is_visible("Deposit lost")
+    tab.click("Day 2")
+    expect tab.is_visible("The bids for these 700 messages are still sealed.")
+    tab.visit("/ramp/3")
+    expect tab.is_visible("The warm-up has no day 3 yet.")
+  })
+}
