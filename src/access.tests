@@ -20,6 +20,7 @@ test "each route keeps users apart" with scenarios {
     :shared("/_calls/bids/count"),
     :shared("/_calls/credits/holdings"),
     :shared("/_calls/days/*"),
+    :shared("/_calls/ramp/so_far"),
     :shared("/_calls/statement/lines"),
   ])
 }

@@ -7,6 +7,7 @@ import ./bids
 import ./credits
 import ./days
 import ./people
+import ./ramp
 import ./reports
 import ./reset
 import ./rounds
@@ -27,6 +28,7 @@ pub fn add(edit router: backend.Router) {
   credits.add_routes(edit router)
   days.add_routes(edit router)
   people.add_routes(edit router)
+  ramp.add_routes(edit router)
   reports.add_routes(edit router)
   reset.add_routes(edit router)
   rounds.add_routes(edit router)

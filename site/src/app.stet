@@ -7,6 +7,7 @@ import ./auction_screen
 import ./credits_screen
 import ./day_screen
 import ./people_screen
+import ./ramp_screen
 import ./reset_screens
 import ./sign_in { SignInForm }
 

@@ -4,18 +4,22 @@ import widgets/dialog
 import ../../src/account
 import ../../src/bids
 import ../../src/days
+import ../../src/ramp
 import ../../src/rounds
 import ./closed_round { ClosedRound }
 import ./cold_start { ColdStart }
 import ./day_heading { DayHeading }
 import ./layout { Shell }
 import ./open_round { OpenRound }
+import ./ramp_chart { RampChart }
+import ./recap { Recap }
 
 view AuctionScreen() at "/" in Shell {
   live me = await Server.account.me()
   live current = await Server.days.current()
   live position = await Server.bids.mine()
   live bid_count = await Server.bids.count()
+  live so_far = await Server.ramp.so_far()
 
   <main class="flow">
     if @current is some(day) {
@@ -26,10 +30,14 @@ view AuctionScreen() at "/" in Shell {
         }
       </header>
       if day.stage is :bidding {
+        if @so_far.steps.first_where(step => step.day == day.number - 1) is some(last) {
+          <Recap last={last} allowance={day.allowance}/>
+        }
         <OpenRound day={day} position={@position} bid_count={@bid_count}/>
       } else {
         <ClosedRound day={day} my_id={@me.id}/>
       }
+      <section><h2>"How far the server has come"</h2><RampChart ramp={@so_far}/></section>
     } else {
       <ColdStart is_postmaster={@me.is_postmaster}/>
     }

@@ -35,6 +35,7 @@ pub view Shell(children: view()) in Layout {
       <a class="brand" href="/"><Icon name={icons.flame}/>"Warm-Up Auction"</a>
       <nav>
         <NavLink section=""><Icon name={icons.gauge}/>"Auction"</NavLink>
+        <NavLink section="ramp"><Icon name={icons.trending_up}/>"Ramp"</NavLink>
         <NavLink section="credits"><Icon name={icons.coins}/>"Credits"</NavLink>
         if @me.is_postmaster {
           <NavLink section="people"><Icon name={icons.users}/>"People"</NavLink>
