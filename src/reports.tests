@@ -1,4 +1,5 @@
-import server/scenarios { TestClient, kill, start }
+import test_tabs { css }
+import server/scenarios { TestClient, kill, start, wait }
 import ./bids { bid, bidding }
 import ./credits { books }
 import ./days
@@ -99,5 +100,43 @@ test "a screen that's a day behind can't bid in, close or settle the new round" 
     expect pat.send(entering) fails e and e.message.contains("already been entered")
     expect pat.send(Server.reports.enter(2, [])) fails e and e.message.starts_with("Close day 2")
     expect open_round(pat) == "day 2: bidding for 1500"
+  })
+}
+
+// ## Through the page
+
+test "the postmaster sees what her figures will do, and saves them once" with test_tabs {
+  play(() => {
+    Coop { pat, ann, .. } = with_two_senders()
+    expect not ann.open_tab("/").is_visible("Enter results")
+    tab = pat.open_tab("/")
+    tab.click("Enter results")
+    expect tab.value("Sent by bo") == "400" and tab.value("Bounced for bo") == ""
+    tab.type("Bounced for ann", "3")
+    tab.type("Bounced for bo", "8")
+    expect tab.texts(css(".stats dd")) == ["50", "0", "0", "1,500"]
+    tab.type("Sent by bo", "399")
+    expect tab.texts(css("output")) == ["Clean 30 back, plus 20", "Dirty 20 lost"]
+    expect tab.texts(css(".stats dd")) == ["30", "20", "0", "700"]
+
+    tab.set_network(:lost_reply(1))
+    tab.click("Save and open day 2")
+    wait(45s)
+    expect tab.address() == "/" and tab.texts(css(".reading strong")) == ["700"]
+    expect books(pat) == "pot 97080, Pat 0, ann 972, bo 948, cy 1000"
+  })
+}
+
+test "missing or impossible figures are explained, and nothing is saved" with test_tabs {
+  play(() => {
+    pat = with_two_senders().pat
+    tab = pat.open_tab("/ramp/1/results")
+    tab.type("Bounced for bo", "0")
+    tab.click("Save and open day 2")
+    expect tab.is_focused("Bounced for ann") and tab.count(css(".field-error")) == 1
+    tab.type("Bounced for ann", "601")
+    tab.click("Save and open day 2")
+    expect tab.is_visible("That's more than they sent.") and tab.count(css(".stats")) == 0
+    expect open_round(pat) == "day 1: sending for 1000"
   })
 }

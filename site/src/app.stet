@@ -9,6 +9,7 @@ import ./day_screen
 import ./people_screen
 import ./ramp_screen
 import ./reset_screens
+import ./results_screen
 import ./sign_in { SignInForm }
 
 // The page's settings, which an ordinary app leaves as they are.

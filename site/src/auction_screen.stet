@@ -28,6 +28,9 @@ view AuctionScreen() at "/" in Shell {
         if @me.is_postmaster and day.stage is :bidding {
           <CloseButton day={day.number} disabled={@bid_count == 0}/>
         }
+        if @me.is_postmaster and day.stage is :sending {
+          <a class="button primary" href="/ramp/{day.number}/results">"Enter results"</a>
+        }
       </header>
       if day.stage is :bidding {
         if @so_far.steps.first_where(step => step.day == day.number - 1) is some(last) {
