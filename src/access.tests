@@ -4,10 +4,11 @@ import server/scenarios { anonymous }
 import server/two_worlds
 import ../share/terms { Bid }
 import ./account { joined, signed_in }
-import ./bids
+import ./bids { bidding }
 import ./credits { funded }
 import ./main { play }
-import ./people { invited }
+import ./people { id_of, invited }
+import ./reports
 import ./rounds { started }
 
 // This finds each export by itself, and fails if a member can see or change what's another's, or
@@ -25,8 +26,8 @@ test "each route keeps users apart" with scenarios {
   ])
 }
 
-// The test above lets a `:shared` route send anything. This one plays a scene twice, changing only
-// a secret, and fails if any route then sends an outsider something different.
+// The test above lets a `:shared` route send anything. The next two play a scene twice, changing
+// only a secret, and fail if any route then sends an outsider something different.
 test "only a postmaster can tell what a member's email address is" with scenarios {
   set_time_limit(5m)
   two_worlds.run(play, worlds => {
@@ -38,6 +39,36 @@ test "only a postmaster can tell what a member's email address is" with scenario
       () => admin.post_call(Server.people.invite("Ann", "amy@example.com", :member)),
     )
   })
+}
+
+test "nothing that the postmaster or a rival does tells them what's in a sealed bid"
+    with scenarios {
+  set_time_limit(5m)
+  two_worlds.run(
+    play,
+    worlds => {
+      (pat, ann, bo) = (started(), funded("ann", 1_000), funded("bo", 1_000))
+      ann_id = id_of(pat, "ann")
+      all_in = Bid { mailing: "Secret sale", messages: 2_000, price: 45 }
+      _ = worlds.secretly_either(
+        owner: ann,
+        outsiders: [pat, bo, anonymous()],
+        () => ann.post_call(Server.bids.place(1, Edit<Bid?>.of(none, all_in))),
+        () => ann.post_call(bidding(1, 100, 1)),
+      )
+
+      for rival in [pat, bo] {
+        _ = rival.post_call(Server.credits.grant([ann_id, id_of(pat, "admin")], 500))
+        placed = rival.send(bidding(1, 500, 10)) else panic("it was placed")
+        rival.send(Server.bids.withdraw(1, Seen.of(placed)))
+        rival.send(Server.credits.give_back(1))
+        _ = rival.post_call(Server.rounds.set_goal(Edit.of(10_000, 1_000)))
+        _ = rival.post_call(Server.reports.enter(1, []))
+        _ = rival.post_call(Server.credits.reclaim(ann_id))
+      }
+    },
+    except: ["POST /_calls/rounds/close"],
+  )
 }
 
 fn play_while_bidding(scene: fn()) {
