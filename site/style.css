@@ -1,18 +1,18 @@
 @import "stet/look";
 
-/* The app is a control room at night, lit in amber. index.html keeps it dark on every device. */
+/* The app is a control room at night, lit in amber. index.html keeps it dark on every screen, so the light colors are for paper. */
 @palette { color: #ffab3d; gray: cool }
 
 :root {
   --radius: 0.6rem;
   --font-size: 0.9375rem;
-  --background: #0b0f1a;
-  --card: #111726;
-  --popover: #151c2e;
-  --muted: #1a2236;
-  --accent: #1d2740;
-  --border: #232c42;
-  --panel: #070a13;
+  --background: light-dark(#fff, #0b0f1a);
+  --card: light-dark(#fff, #111726);
+  --popover: light-dark(#fff, #151c2e);
+  --muted: light-dark(#f6f7fa, #1a2236);
+  --accent: light-dark(#f3f4f8, #1d2740);
+  --border: light-dark(#dde1ea, #232c42);
+  --panel: light-dark(#fff, #070a13);
 }
 
 .brand svg { box-shadow: 0 0 14px #ffab3d88 }
@@ -60,6 +60,12 @@
 .tally > div { display: flex; align-items: baseline; justify-content: space-between; gap: 1rem }
 .tally > .sum { padding-top: 0.5rem; border-top: 1px solid var(--border); font-weight: 600 }
 
+.rules { --column-width: 24rem; --gap: 1.25rem; align-items: stretch }
+.rules h2 { display: flex; align-items: center; gap: 0.6rem }
+.rules svg { color: var(--primary-text) }
+
+.welcome { display: grid; grid-template-columns: repeat(auto-fit, minmax(17rem, 24rem)); place-content: center; align-items: center; gap: 2rem 5rem; min-height: 100dvh; padding: 1.5rem }
+.welcome > .stack:first-child { text-align: center }
 .sign-in { width: 100%; max-width: 24rem; margin-inline: auto }
 .signed-out { visibility: hidden }
 .sign-in-again { width: 26rem; border: 0; background: none; box-shadow: none }

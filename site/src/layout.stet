@@ -37,6 +37,7 @@ pub view Shell(children: view()) in Layout {
         <NavLink section=""><Icon name={icons.gauge}/>"Auction"</NavLink>
         <NavLink section="ramp"><Icon name={icons.trending_up}/>"Ramp"</NavLink>
         <NavLink section="credits"><Icon name={icons.coins}/>"Credits"</NavLink>
+        <NavLink section="rules"><Icon name={icons.book_open}/>"Rules"</NavLink>
         if @me.is_postmaster {
           <NavLink section="people"><Icon name={icons.users}/>"People"</NavLink>
         }
