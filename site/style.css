@@ -16,6 +16,8 @@
 }
 
 .brand svg { box-shadow: 0 0 14px #ffab3d88 }
+main.flow > section { border-top: 1px solid var(--border); padding-top: 1.25rem }
+.recap p { max-width: none }
 .tight { --gap: 0.4rem }
 .whoami { color: inherit; text-decoration: none }
 
@@ -48,7 +50,7 @@
 .legend li { display: flex; align-items: center; gap: 0.45rem; margin: 0 }
 .legend b { color: var(--foreground) }
 
-.bidder { display: flex; align-items: center; gap: 0.75rem; padding-block: 0.25rem }
+.bidder { display: flex; align-items: center; gap: 0.75rem; padding: 0.25rem 0.5rem }
 .bidder small { display: block }
 
 /* Large figures, two to a row, at the foot of a card. */

@@ -73,7 +73,7 @@ test "the postmaster opens day 1, and a waiting member's screen follows" with te
     pat.type("First allowance", "300")
     pat.click("Open day 1")
     expect becomes_true(15s, () => ann.texts(css(".reading strong")) == ["300"])
-    expect ann.is_visible("You have no credits. Ask the postmaster for a grant.")
+    expect ann.is_visible("To bid, you need a grant of credits from the pot.")
   })
 }
 

@@ -73,7 +73,7 @@ view Pledge(messages: terms.Messages, price: terms.Price?, balance: Int) {
     </div>
   </dl>
   if balance == 0 {
-    <p class="alert">"You have no credits. Ask the postmaster for a grant."</p>
+    <p class="alert">"To bid, you need a grant of credits from the pot."</p>
   }
 }
 

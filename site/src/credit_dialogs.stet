@@ -40,7 +40,7 @@ pub view GrantDialog(holders: List<Holder>, on.close) {
       </div>
       <Field label="Credits for each" name="amount" inputmode="numeric" required/>
       <p class="muted">
-        "Everyone will see this in the ledger. Only its recipient can give a grant back."
+        "Everyone will see this in the ledger. If you grant too much, the member can give it back."
       </p>
       <footer>
         <button type="button" on.click={on.close()}>"Cancel"</button>

@@ -4,7 +4,7 @@ path { fill: none; stroke-width: 30 }
 text { fill: var(--muted-foreground); font-size: 11px; text-anchor: middle }
 
 .ticks { stroke: #4d5a74; stroke-width: 6; stroke-dasharray: 0.2 4.79 }
-.track { stroke: #172036; filter: drop-shadow(0 0 14px #3556a855) }
+.track { stroke: #1e2a4a; filter: drop-shadow(0 0 14px #3556a855) }
 .cells { stroke: var(--panel); stroke-dasharray: 0.25 1.75; stroke-dashoffset: 0.125; opacity: 0.7; pointer-events: none }
 
 /* The bands light up one after another, starting with the highest bid. */

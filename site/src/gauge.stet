@@ -34,8 +34,10 @@ pub view Gauge(allowance: Int, bands: List<Band>, children: view()) {
         />
       }
       <path class="cells" d={sweep} pathLength="100"/>
-      <text x="78" y="284">"0"</text>
-      <text x="242" y="284">{allowance.with_commas()}</text>
+      if allowance > 0 {
+        <text x="78" y="284">"0"</text>
+        <text x="242" y="284">{allowance.with_commas()}</text>
+      }
     </svg>
     <div class="reading">children()</div>
   </div>
