@@ -32,3 +32,6 @@ The ramp:
 - Rounds are numbered days, and aren't tied to the calendar. Entering one day's results opens the bidding for the next.
 - A member has one bid in a round. A round with no bids can't be closed.
 - A bid stands even if its member is disabled. Once it's dealt with, the postmaster can return their credits to the pot.
+- A winner who sends nothing gets their deposit back, but no refund of the price and no share. If nobody sends, the allowance stays as it was.
+- Results can't say that a winner sent more than they won.
+- Withdrawing an invitation returns any credits that were granted with it.
