@@ -7,24 +7,16 @@ import ./gauge { Swatch }
 pub view PlacingsTable(day: Day) {
   live is_unsettled = day.stage is not :settled
   live columns = [
-    data_table.column("name", "Member", width: 230, cell_class: "wrap"),
+    data_table.column("name", "Member", cell_class: "wrap"),
     data_table.column("bid.price", "Offer per 100", width: 140),
     data_table.column("bid.messages", "Asked"),
     data_table.column("awarded", "Won"),
     data_table.column("paid", "Paid"),
     data_table.column("deposit", "Deposit"),
-    data_table.column(
-      "bounced",
-      "Bounced",
-      hidden: @is_unsettled,
-      width: 160,
-      numeric: true,
-      has_data: false,
-    ),
-    data_table.column("result", "Result", width: 260, cell_class: "wrap", has_data: false),
+    data_table.column("bounced", "Bounced", hidden: @is_unsettled, numeric: true, has_data: false),
+    data_table.column("result", "Result", has_data: false),
   ]
-  live table =
-    data_table.table(day.placings, placing => placing.member_id, @columns, is_paged: false)
+  live table = data_table.table(day.placings, placing => placing.member_id, @columns)
 
   <data_table.Table table={@table} label="Bids" class="placings">
     view cell(placing, field) {
@@ -40,6 +32,7 @@ pub view PlacingsTable(day: Day) {
       }
     }
   </data_table.Table>
+  if day.placings.size > 10 { <data_table.Footer table={@table}/> }
 }
 
 fn bounces(outcome: Outcome?) -> Text {
