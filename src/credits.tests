@@ -3,6 +3,7 @@ import server/scenarios { TestClient, becomes_true }
 import ./account { joined, signed_in }
 import ./main { play }
 import ./people { id_of, invited }
+import ./reports { with_two_senders }
 
 with scenarios
 
@@ -102,5 +103,13 @@ test "the postmaster grants credits, a member gives some back, and both see it" 
     expect pat.texts(css(".ledger td:nth-child(3)")) == ["−200", "+1,500", "+1,500"]
     pat.visit("/credits?search=ann+granted")
     expect pat.texts(css(".ledger td:nth-child(2)")) == ["Granted from the pot"]
+  })
+}
+
+test "deposits are shown apart from balances, and count toward the total" with test_tabs {
+  play(() => {
+    tab = with_two_senders().cy.open_tab("/credits")
+    expect tab.texts(css(".stats dd")) == ["97,080", "2,870", "50", "100,000"]
+    expect tab.texts(css(".holders td:nth-child(3)")) == ["0", "20", "30", "0"]
   })
 }

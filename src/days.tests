@@ -24,6 +24,7 @@ test "closing the round fills everyone's gauge, highest bid first" with test_tab
     expect bo.texts(css(".own dd")) == ["32", "20", "8"]
     expect bo.texts(css(".floor .figures dd")) == ["8", "1,600", "80", "50"]
     expect bo.texts(css(".floor .legend li")) == ["ann 600", "bo 400"]
+    expect bo.texts(css(".reading > *")) == ["1,000", "of 1,000 awarded"]
     expect bo.count(css(".band")) == 2
     expect bo.attribute(css(".band.rank-1"), "stroke-dasharray") == "60.00 200"
     expect bo.attribute(css(".band.rank-2"), "stroke-dasharray") == "40.00 200"

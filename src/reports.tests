@@ -57,6 +57,15 @@ test "a dirty list shrinks the allowance and its deposit is shared once, even th
   })
 }
 
+test "the allowance stops rising at the goal" {
+  play(() => {
+    pat = with_two_senders().pat
+    _ = pat.send(Server.rounds.set_goal(calls.Edit.of(10_000, 1_200)))
+    pat.send(reporting(pat, 1, [(600, 0), (400, 0)]))
+    expect open_round(pat) == "day 2: bidding for 1200"
+  })
+}
+
 test "a share is paid even if the pot was empty" {
   play(() => {
     pat = with_two_senders().pat
