@@ -22,9 +22,6 @@ pub fn Wallet.total(self) -> Int { @balance + @deposit }
 // One line of the ledger. `day` is the round that it belongs to, if any.
 pub data Entry { at: Moment, member_id: Text, movement: Movement, amount: Credits, day: Int? }
 
-// How much richer the entry made its member, counting their deposit as theirs.
-pub fn Entry.gain(self) -> Int { -@movement.gain_for(:pot, @amount) }
-
 pub data Envelope { bid: Bid, placed_at: Moment }
 
 // `awards` has every bid, with the best first.
@@ -133,15 +130,24 @@ pub State is saved_state.Stored {
     )
     proved require kept_total
 
-    ledger_adds_up = after.ledger.totals_match(
+    balances_add_up = after.ledger.totals_match(
       before.ledger,
       key: entry => entry.member_id,
-      amount: entry => entry.gain(),
+      amount: entry => entry.movement.gain_for(:balance, entry.amount),
       totals: after.wallets,
       totals_before: before.wallets,
-      total: wallet => wallet.total(),
+      total: wallet => wallet.balance,
     )
-    kept_ledger = checks.keeps_rule("every movement is in the ledger", ledger_adds_up)
+    deposits_add_up = after.ledger.totals_match(
+      before.ledger,
+      key: entry => entry.member_id,
+      amount: entry => entry.movement.gain_for(:deposit, entry.amount),
+      totals: after.wallets,
+      totals_before: before.wallets,
+      total: wallet => wallet.deposit,
+    )
+    kept_ledger =
+      checks.keeps_rule("every movement is in the ledger", balances_add_up and deposits_add_up)
     proved require kept_ledger
 
     // This could be broken either by raising a bid or by lowering a balance.

@@ -80,6 +80,16 @@ test "every movement is in the ledger, which is never rewritten" {
   expect redated == "the ledger is never rewritten"
 }
 
+test "a deposit isn't put up with no line, or with the wrong one" {
+  has_wrong_line = each(false, true)
+  misrecorded = broken_rule("pat", db => {
+    if has_wrong_line { move(edit db, "ann", :grant, 5) }
+    db.wallets.put("ann", Wallet { balance: db.wallet("ann").balance - 5, deposit: 5 })
+  })
+
+  expect misrecorded == "every movement is in the ledger"
+}
+
 test "only a postmaster runs the rounds" {
   rule = "only a postmaster runs the rounds"
   expect broken_rule("pat", db => { db.goal = 5_000 }) is none
