@@ -1,0 +1,194 @@
+// The house rules, written as plainly as possible from README.md. It uses none of the server's
+// calculations or constants, so that a slip in one of those shows up as a disagreement.
+import ../share/movements { Movement }
+
+pub data Offer { member: Int, blocks: Int, price: Int }
+pub data Sending { member: Int, sent: Int, bounced: Int }
+
+// One call. A member is an index into `Model.accounts`, and `was` is what the caller's window shows.
+pub type Step =
+  grant(member: Int, amount: Int)
+  | give_back(member: Int, amount: Int)
+  | place(day: Int, was: Offer?, offer: Offer)
+  | withdraw(day: Int, was: Offer)
+  | set_goal(was: Int, goal: Int)
+  | set_disabled(member: Int, is_disabled: Bool)
+  | reclaim(member: Int)
+  | close(day: Int)
+  | enter(day: Int, lines: List<Sending>)
+
+pub data Account { name: Text, balance: Int = 0, deposit: Int = 0, is_disabled: Bool = false }
+pub data Standing { offer: Offer, won: Int = 0, result: Text = "" }
+
+pub data Model {
+  accounts: List<Account>,
+  allowance: Int,
+  goal: Int,
+  pot: Int = 100_000,
+  day: Int = 1,
+  offers: List<Offer> = [],  // the open round's, oldest first
+  standings: List<Standing> = [],  // the closed round's, best first
+  price: Int = 0,
+  records: List<Text> = [],  // one for each day that's over
+  ledger: List<Text> = [],
+}
+
+pub fn Model.is_bidding(self) -> Bool { @standings.is_empty() }
+
+pub fn Model.offer_of(self, member: Int) -> Offer? {
+  copy @offers.first_where(offer => offer.member == member)
+}
+
+// Returns whether the step is accepted. If it isn't, nothing changes.
+pub fn Model.apply(edit self, step: Step) -> Bool {
+  match step {
+    :grant(member, amount) => {
+      if @accounts[member].is_disabled or amount > @pot { return false }
+      @record(member, :grant, amount, balance: amount)
+    }
+    :give_back(member, amount) => {
+      spare = @accounts[member].balance - (@offer_of(member).map(pledge) else 0)
+      if @accounts[member].is_disabled or amount > spare { return false }
+      @record(member, :gift, amount, balance: -amount)
+    }
+    :place(day, was, offer) => {
+      if not @may_bid(offer.member, day) { return false }
+      if @offer_of(offer.member) == offer { return true }
+      if @offer_of(offer.member) != was { return false }
+      if pledge(offer) > @accounts[offer.member].balance { return false }
+      @offers.retain(other => other.member != offer.member)
+      @offers.push(offer)
+    }
+    :withdraw(day, was) => {
+      if not @may_bid(was.member, day) { return false }
+      if @offer_of(was.member) is some(offer) and offer != was { return false }
+      @offers.retain(other => other.member != was.member)
+    }
+    :set_goal(was, goal) => {
+      if (@goal != was and @goal != goal) or goal < @allowance { return false }
+      @goal = goal
+    }
+    :set_disabled(member, is_disabled) => @accounts[member].is_disabled = is_disabled
+    :reclaim(member) => {
+      if not @accounts[member].is_disabled or @offer_of(member) is not none { return false }
+      balance = @accounts[member].balance
+      @record(member, :reclaim, balance, balance: -balance)
+    }
+    :close(day) => {
+      if day != @day or @offers.is_empty() { return false }
+      @close()
+    }
+    :enter(day, lines) => {
+      if day != @day or not @are_possible(lines) { return false }
+      @settle(lines)
+    }
+  }
+
+  true
+}
+
+fn pledge(offer: Offer) -> Int { offer.blocks * (offer.price + 5) }
+
+fn Model.may_bid(self, member: Int, day: Int) -> Bool {
+  day == @day and @is_bidding() and not @accounts[member].is_disabled
+}
+
+fn Model.record(
+  edit self,
+  member: Int,
+  movement: Movement,
+  amount: Int,
+  balance: Int = 0,
+  deposit: Int = 0,
+  day: Int = 0,
+) {
+  if amount == 0 { return }
+  @accounts[member].balance += balance
+  @accounts[member].deposit += deposit
+  @pot -= balance + deposit
+  @ledger.push("{@accounts[member].name} {movement.name} {amount} {day}")
+}
+
+// Hands out the allowance a block at a time.
+fn Model.close(edit self) {
+  for price in reverse 1..=1_000 {
+    for offer in @offers.filter(it => it.price == price) { @standings.push(Standing { offer }) }
+  }
+
+  @offers.clear()
+  for _ in 0..@allowance / 100 {
+    if @standings.find_where(it => it.won < it.offer.blocks) is some(at) { @standings[at].won += 1 }
+  }
+
+  @price = @standings.first_where(it => it.won < it.offer.blocks)?.offer.price else 1
+  for Standing { offer, won, .. } in copy @standings {
+    @record(offer.member, :payment, won * @price, balance: -won * @price, day: @day)
+    @record(offer.member, :hold, won * 5, balance: -won * 5, deposit: won * 5, day: @day)
+  }
+}
+
+fn Model.are_possible(self, lines: [Sending]) -> Bool {
+  winners = @standings.filter(it => it.won > 0)
+  if @is_bidding() or lines.size != winners.size { return false }
+  for i, line in lines {
+    if line.member != winners[i].offer.member { return false }
+    if line.sent > winners[i].won * 100 or line.bounced > line.sent { return false }
+  }
+
+  true
+}
+
+fn Sending.is_dirty(self) -> Bool { @bounced > @sent / 50 }
+fn Sending.is_clean(self) -> Bool { @sent > 0 and not @is_dirty() }
+
+fn Model.settle(edit self, lines: [Sending]) {
+  lost = lines.sum(line => if line.is_dirty() { @accounts[line.member].deposit } else { 0 })
+  for line in lines {
+    held = @accounts[line.member].deposit
+    back = if line.is_dirty() { 0 } else { held }
+    share = if line.is_clean() { lost / lines.count(it => it.is_clean()) } else { 0 }
+    @record(line.member, :refund, back, balance: back, deposit: -back, day: @day)
+    @record(line.member, :forfeit, held - back, deposit: back - held, day: @day)
+    @record(line.member, :share, share, balance: share, day: @day)
+    for edit standing in @standings {
+      if standing.offer.member != line.member { continue }
+      standing.result = " {line.bounced}/{line.sent} back {back} lost {held - back} plus {share}"
+    }
+  }
+
+  @records.push(@today())
+  @standings.clear()
+  @day += 1
+  if lines.any(line => line.is_dirty()) {
+    cut = @allowance * 3 / 4
+    @allowance = max(100, cut - cut % 100)
+  } else {
+    var rise = 0
+    while rise * 2 < lines.sum(line => line.sent) { rise += 100 }
+    @allowance = min(@goal, @allowance + rise)
+  }
+}
+
+// ## What members should be shown
+
+pub fn Model.books(self) -> Text {
+  var text = "pot {@pot}"
+  for Account { name, balance, deposit, is_disabled } in @accounts {
+    if is_disabled and balance + deposit == 0 { continue }
+    text.add(", {name} {balance}")
+    if deposit > 0 { text.add("+{deposit}") }
+  }
+
+  text
+}
+
+pub fn Model.today(self) -> Text {
+  var text = "day {@day} for {@allowance}"
+  if not @is_bidding() { text.add(" at {@price}") }
+  for Standing { offer, won, result } in @standings {
+    text.add(", {@accounts[offer.member].name} {won * 100} of {offer.blocks * 100} at {offer.price}")
+    text.add(" paid {won * @price}+{won * 5}{result}")
+  }
+
+  text
+}

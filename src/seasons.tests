@@ -1,0 +1,188 @@
+// Runs the real server through many days of drawn calls, beside the model in model.tests.
+import calls { Edit, Seen }
+import random
+import extra/data_table { Query }
+import server/scenarios { TestClient, kill, start, wait }
+import ../share/terms { Bid }
+import ./account { signed_in }
+import ./bids
+import ./credits { books }
+import ./days { Day }
+import ./main { play }
+import ./model { Account, Model, Offer, Sending, Step }
+import ./people { id_of, invited }
+import ./ramp
+import ./reports { Figures }
+import ./rounds
+import ./statement
+
+with scenarios
+
+// The members, in the order of the model's accounts. The first is the postmaster.
+pub data Cast { clients: List<TestClient>, ids: List<Text> }
+
+// Invites these members, and opens day 1.
+pub fn begin(names: [Str], allowance: Int, goal: Int) -> (Cast, Model) {
+  pat = signed_in("admin")
+  pat.send(Server.rounds.start(allowance, goal))
+  var cast = Cast { ids: [id_of(pat, "admin")], clients: [pat] }
+  var model = Model { accounts: [Account { name: "Pat" }], allowance, goal }
+  for name in names {
+    (client, id) = invited(name)
+    cast.clients.push(client)
+    cast.ids.push(id)
+    model.accounts.push(Account { name })
+  }
+
+  (cast, model)
+}
+
+fn bid_of(offer: Offer) -> Bid {
+  Bid { mailing: "News", messages: offer.blocks * 100, price: offer.price }
+}
+
+// Makes the step's call, and returns whether it was accepted. A server error is never an answer.
+pub fn Cast.send(self, step: Step) -> Bool {
+  pat = @clients[0]
+  reply = match step {
+    :grant(member, amount) => pat.post_call(Server.credits.grant([@ids[member]], amount))
+    :give_back(member, amount) => @clients[member].post_call(Server.credits.give_back(amount))
+    :place(day, was, offer) => {
+      change = Edit<Bid?>.of(was.map(bid_of), bid_of(offer))
+      @clients[offer.member].post_call(Server.bids.place(day, change))
+    }
+    :withdraw(day, was) => {
+      @clients[was.member].post_call(Server.bids.withdraw(day, Seen.of(bid_of(was))))
+    }
+    :set_goal(was, goal) => pat.post_call(Server.rounds.set_goal(Edit.of(was, goal)))
+    :set_disabled(member, is_disabled) => {
+      pat.post_call(Server.people.set_disabled(@ids[member], is_disabled))
+    }
+    :reclaim(member) => pat.post_call(Server.credits.reclaim(@ids[member]))
+    :close(day) => pat.post_call(Server.rounds.close(day))
+    :enter(day, lines) => {
+      figures =
+        lines.map(it => Figures { member_id: @ids[it.member], sent: it.sent, bounced: it.bounced })
+      pat.post_call(Server.reports.enter(day, figures))
+    }
+  }
+
+  expect reply.status() < 500
+  reply.status() == 200
+}
+
+// Takes the step in both, and compares what members are then shown.
+pub fn Cast.take_step(edit self, edit model: Model, step: Step) {
+  wait(1ms)  // so that no two bids are placed at the same moment
+  expect (step, @send(step)) == (step, model.apply(step))
+  if step is :set_disabled(member, false) {
+    @clients[member] = signed_in(model.accounts[member].name)
+  }
+
+  expect @shows() == model_shows(model)
+}
+
+pub fn Cast.shows(self) -> Text {
+  pat = @clients[0]
+  today = pat.send(Server.days.current()) else panic("the warm-up has started")
+  "{books(pat)}; {described(today)}; {pat.send(Server.bids.count())} sealed"
+}
+
+pub fn model_shows(model: Model) -> Text {
+  "{model.books()}; {model.today()}; {model.offers.size} sealed"
+}
+
+fn described(day: Day) -> Text {
+  var text = "day {day.number} for {day.allowance}"
+  if day.price is some(price) { text.add(" at {price}") }
+  for placing in day.placings {
+    text.add(", {placing.name} {placing.awarded} of {placing.bid.messages} at {placing.bid.price}")
+    text.add(" paid {placing.paid}+{placing.deposit}")
+    if placing.outcome is some(it) {
+      text.add(" {it.report.bounced}/{it.report.sent}")
+      text.add(" back {it.refund} lost {it.forfeit} plus {it.share}")
+    }
+  }
+
+  text
+}
+
+fn whole_ledger(member: TestClient) -> List<Text> {
+  var lines = List<Text>(), page = 1
+  loop {
+    found = member.send(Server.statement.lines(Query { page, page_size: 100 }))
+    lines.extend(found.rows.map(it => "{it.member} {it.movement.name} {it.amount} {it.day else 0}"))
+    if lines.size >= found.total { return lines }
+    page += 1
+  }
+}
+
+// ## Drawing steps
+
+// Prices are few, so that bids tie, and amounts are often just at a limit or just past it.
+fn drawn_step(edit rng: random.Rng, model: Model) -> Step {
+  member = rng.below(model.accounts.size)
+  (account, was) = (model.accounts[member], model.offer_of(member))
+  day = if rng.below(12) == 0 { model.day - 1 } else { model.day }
+  blocks = 1 + rng.below(model.allowance / 100 + 1)
+  all_in = (account.balance / blocks - 5 + rng.below(2)).clamp(1, 1_000)
+  spare = account.balance - (was.map(offer => offer.blocks * (offer.price + 5)) else 0)
+  match rng.below(16) {
+    0 | 1 => :grant(member, 1 + rng.below(600))
+    2 => :grant(member, max(1, min(100_000, model.pot + rng.below(2))))
+    3 => :give_back(member, max(1, min(100_000, spare + rng.below(2))))
+    4 => :withdraw(day, was else Offer { member, blocks, price: 1 })
+    5 => :set_goal(model.goal, max(100, model.allowance + 100 * (rng.below(20) - 2)))
+    6 if member > 0 => :set_disabled(member, not account.is_disabled)
+    7 => :reclaim(model.accounts.find_where(it => it.is_disabled) else member)
+    8 => :place(day, was, Offer { member, blocks, price: all_in })
+    _ if account.is_disabled and rng.below(2) == 0 => :set_disabled(member, false)
+    _ if account.balance < 50 => :grant(member, 500)
+    _ => :place(day, was, Offer { member, blocks: 1 + blocks / 2, price: 1 + rng.below(4) })
+  }
+}
+
+// Figures that could be true. The bounces are often just at the limit, or one over it.
+fn drawn_figures(edit rng: random.Rng, model: Model) -> List<Sending> {
+  var lines = List<Sending>()
+  for standing in model.standings.filter(it => it.won > 0) {
+    room = standing.won * 100
+    sent = [0, rng.below(room + 1), room, room, room][rng.below(5)]
+    bounced = min(sent, [0, 0, 0, sent / 50, sent / 50, sent / 50 + 1][rng.below(6)])
+    lines.push(Sending { member: standing.offer.member, sent, bounced })
+  }
+
+  lines
+}
+
+test "over many days, the server accepts, refuses and shows just what the model does" (seed: u32) {
+  set_time_limit(5m)
+  play(() => {
+    var rng = random.new(seed)
+    var (cast, model) = begin(["ann", "bo", "cy", "di"], 100 + 100 * rng.below(12), 2_000)
+    for member in 0..cast.ids.size { cast.take_step(edit model, :grant(member, 1_000)) }
+    for _ in 0..12 {
+      for _ in 0..8 { cast.take_step(edit model, drawn_step(edit rng, model)) }
+      cast.take_step(edit model, :close(model.day))
+      if model.is_bidding() { continue }
+
+      for _ in 0..2 { cast.take_step(edit model, drawn_step(edit rng, model)) }
+      if rng.below(6) == 0 {
+        kill()
+        start([])
+      }
+
+      lines = drawn_figures(edit rng, model)
+      if lines.size > 1 {
+        cast.take_step(edit model, :enter(model.day, lines.reversed()))
+      }
+
+      cast.take_step(edit model, :enter(model.day, lines))
+      expect model.is_bidding()
+    }
+
+    pat = cast.clients[0]
+    for i, record in model.records { expect described(pat.send(Server.days.one(i + 1))) == record }
+    expect whole_ledger(pat).sorted() == model.ledger.sorted()
+  })
+}
