@@ -2,7 +2,7 @@ import tasks
 import test_tabs { BrowserTab, css }
 import server/scenarios { TestClient, anonymous, becomes_true, wait }
 import ./credits { books, funded }
-import ./main { play }
+import ./main { Lag, play }
 import ./people { id_of }
 import ./rounds { started }
 
@@ -39,11 +39,13 @@ test "nobody can bid for a day that hasn't opened, or without signing in" {
   })
 }
 
-test "of several windows that spend the same credits at once, only one succeeds" {
+test "of several windows that spend the same credits at once, only one succeeds" (lags: [Lag; 4]) {
+  set_time_limit(2m)
   play(() => {
     (_, ann) = (started(), funded("ann", 100))
     simulate(only: [], () => {
       replies = tasks.map_index(4, window => {
+        wait(1ms * lags[window])
         if window % 2 == 0 {
           ann.post_call(bidding(1, 500, 10 + window))
         } else {

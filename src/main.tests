@@ -15,3 +15,7 @@ pub fn play(scene: fn()) {
 
   scenarios.run(main, settings: settings, scene)
 }
+
+// How many milliseconds a caller waits before joining a race. A scene is too long for `simulate` to
+// try many orders by itself, but a test that draws these gets another order with each draw.
+pub type Lag = Int where 0 <= it <= 3

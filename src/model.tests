@@ -5,9 +5,10 @@ import ../share/movements { Movement }
 pub data Offer { member: Int, blocks: Int, price: Int }
 pub data Sending { member: Int, sent: Int, bounced: Int }
 
-// One call. A member is an index into `Model.accounts`, and `was` is what the caller's window shows.
+// One call. A member is an index into `Model.accounts`, and `was` is what the caller's window
+// shows.
 pub type Step =
-  grant(member: Int, amount: Int)
+  | grant(member: Int, amount: Int)
   | give_back(member: Int, amount: Int)
   | place(day: Int, was: Offer?, offer: Offer)
   | withdraw(day: Int, was: Offer)
@@ -26,7 +27,7 @@ pub data Model {
   goal: Int,
   pot: Int = 100_000,
   day: Int = 1,
-  offers: List<Offer> = [],  // the open round's, oldest first
+  offers: List<Offer> = [],        // the open round's, oldest first
   standings: List<Standing> = [],  // the closed round's, best first
   price: Int = 0,
   records: List<Text> = [],  // one for each day that's over
@@ -53,8 +54,8 @@ pub fn Model.apply(edit self, step: Step) -> Bool {
     }
     :place(day, was, offer) => {
       if not @may_bid(offer.member, day) { return false }
-      if @offer_of(offer.member) == offer { return true }
       if @offer_of(offer.member) != was { return false }
+      if offer == was { return true }
       if pledge(offer) > @accounts[offer.member].balance { return false }
       @offers.retain(other => other.member != offer.member)
       @offers.push(offer)
@@ -65,7 +66,7 @@ pub fn Model.apply(edit self, step: Step) -> Bool {
       @offers.retain(other => other.member != was.member)
     }
     :set_goal(was, goal) => {
-      if (@goal != was and @goal != goal) or goal < @allowance { return false }
+      if @goal != was or goal < @allowance { return false }
       @goal = goal
     }
     :set_disabled(member, is_disabled) => @accounts[member].is_disabled = is_disabled
@@ -186,7 +187,9 @@ pub fn Model.today(self) -> Text {
   var text = "day {@day} for {@allowance}"
   if not @is_bidding() { text.add(" at {@price}") }
   for Standing { offer, won, result } in @standings {
-    text.add(", {@accounts[offer.member].name} {won * 100} of {offer.blocks * 100} at {offer.price}")
+    text.add(
+      ", {@accounts[offer.member].name} {won * 100} of {offer.blocks * 100} at {offer.price}"
+    )
     text.add(" paid {won * @price}+{won * 5}{result}")
   }
 

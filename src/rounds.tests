@@ -7,7 +7,7 @@ import ./account { joined, signed_in }
 import ./bids { bid, bidding }
 import ./credits { books, funded }
 import ./days
-import ./main { play }
+import ./main { Lag, play }
 
 with scenarios
 
@@ -129,11 +129,13 @@ test "a bid that's changed loses its place in a tie, and one that's only saved a
   })
 }
 
-test "a bid that races the close either counts or is refused" {
+test "a bid that races the close either counts or is refused" (lags: [Lag; 2]) {
+  set_time_limit(2m)
   play(() => {
     (pat, di) = (with_three_bids().pat, funded("di", 1_000))
     simulate(only: [], () => {
       replies = tasks.map_index(2, i => {
+        wait(1ms * lags[i])
         if i == 0 {
           pat.post_call(Server.rounds.close(1))
         } else {

@@ -11,7 +11,6 @@ import ./days { Day }
 import ./main { play }
 import ./model { Account, Model, Offer, Sending, Step }
 import ./people { id_of, invited }
-import ./ramp
 import ./reports { Figures }
 import ./rounds
 import ./statement
@@ -120,7 +119,7 @@ fn whole_ledger(member: TestClient) -> List<Text> {
 // ## Drawing steps
 
 // Prices are few, so that bids tie, and amounts are often just at a limit or just past it.
-fn drawn_step(edit rng: random.Rng, model: Model) -> Step {
+pub fn drawn_step(edit rng: random.Rng, model: Model) -> Step {
   member = rng.below(model.accounts.size)
   (account, was) = (model.accounts[member], model.offer_of(member))
   day = if rng.below(12) == 0 { model.day - 1 } else { model.day }
@@ -143,7 +142,7 @@ fn drawn_step(edit rng: random.Rng, model: Model) -> Step {
 }
 
 // Figures that could be true. The bounces are often just at the limit, or one over it.
-fn drawn_figures(edit rng: random.Rng, model: Model) -> List<Sending> {
+pub fn drawn_figures(edit rng: random.Rng, model: Model) -> List<Sending> {
   var lines = List<Sending>()
   for standing in model.standings.filter(it => it.won > 0) {
     room = standing.won * 100
