@@ -50,10 +50,12 @@ pub fn settle(senders: [Sender]) -> List<Outcome> {
       and outcome.refund + outcome.forfeit == sender.deposit
   }
 
-  // Only a dirty sender loses anything, and only a clean one gains.
+  // Only a dirty sender loses anything, and the clean ones share that equally, rounding down.
+  spec lost = result.sum(outcome => outcome.forfeit)
+  spec clean_senders = result.count(outcome => outcome.verdict is :clean)
   claim every outcome in result {
     match outcome.verdict {
-      :clean => outcome.forfeit == 0 and outcome.share == forfeited(senders) / clean_count(senders)
+      :clean => outcome.forfeit == 0 and outcome.share == lost / clean_senders
       :dirty => outcome.refund == 0 and outcome.share == 0
       :unsent => outcome.forfeit == 0 and outcome.share == 0
     }
@@ -103,6 +105,14 @@ pub fn next_allowance(allowance: Volume, goal: Volume, reports: [Report]) -> Vol
     allowance < result <= goal
   } else {
     result == allowance
+  }
+
+  // A cut is rounded down to a hundred, and a rise is rounded up, unless the goal stops it.
+  spec sent = reports.sum(report => report.sent)
+  claim if any report in reports { report.verdict() is :dirty } {
+    if allowance == 100 { result == 100 } else { 0 <= 3 * allowance - 4 * result < 400 }
+  } else if allowance < goal {
+    2 * (result - allowance) < sent + 200 and (result == goal or 2 * (result - allowance) >= sent)
   }
 
   if day_verdict(reports) is :dirty { return max(1, allowance / block_size * 3 / 4) * block_size }

@@ -29,10 +29,24 @@ pub type Mailing = Text
 // `price` is the most that the member will pay.
 pub data Bid { mailing: Mailing, messages: Volume, price: Price }
 
-pub fn cost(messages: Messages, price: Price) -> Size { messages / block_size * price }
-pub fn deposit_for(messages: Messages) -> Size { messages / block_size * deposit_per_block }
+// These round down, but nothing is lost, since a bid and an award are always whole blocks.
+pub fn cost(messages: Messages, price: Price) -> Size {
+  claim if messages % 100 == 0 { result * 100 == messages * price }
+
+  messages / block_size * price
+}
+
+pub fn deposit_for(messages: Messages) -> Size {
+  claim if messages % 100 == 0 { result * 100 == messages * 5 }
+
+  messages / block_size * deposit_per_block
+}
 
 // The most that a bid could take from its member's balance.
-pub fn Bid.pledge(self) -> Size { cost(@messages, @price) + deposit_for(@messages) }
+pub fn Bid.pledge(self) -> Size {
+  claim result * 100 == @messages * (@price + 5)
+
+  cost(@messages, @price) + deposit_for(@messages)
+}
 
 expect Bid { mailing: "News", messages: 600, price: 12 }.pledge() == 72 + 30

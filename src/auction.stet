@@ -25,6 +25,16 @@ pub fn allocate(allowance: Volume, entrants: [Entrant]) -> List<Award> {
     }
   }
 
+  // The best bids come first, and every award is whole blocks.
+  claim every later in 0..result.size {
+    every earlier in 0..later {
+      not beats(result[later], result[earlier])
+        and (result[later].messages == 0 or not result[earlier].is_short())
+    }
+  }
+
+  claim every award in result { award.messages % 100 == 0 }
+
   // No bid is dropped, repeated or altered.
   claim is_permutation(result.map(entrant_of), entrants)
 
@@ -33,6 +43,7 @@ pub fn allocate(allowance: Volume, entrants: [Entrant]) -> List<Award> {
   for at, entrant in ranked {
     invariant awards.size == at and every i in 0..at { identical(entrant_of(awards[i]), ranked[i]) }
     invariant awards.sum(award => award.messages) + room == allowance
+    invariant room % 100 == 0 and every award in awards { award.messages % 100 == 0 }
     invariant room == 0 or every award in awards { not award.is_short() }
     invariant every later in 0..at {
       every i in 0..later { awards[later].messages == 0 or not awards[i].is_short() }
