@@ -14,11 +14,13 @@ pub fn own_envelope(db: State, user: User) -> Envelope? {
 // Takes every bid out of its envelope. It's for closing a round, and `State.rules` stops any other
 // change that calls it, since that would have removed other people's bids.
 pub fn unseal_bids(edit db: State, _postmaster: Staff) -> List<Entrant> {
-  var entrants = List<Entrant>()
-  for sealed in db.bids.all().values() {
-    Envelope { bid, placed_at } = sealed.read(private_rows.read_as(sealed.owner)) else never
-    entrants.push(Entrant { member_id: sealed.owner, bid, placed_at })
-  }
+  claim result.size == (old db).bids.size() and result.all_distinct(entrant => entrant.member_id)
+
+  entrants = db.bids.all().to_list().map(((member_id, sealed)) => {
+    Envelope { bid, placed_at } =
+      sealed.read(private_rows.read_as(member_id)) else panic("a bid is saved under its owner's id")
+    Entrant { member_id, bid, placed_at }
+  })
 
   db.bids.clear()
   entrants

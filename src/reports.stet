@@ -5,6 +5,7 @@ import ../share/results { Outcome, Report, Sender }
 import ../share/terms { Messages, deposit_for }
 import ./auction { Award }
 import ./ledger
+import ./records
 import ./rounds
 import ./state { State }
 
@@ -19,17 +20,45 @@ export mutation enter(_: Staff, edit db: State, edit tx: Tx, day: Int, lines: Li
     fail calls.invalid("The results for day {day} have already been entered.")
   }
 
-  senders = senders_from(lines, auction.awards.filter(award => award.messages > 0))
-  outcomes = results.settle(senders)
+  outcomes = outcomes_for(lines, auction.awards)
   pay_out(edit db, tx, day, lines, outcomes)
   round.outcomes = outcomes
   db.rounds.put(day, round)
 
-  reports = senders.map(sender => sender.report)
+  reports = outcomes.map(outcome => outcome.report)
   rounds.open_next_round(edit db, results.next_allowance(round.allowance, db.goal, reports))
 }
 
+// Each winner is judged by the figures that were typed under their own id.
+fn outcomes_for(lines: [Figures], awards: [Award]) -> List<Outcome> {
+  claim if succeeds {
+    result.size == lines.size <= awards.size and every i, line in lines {
+      line.member_id == awards[i].member_id
+        and line.sent == result[i].report.sent
+        and line.bounced == result[i].report.bounced
+    }
+  }
+
+  claim if succeeds and records.are_orderly(awards) { records.is_settled_fairly(awards, result) }
+
+  first_loser = awards.find_where(award => award.messages == 0) else awards.size
+  results.settle(senders_from(lines, awards[..first_loser]))
+}
+
 fn senders_from(lines: [Figures], winners: [Award]) -> List<Sender> {
+  claim succeeds
+    == (lines.size == winners.size and every i, line in lines {
+      line.member_id == winners[i].member_id and line.bounced <= line.sent <= winners[i].messages
+    })
+
+  claim if succeeds {
+    result.size == winners.size and every i, sender in result {
+      sender.deposit == deposit_for(winners[i].messages)
+        and sender.report.sent == lines[i].sent
+        and sender.report.bounced == lines[i].bounced
+    }
+  }
+
   if lines.map(line => line.member_id) != winners.map(award => award.member_id) {
     fail calls.invalid("Enter one line for each of the day's winners.")
   }

@@ -4,7 +4,9 @@ import server/backend { Staff, Tx }
 import ../share/terms { Volume, cost, deposit_for }
 import ./access
 import ./auction
+import ./auction { Entrant }
 import ./ledger
+import ./records
 import ./state { Auction, Round, State }
 
 export mutation start(_: Staff, edit db: State, allowance: Volume, goal: Volume) {
@@ -46,8 +48,8 @@ export mutation close(postmaster: Staff, edit db: State, edit tx: Tx, day: Int) 
     fail calls.invalid("Nobody has bid yet, so there's nothing to close.")
   }
 
-  awards = auction.allocate(round.allowance, access.unseal_bids(edit db, postmaster))
-  price = auction.clearing_price(awards)
+  Auction { awards, price, .. } =
+    decide(tx.now, round.allowance, access.unseal_bids(edit db, postmaster))
   for award in awards {
     ledger.move(edit db, tx, award.member_id, :payment, cost(award.messages, price), day)
     ledger.move(edit db, tx, award.member_id, :hold, deposit_for(award.messages), day)
@@ -55,6 +57,15 @@ export mutation close(postmaster: Staff, edit db: State, edit tx: Tx, day: Int) 
 
   round.auction = Auction { closed_at: tx.now, price, awards }
   db.rounds.put(day, round)
+}
+
+fn decide(now: Moment, allowance: Volume, entrants: [Entrant]) -> Auction {
+  claim if entrants.size > 0 { records.is_fair(result, allowance) }
+  claim if entrants.all_distinct(it => it.member_id) { records.are_orderly(result.awards) }
+  claim result.awards.sum(award => award.messages) <= allowance
+
+  awards = auction.allocate(allowance, entrants)
+  Auction { closed_at: now, price: auction.clearing_price(awards), awards }
 }
 
 pub fn round_on(db: State, day: Int) -> Round {

@@ -8,6 +8,7 @@ import ../share/movements { Movement }
 import ../share/results { Outcome }
 import ../share/terms { Bid, Credits, Price, Volume, max_messages, total_credits }
 import ./auction { Award }
+import ./records
 import ./roles { Role }
 
 // A form shows the message that follows each `where`.
@@ -27,7 +28,12 @@ pub data Envelope { bid: Bid, placed_at: Moment }
 // `awards` has every bid, with the best first.
 pub data Auction { closed_at: Moment, price: Price, awards: List<Award> }
 
-pub fn Auction.awarded(self) -> Int { @awards.sum(award => award.messages) }
+pub fn Auction.awarded(self) -> i128 {
+  claim never panics
+  claim result == @awards.sum(award => award.messages)
+
+  @awards.sum(award => i128(award.messages))
+}
 
 // `auction` is none while the bidding is open, and `outcomes` is none until the results are in.
 // The winners come first in the awards, and have an outcome each, in the same order.
@@ -48,6 +54,9 @@ pub type State {
 }
 
 pub fn State.is_bidding(self) -> Bool { @rounds.get(@day) is some(round) and round.auction is none }
+
+// There are none while the bidding is open.
+pub fn State.awards_being_sent(self) -> List<Award> { @rounds.get(@day)?.auction?.awards else [] }
 
 pub fn State.wallet(self, member_id: Str) -> Wallet { @wallets.get(member_id) else Wallet {} }
 
@@ -119,6 +128,10 @@ pub State is saved_state.Stored {
 
     kept_history = tx.keeps_rule("what a round has decided never changes", is_history_fixed)
     proved require kept_history
+
+    if not tx.skips_proof {
+      proved require if before.is_valid() { after.is_valid() }
+    }
   }
 
   // These are also tested on the rows that a new release starts with.
@@ -170,8 +183,56 @@ pub State is saved_state.Stored {
     )
     kept_allowance = checks.keeps_rule("awards never exceed the allowance", awards_fit)
     proved require kept_allowance
+
+    are_fair = after.rounds.all_new_values(
+      before.rounds,
+      round => (round.auction, round.allowance),
+      ((auction, allowance)) => records.is_fair(auction else return true, allowance),
+    )
+    kept_fair = checks.keeps_rule("the best bids get the room, at the clearing price", are_fair)
+    proved require kept_fair
+
+    are_orderly = records.check_orderly(after.awards_being_sent())
+    checks.guard_rule("nobody has two awards, and the winners come first", are_orderly)
+
+    are_settled_fairly = after.rounds.all_changes(before.rounds, (_, _, round) => {
+      records.has_fair_outcomes(round else return true)
+    })
+
+    checks.guard_rule("each winner's outcome follows from their figures", are_settled_fairly)
+
+    are_in_sequence = after.rounds.all_changes(
+      before.rounds,
+      (day, _, _) => after.is_in_sequence(day),
+    )
+      and every day in min(before.day, after.day)..=max(before.day, after.day) {
+        after.is_in_sequence(day)
+      }
+
+    checks.guard_rule("every day but the latest is settled", are_in_sequence)
+
+    // These let through all the valid states, and no others.
+    proved require if before.is_valid() and checks.have_passed() { after.is_valid() }
+    proved require if after.is_valid() { are_orderly and are_settled_fairly and are_in_sequence }
   }
 }
+
+// What's true of all the saved rows, between one change and the next.
+pub spec fn State.is_valid(self) -> Bool {
+  (every day: Int { @is_in_sequence(day) })
+    and (every day: Int {
+      if @rounds.row(day) is some(round) { records.has_fair_outcomes(round) }
+    })
+    and records.are_orderly(@awards_being_sent())
+}
+
+fn State.is_in_sequence(self, day: Int) -> Bool {
+  has_begun = 1 <= day <= @day
+  round = @rounds.get(day) else return not has_begun
+  has_begun and (round.outcomes is none) == (day == @day)
+}
+
+pub proof fn new_state_is_valid() { claim State {}.is_valid() }
 
 // This looks inside anyone's bid, so it's private to the invariants.
 fn State.covers_pledge(self, member_id: Str) -> Bool {

@@ -19,26 +19,24 @@ fn closed_round(sizes: [Int]) -> Round {
   Round { allowance: 1_000, auction: Auction { closed_at: at, price: 1, awards } }
 }
 
-fn force_close(edit db: State, sizes: [Int]) {
-  db.bids.clear()
-  db.rounds.put(2, closed_round(sizes))
-}
-
 // The bid is for one block, so it pledges its price and 5 more.
 fn force_bid(edit db: State, member_id: Str, price: Int) {
   bid = Bid { mailing: "News", messages: 100, price }
   db.bids.put(member_id, Private(member_id, Envelope { bid, placed_at: Moment.epoch() }))
 }
 
-fn move(edit db: State, member_id: Str, movement: Movement, amount: Credits) {
+pub fn move(edit db: State, member_id: Str, movement: Movement, amount: Credits, day: Int? = none) {
   tx = saved_state.fake_tx("", Moment.epoch())
-  ledger.move(edit db, tx, member_id, movement, amount)
+  ledger.move(edit db, tx, member_id, movement, amount, day)
 }
 
 // Returns the name of the rule that stops this user's edit, if one does. Pat is the postmaster.
 fn broken_rule(user_id: Str, make_edit: fn(edit State)) -> Text? {
+  rule_broken_from(sample_state(), user_id, make_edit)
+}
+
+pub fn rule_broken_from(before: State, user_id: Str, make_edit: fn(edit State)) -> Text? {
   role: Role = if user_id == "pat" { :postmaster } else { :member }
-  before = sample_state()
   var after = copy before, tx = saved_state.fake_tx(user_id, Moment.epoch(), role.rank())
   make_edit(edit after)
   saved_state.run_rules(before, after, edit tx)
@@ -112,12 +110,6 @@ test "nobody pledges credits that they lack" {
   expect broken_rule("ann", db => force_bid(edit db, "ann", 96)) == rule
   expect broken_rule("ann", db => move(edit db, "ann", :gift, 40)) is none
   expect broken_rule("ann", db => move(edit db, "ann", :gift, 41)) == rule
-}
-
-test "awards never exceed the allowance" {
-  expect broken_rule("pat", db => force_close(edit db, [600, 400])) is none
-  expect broken_rule("pat", db => force_close(edit db, [600, 401]))
-    == "awards never exceed the allowance"
 }
 
 test "what a round has decided never changes" {
