@@ -1,5 +1,6 @@
 // These tests have the postmaster close and settle a day wrongly, in ways that fit the totals.
 import server/private_rows { Private }
+import ../share/movements { Movement }
 import ../share/results { Report }
 import ../share/terms { Bid, Volume, cost }
 import ./state { Envelope, State, move, rule_broken_from }
@@ -132,4 +133,19 @@ test "every day but the latest is settled" {
   rule = "every day but the latest is settled"
   expect settling_breaks(db => { db.day = each(0, 2) }) == rule
   expect settling_breaks(db => db.rounds.put(each(0, 5), Round { allowance: 100 })) == rule
+}
+
+test "a deposit is held just while its award is being sent" {
+  rule = "a deposit is held just while its award is being sent"
+  (name, movement) = each(("ann", Movement.hold), ("ann", :refund), ("cy", :hold), ("di", :hold))
+  var wrong = while_sending()
+  move(edit wrong, name, movement, 5, 1)
+  expect rule_broken_from(wrong, "pat", db => move(edit db, name, :grant, 1)) == rule
+}
+
+test "no deposit is left once the day is settled" {
+  var wrong = while_sending()
+  move(edit wrong, "cy", :hold, 5, 1)
+  expect rule_broken_from(wrong, "pat", db => force_settle(edit db))
+    == "a deposit is held just while its award is being sent"
 }

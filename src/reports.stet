@@ -85,12 +85,44 @@ fn senders_from(lines: [Figures], winners: [Award]) -> List<Sender> {
 
 // Lost deposits pass through the pot, so they all go in before any share comes out.
 fn pay_out(edit db: State, tx: Tx, day: Int, lines: [Figures], outcomes: [Outcome]) {
-  for i, outcome in outcomes {
-    ledger.move(edit db, tx, lines[i].member_id, :refund, outcome.refund, day)
-    ledger.move(edit db, tx, lines[i].member_id, :forfeit, outcome.forfeit, day)
+  require lines.size == outcomes.size
+
+  spec is_distinct = lines.all_distinct(line => line.member_id)
+  for at, outcome in outcomes {
+    invariant if is_distinct {
+      every i, it in outcomes {
+        spec (was, now) = ((old db).wallet(lines[i].member_id), db.wallet(lines[i].member_id))
+        if i < at {
+          now.balance == was.balance + it.refund
+            and now.deposit == was.deposit - it.refund - it.forfeit
+        } else {
+          now == was
+        }
+      }
+    }
+
+    invariant every id: Text {
+      db.wallet(id) == (old db).wallet(id) or any line in lines { line.member_id == id }
+    }
+
+    ledger.move(edit db, tx, lines[at].member_id, :refund, outcome.refund, day)
+    ledger.move(edit db, tx, lines[at].member_id, :forfeit, outcome.forfeit, day)
   }
 
-  for i, outcome in outcomes {
-    ledger.move(edit db, tx, lines[i].member_id, :share, outcome.share, day)
+  spec refunded = db
+  for at, outcome in outcomes {
+    invariant if is_distinct {
+      every i, it in outcomes {
+        spec (was, now) = (refunded.wallet(lines[i].member_id), db.wallet(lines[i].member_id))
+        now.deposit == was.deposit
+          and now.balance == was.balance + if i < at { it.share } else { 0 }
+      }
+    }
+
+    invariant every id: Text {
+      db.wallet(id) == (old db).wallet(id) or any line in lines { line.member_id == id }
+    }
+
+    ledger.move(edit db, tx, lines[at].member_id, :share, outcome.share, day)
   }
 }

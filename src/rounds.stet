@@ -1,10 +1,10 @@
 // What the postmaster does to move the warm-up along.
 import calls { Edit }
 import server/backend { Staff, Tx }
-import ../share/terms { Volume, cost, deposit_for }
+import ../share/terms { Price, Volume, cost, deposit_for }
 import ./access
 import ./auction
-import ./auction { Entrant }
+import ./auction { Award, Entrant }
 import ./ledger
 import ./records
 import ./state { Auction, Round, State }
@@ -48,15 +48,30 @@ export mutation close(postmaster: Staff, edit db: State, edit tx: Tx, day: Int) 
     fail calls.invalid("Nobody has bid yet, so there's nothing to close.")
   }
 
-  Auction { awards, price, .. } =
-    decide(tx.now, round.allowance, access.unseal_bids(edit db, postmaster))
-  for award in awards {
+  decided = decide(tx.now, round.allowance, access.unseal_bids(edit db, postmaster))
+  charge(edit db, tx, day, decided.awards, decided.price)
+  round.auction = decided
+  db.rounds.put(day, round)
+}
+
+fn charge(edit db: State, tx: Tx, day: Int, awards: [Award], price: Price) {
+  for at, award in awards {
+    invariant if records.are_orderly(awards) {
+      every i, it in awards {
+        spec was = (old db).wallet(it.member_id)
+        spec won = if i < at { it.messages } else { 0 }
+        db.wallet(it.member_id).balance == was.balance - cost(won, price) - deposit_for(won)
+          and db.wallet(it.member_id).deposit == was.deposit + deposit_for(won)
+      }
+    }
+
+    invariant every id: Text {
+      db.wallet(id) == (old db).wallet(id) or any it in awards { it.member_id == id }
+    }
+
     ledger.move(edit db, tx, award.member_id, :payment, cost(award.messages, price), day)
     ledger.move(edit db, tx, award.member_id, :hold, deposit_for(award.messages), day)
   }
-
-  round.auction = Auction { closed_at: tx.now, price, awards }
-  db.rounds.put(day, round)
 }
 
 fn decide(now: Moment, allowance: Volume, entrants: [Entrant]) -> Auction {

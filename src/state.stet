@@ -6,7 +6,7 @@ import server/saved_state
 import server/store
 import ../share/movements { Movement }
 import ../share/results { Outcome }
-import ../share/terms { Bid, Credits, Price, Volume, max_messages, total_credits }
+import ../share/terms { Bid, Credits, Price, Volume, deposit_for, max_messages, total_credits }
 import ./auction { Award }
 import ./records
 import ./roles { Role }
@@ -211,9 +211,14 @@ pub State is saved_state.Stored {
 
     checks.guard_rule("every day but the latest is settled", are_in_sequence)
 
+    are_deposits_right = after.check_deposits(before)
+    checks.guard_rule("a deposit is held just while its award is being sent", are_deposits_right)
+
     // These let through all the valid states, and no others.
     proved require if before.is_valid() and checks.have_passed() { after.is_valid() }
-    proved require if after.is_valid() { are_orderly and are_settled_fairly and are_in_sequence }
+    proved require if after.is_valid() {
+      are_orderly and are_settled_fairly and are_in_sequence and are_deposits_right
+    }
   }
 }
 
@@ -224,6 +229,39 @@ pub spec fn State.is_valid(self) -> Bool {
       if @rounds.row(day) is some(round) { records.has_fair_outcomes(round) }
     })
     and records.are_orderly(@awards_being_sent())
+    and @holds_deposits_of(@awards_being_sent())
+}
+
+// Each of these awards' members has just its deposit held, and nobody else has any.
+pub spec fn State.holds_deposits_of(self, awards: [Award]) -> Bool {
+  (every award in awards {
+    @wallet(award.member_id).deposit == deposit_for(award.messages)
+  })
+    and every id: Text {
+      @wallet(id).deposit == 0 or any award in awards { award.member_id == id }
+    }
+}
+
+// A deposit could be left over from an award that's been settled, or be new in this change.
+fn State.check_deposits(self, before: State) -> Bool {
+  claim if @wallets.has_same_origin(before.wallets)
+      and before.holds_deposits_of(before.awards_being_sent()) {
+    result == @holds_deposits_of(@awards_being_sent())
+  }
+
+  awards = @awards_being_sent()
+  senders = Set.of(awards.map(award => award.member_id))
+  prove every id: Text {
+    senders.has(id) == any award in awards { award.member_id == id }
+  }
+
+  awards.all(award => @wallet(award.member_id).deposit == deposit_for(award.messages))
+    and before.awards_being_sent()
+      .all(it => senders.has(it.member_id) or @wallet(it.member_id).deposit == 0)
+    and @wallets.all_changes(
+      before.wallets,
+      (id, _, _) => senders.has(id) or @wallet(id).deposit == 0,
+    )
 }
 
 fn State.is_in_sequence(self, day: Int) -> Bool {
