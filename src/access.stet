@@ -1,7 +1,7 @@
 // Who may look inside a sealed bid. A claim in main.stet shows that no query or mutation has any
 // other way in.
 import server/backend { Staff, User }
-import server/private_rows
+import server/private_rows { Private }
 import ./auction { Entrant }
 import ./state { Envelope, State }
 
@@ -15,6 +15,10 @@ pub fn own_envelope(db: State, user: User) -> Envelope? {
 // change that calls it, since that would have removed other people's bids.
 pub fn unseal_bids(edit db: State, _postmaster: Staff) -> List<Entrant> {
   claim result.size == (old db).bids.size() and result.all_distinct(entrant => entrant.member_id)
+  claim every it in result {
+    (old db).bids.get(it.member_id)
+      == Private(it.member_id, Envelope { bid: it.bid, placed_at: it.placed_at })
+  }
 
   entrants = db.bids.all().to_list().map(((member_id, sealed)) => {
     Envelope { bid, placed_at } =

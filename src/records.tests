@@ -126,12 +126,19 @@ test "each winner's outcome follows from their figures" {
     [outcome(0, 0, 30, 0, 20), bos],
   )
 
-  expect settling_breaks(db => force_settle(edit db, wrong)) == rule
+  next = results.next_allowance(1_000, 10_000, wrong.map(it => it.report))
+  expect settling_breaks(db => force_settle(edit db, wrong, next)) == rule
 }
 
 test "every day but the latest is settled" {
   rule = "every day but the latest is settled"
-  expect settling_breaks(db => { db.day = each(0, 2) }) == rule
+  unopened = settling_breaks(db => {
+    force_settle(edit db)
+    db.rounds.remove(2)
+    db.day = 1
+  })
+
+  expect unopened == rule
   expect settling_breaks(db => db.rounds.put(each(0, 5), Round { allowance: 100 })) == rule
 }
 

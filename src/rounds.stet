@@ -77,6 +77,11 @@ fn charge(edit db: State, tx: Tx, day: Int, awards: [Award], price: Price) {
 fn decide(now: Moment, allowance: Volume, entrants: [Entrant]) -> Auction {
   claim if entrants.size > 0 { records.is_fair(result, allowance) }
   claim if entrants.all_distinct(it => it.member_id) { records.are_orderly(result.awards) }
+  claim result.awards.size == entrants.size
+  claim every it in result.awards {
+    entrants.has(Entrant { member_id: it.member_id, bid: it.bid, placed_at: it.placed_at })
+  }
+
   claim result.awards.sum(award => award.messages) <= allowance
 
   awards = auction.allocate(allowance, entrants)

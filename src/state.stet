@@ -10,6 +10,7 @@ import ../share/terms { Bid, Credits, Price, Volume, deposit_for, max_messages, 
 import ./auction { Award }
 import ./records
 import ./roles { Role }
+import ./turns
 
 // A form shows the message that follows each `where`.
 pub type UserName = Text
@@ -129,7 +130,15 @@ pub State is saved_state.Stored {
     kept_history = tx.keeps_rule("what a round has decided never changes", is_history_fixed)
     proved require kept_history
 
+    are_the_bids = turns.awards_are_the_bids(before, after)
+    kept_bids = tx.keeps_rule("the awards come from the bids that stood", are_the_bids)
+    proved require kept_bids
+
+    follows_results = turns.ramp_follows_results(before, after)
+    tx.guard_rule("the next allowance follows from the day's results", follows_results)
+
     if not tx.skips_proof {
+      proved require if before.is_valid() { follows_results }
       proved require if before.is_valid() { after.is_valid() }
     }
   }
