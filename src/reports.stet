@@ -8,6 +8,7 @@ import ./ledger
 import ./records
 import ./rounds
 import ./state { State }
+import ./turns
 
 // What the postmaster types for one winner.
 pub data Figures { key member_id: Text, sent: Messages, bounced: Messages }
@@ -21,7 +22,7 @@ export mutation enter(_: Staff, edit db: State, edit tx: Tx, day: Int, lines: Li
   }
 
   outcomes = outcomes_for(lines, auction.awards)
-  pay_out(edit db, tx, day, lines, outcomes)
+  pay_out(edit db, tx, day, auction.awards, outcomes)
   round.outcomes = outcomes
   db.rounds.put(day, round)
 
@@ -84,14 +85,14 @@ fn senders_from(lines: [Figures], winners: [Award]) -> List<Sender> {
 }
 
 // Lost deposits pass through the pot, so they all go in before any share comes out.
-fn pay_out(edit db: State, tx: Tx, day: Int, lines: [Figures], outcomes: [Outcome]) {
-  require lines.size == outcomes.size
+fn pay_out(edit db: State, tx: Tx, day: Int, awards: [Award], outcomes: [Outcome]) {
+  require outcomes.size <= awards.size
 
-  spec is_distinct = lines.all_distinct(line => line.member_id)
   for at, outcome in outcomes {
-    invariant if is_distinct {
+    invariant turns.touches_only(old db, db, day, awards, outcomes.map(turns.payouts))
+    invariant if records.are_orderly(awards) {
       every i, it in outcomes {
-        spec (was, now) = ((old db).wallet(lines[i].member_id), db.wallet(lines[i].member_id))
+        spec (was, now) = ((old db).wallet(awards[i].member_id), db.wallet(awards[i].member_id))
         if i < at {
           now.balance == was.balance + it.refund
             and now.deposit == was.deposit - it.refund - it.forfeit
@@ -101,28 +102,21 @@ fn pay_out(edit db: State, tx: Tx, day: Int, lines: [Figures], outcomes: [Outcom
       }
     }
 
-    invariant every id: Text {
-      db.wallet(id) == (old db).wallet(id) or any line in lines { line.member_id == id }
-    }
-
-    ledger.move(edit db, tx, lines[at].member_id, :refund, outcome.refund, day)
-    ledger.move(edit db, tx, lines[at].member_id, :forfeit, outcome.forfeit, day)
+    ledger.move(edit db, tx, awards[at].member_id, :refund, outcome.refund, day)
+    ledger.move(edit db, tx, awards[at].member_id, :forfeit, outcome.forfeit, day)
   }
 
   spec refunded = db
   for at, outcome in outcomes {
-    invariant if is_distinct {
+    invariant turns.touches_only(old db, db, day, awards, outcomes.map(turns.payouts))
+    invariant if records.are_orderly(awards) {
       every i, it in outcomes {
-        spec (was, now) = (refunded.wallet(lines[i].member_id), db.wallet(lines[i].member_id))
+        spec (was, now) = (refunded.wallet(awards[i].member_id), db.wallet(awards[i].member_id))
         now.deposit == was.deposit
           and now.balance == was.balance + if i < at { it.share } else { 0 }
       }
     }
 
-    invariant every id: Text {
-      db.wallet(id) == (old db).wallet(id) or any line in lines { line.member_id == id }
-    }
-
-    ledger.move(edit db, tx, lines[at].member_id, :share, outcome.share, day)
+    ledger.move(edit db, tx, awards[at].member_id, :share, outcome.share, day)
   }
 }

@@ -8,6 +8,7 @@ import ./auction { Award, Entrant }
 import ./ledger
 import ./records
 import ./state { Auction, Round, State }
+import ./turns
 
 export mutation start(_: Staff, edit db: State, allowance: Volume, goal: Volume) {
   if db.day > 0 { fail calls.invalid("The warm-up has already started.") }
@@ -49,9 +50,17 @@ export mutation close(postmaster: Staff, edit db: State, edit tx: Tx, day: Int) 
   }
 
   decided = decide(tx.now, round.allowance, access.unseal_bids(edit db, postmaster))
+  spec (awards, dues) = (decided.awards, decided.awards.map(it => turns.charges(it, decided.price)))
+  spec unsealed = db
   charge(edit db, tx, day, decided.awards, decided.price)
+  prove turns.touches_only(unsealed, db, day, awards, dues)
   round.auction = decided
   db.rounds.put(day, round)
+  prove turns.touches_only(old db, db, day, awards, dues)
+  prove every i, due in dues {
+    db.wallet(awards[i].member_id).balance
+      == (old db).wallet(awards[i].member_id).balance + due.gain()
+  }
 }
 
 fn charge(edit db: State, tx: Tx, day: Int, awards: [Award], price: Price) {
@@ -65,9 +74,13 @@ fn charge(edit db: State, tx: Tx, day: Int, awards: [Award], price: Price) {
       }
     }
 
-    invariant every id: Text {
-      db.wallet(id) == (old db).wallet(id) or any it in awards { it.member_id == id }
-    }
+    invariant turns.touches_only(
+      old db,
+      db,
+      day,
+      awards,
+      awards.map(it => turns.charges(it, price)),
+    )
 
     ledger.move(edit db, tx, award.member_id, :payment, cost(award.messages, price), day)
     ledger.move(edit db, tx, award.member_id, :hold, deposit_for(award.messages), day)

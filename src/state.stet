@@ -137,7 +137,11 @@ pub State is saved_state.Stored {
     follows_results = turns.ramp_follows_results(before, after)
     tx.guard_rule("the next allowance follows from the day's results", follows_results)
 
+    follow_record = turns.credits_follow_record(before, after)
+    tx.guard_rule("a day's credits move as its record shows", follow_record)
+
     if not tx.skips_proof {
+      proved require if before.is_valid() { follow_record }
       proved require if before.is_valid() { follows_results }
       proved require if before.is_valid() { after.is_valid() }
     }
