@@ -1,6 +1,6 @@
 // What a day's sending does to the deposits and to the next allowance. The page uses this too, to
 // show the postmaster what her figures will do before she saves them.
-import ./terms { Credits, Messages, Volume, block_size }
+import ./terms { Credits, Messages, Volume, block_size, max_messages }
 
 pub const bounce_limit_percent = 2
 
@@ -42,6 +42,8 @@ pub data Outcome {
 
 // Gives an outcome for each sender, in order. What's forfeited and not shared stays in the pot.
 pub fn settle(senders: [Sender]) -> List<Outcome> {
+  require senders.size <= max_messages  // Each has room for at least one.
+  claim never panics
   claim result.size == senders.size
   claim every i, sender in senders {
     spec outcome = result[i]
@@ -99,6 +101,7 @@ fn outcome_for(sender: Sender, share: Size) -> Outcome {
 // A dirty day takes off a quarter. A clean one adds half of what was sent, and not half of the
 // allowance, since receivers only learn from mail that they get.
 pub fn next_allowance(allowance: Volume, goal: Volume, reports: [Report]) -> Volume {
+  claim never panics
   claim if any report in reports { report.verdict() is :dirty } {
     result < allowance or result == block_size
   } else if allowance < goal and any report in reports { report.sent > 0 } {
@@ -117,6 +120,7 @@ pub fn next_allowance(allowance: Volume, goal: Volume, reports: [Report]) -> Vol
 
   if day_verdict(reports) is :dirty { return max(1, allowance / block_size * 3 / 4) * block_size }
 
-  earned_blocks = reports.sum(report => report.sent).ceil_div(2 * block_size)
-  max(allowance, min(goal, allowance + earned_blocks * block_size))
+  // More than twice the goal would earn nothing more.
+  counted = Int(min(reports.sum(report => i128(report.sent)), 2 * i128(goal)))
+  max(allowance, min(goal, allowance + counted.ceil_div(2 * block_size) * block_size))
 }

@@ -6,7 +6,7 @@ import ./state { Entry, State, Wallet }
 
 // The caller has to know that the source holds enough. If it doesn't, this panics, and nothing of
 // the change is saved.
-pub fn move(
+pub inline fn move(
   edit db: State,
   tx: Tx,
   member_id: Str,

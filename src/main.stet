@@ -14,10 +14,12 @@ import server/private_rows
 import server/saved_state
 import ./access
 import ./people
+import ./progress  // so that a release proves it
 import ./rounds
 import ./routes
 import ./secrecy  // so that a release proves it
 import ./state { database }
+import ./turns
 
 // Nothing else can look inside a sealed bid.
 claim never uses private_rows.read_as except [
@@ -27,6 +29,9 @@ claim never uses private_rows.read_as except [
 ]
 
 claim never uses access.unseal_bids except [rounds.close]
+
+// This can test a guess at a sealed bid.
+claim never uses turns.stood except [state.State.rules]
 
 fn main() {
   system.private_file_modes()  // so that this machine's other users can't read what it saves

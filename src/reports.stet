@@ -30,6 +30,19 @@ export mutation enter(_: Staff, edit db: State, edit tx: Tx, day: Int, lines: Li
   rounds.open_next_round(edit db, results.next_allowance(round.allowance, db.goal, reports))
 }
 
+// There's a line for each winner, who sent no more than they won, and bounced no more than that.
+pub spec fn are_possible(lines: [Figures], awards: [Award]) -> Bool {
+  lines.size <= awards.size and every i, award in awards {
+    if i < lines.size {
+      award.messages > 0
+        and lines[i].member_id == award.member_id
+        and lines[i].bounced <= lines[i].sent <= award.messages
+    } else {
+      award.messages == 0
+    }
+  }
+}
+
 // Each winner is judged by the figures that were typed under their own id.
 fn outcomes_for(lines: [Figures], awards: [Award]) -> List<Outcome> {
   claim if succeeds {
@@ -40,6 +53,8 @@ fn outcomes_for(lines: [Figures], awards: [Award]) -> List<Outcome> {
     }
   }
 
+  claim if succeeds { are_shares_covered(result) }
+  claim succeeds or not records.are_orderly(awards) or not are_possible(lines, awards)
   claim if succeeds and records.are_orderly(awards) { records.is_settled_fairly(awards, result) }
 
   first_loser = awards.find_where(award => award.messages == 0) else awards.size
@@ -47,6 +62,7 @@ fn outcomes_for(lines: [Figures], awards: [Award]) -> List<Outcome> {
 }
 
 fn senders_from(lines: [Figures], winners: [Award]) -> List<Sender> {
+  claim never panics
   claim succeeds
     == (lines.size == winners.size and every i, line in lines {
       line.member_id == winners[i].member_id and line.bounced <= line.sent <= winners[i].messages
@@ -87,9 +103,12 @@ fn senders_from(lines: [Figures], winners: [Award]) -> List<Sender> {
 // Lost deposits pass through the pot, so they all go in before any share comes out.
 fn pay_out(edit db: State, tx: Tx, day: Int, awards: [Award], outcomes: [Outcome]) {
   require outcomes.size <= awards.size
+  require are_shares_covered(outcomes)
 
   for at, outcome in outcomes {
-    invariant turns.touches_only(old db, db, day, awards, outcomes.map(turns.payouts))
+    invariant db.pot == (old db).pot + outcomes[..at].sum(it => it.forfeit)
+    invariant if (old db).has_whole_books() { db.has_whole_books() }
+    invariant turns.touches_only(old db, db, day, awards, turns.payouts(outcomes))
     invariant if records.are_orderly(awards) {
       every i, it in outcomes {
         spec (was, now) = ((old db).wallet(awards[i].member_id), db.wallet(awards[i].member_id))
@@ -108,7 +127,10 @@ fn pay_out(edit db: State, tx: Tx, day: Int, awards: [Award], outcomes: [Outcome
 
   spec refunded = db
   for at, outcome in outcomes {
-    invariant turns.touches_only(old db, db, day, awards, outcomes.map(turns.payouts))
+    invariant db.pot >= outcomes[at..].sum(it => it.share)
+    invariant at == outcomes.size or db.pot >= outcomes[at].share
+    invariant if (old db).has_whole_books() { db.has_whole_books() }
+    invariant turns.touches_only(old db, db, day, awards, turns.payouts(outcomes))
     invariant if records.are_orderly(awards) {
       every i, it in outcomes {
         spec (was, now) = (refunded.wallet(awards[i].member_id), db.wallet(awards[i].member_id))
@@ -119,4 +141,11 @@ fn pay_out(edit db: State, tx: Tx, day: Int, awards: [Award], outcomes: [Outcome
 
     ledger.move(edit db, tx, awards[at].member_id, :share, outcome.share, day)
   }
+}
+
+fn are_shares_covered(outcomes: [Outcome]) -> Bool {
+  claim never panics
+  claim result == (outcomes.sum(it => it.share) <= outcomes.sum(it => it.forfeit))
+
+  outcomes.sum(it => i128(it.share)) <= outcomes.sum(it => i128(it.forfeit))
 }

@@ -1,7 +1,8 @@
 import test_tabs { css }
 import server/scenarios { TestClient, kill, start, wait }
+import ./account { signed_in }
 import ./bids { bid, bidding }
-import ./credits { books }
+import ./credits { books, funded }
 import ./days
 import ./main { play }
 import ./people { id_of }
@@ -80,6 +81,23 @@ test "if every list is dirty, the deposits go to the pot" {
     pat = with_two_senders().pat
     pat.send(reporting(pat, 1, [(600, 13), (400, 400)]))
     expect books(pat) == "pot 97130, Pat 0, ann 922, bo 948, cy 1000"
+  })
+}
+
+test "a member who pledges every credit that there is can be charged and paid back" {
+  play(() => {
+    pat = signed_in("admin")
+    pat.send(Server.rounds.start(1_000_000, 1_000_000))
+    ann = funded("ann", 100_000)
+    bid(ann, 1, 1_000_000, 5)
+    pat.send(Server.rounds.close(1))
+    expect books(pat) == "pot 10000, Pat 0, ann 40000+50000"
+    (bounced, books_after, next) = each(
+      (20_000, "pot 10000, Pat 0, ann 90000", "day 2: bidding for 1000000"),
+      (20_001, "pot 60000, Pat 0, ann 40000", "day 2: bidding for 750000"),
+    )
+    pat.send(reporting(pat, 1, [(1_000_000, bounced)]))
+    expect books(pat) == books_after and open_round(pat) == next
   })
 }
 

@@ -1,6 +1,7 @@
 // What the postmaster does to move the warm-up along.
 import calls { Edit }
 import server/backend { Staff, Tx }
+import server/store
 import ../share/terms { Price, Volume, cost, deposit_for }
 import ./access
 import ./auction
@@ -49,21 +50,28 @@ export mutation close(postmaster: Staff, edit db: State, edit tx: Tx, day: Int) 
     fail calls.invalid("Nobody has bid yet, so there's nothing to close.")
   }
 
-  decided = decide(tx.now, round.allowance, access.unseal_bids(edit db, postmaster))
-  spec (awards, dues) = (decided.awards, decided.awards.map(it => turns.charges(it, decided.price)))
+  decided = open_bids(edit db, postmaster, tx.now, round.allowance)
+  spec (awards, dues) = (decided.awards, turns.charges(decided.awards, decided.price))
   spec unsealed = db
   charge(edit db, tx, day, decided.awards, decided.price)
   prove turns.touches_only(unsealed, db, day, awards, dues)
   round.auction = decided
   db.rounds.put(day, round)
+
+  // These steps lead the prover to the rule that the credits moved as the record shows.
   prove turns.touches_only(old db, db, day, awards, dues)
   prove every i, due in dues {
     db.wallet(awards[i].member_id).balance
       == (old db).wallet(awards[i].member_id).balance + due.gain()
   }
+
+  prove (old db).is_bidding() and records.are_orderly(awards)
+  prove db.wallets.has_same_origin((old db).wallets) and db.ledger.has_same_origin((old db).ledger)
+  prove if turns.credits_follow_record(old db, db) returns follows { follows }
 }
 
-fn charge(edit db: State, tx: Tx, day: Int, awards: [Award], price: Price) {
+// This and `ledger.move` are inline so that progress.stet can prove that closing never panics.
+inline fn charge(edit db: State, tx: Tx, day: Int, awards: [Award], price: Price) {
   for at, award in awards {
     invariant if records.are_orderly(awards) {
       every i, it in awards {
@@ -74,22 +82,44 @@ fn charge(edit db: State, tx: Tx, day: Int, awards: [Award], price: Price) {
       }
     }
 
-    invariant turns.touches_only(
-      old db,
-      db,
-      day,
-      awards,
-      awards.map(it => turns.charges(it, price)),
-    )
+    invariant if (old db).has_whole_books() { db.has_whole_books() }
+    invariant turns.touches_only(old db, db, day, awards, turns.charges(awards, price))
 
     ledger.move(edit db, tx, award.member_id, :payment, cost(award.messages, price), day)
     ledger.move(edit db, tx, award.member_id, :hold, deposit_for(award.messages), day)
   }
 }
 
+spec fn can_all_pay(db: State, awards: [Award], price: Price) -> Bool {
+  db.has_whole_books() and records.are_orderly(awards) and every it in awards {
+    cost(it.messages, price) + deposit_for(it.messages) <= db.wallet(it.member_id).balance
+  }
+}
+
+// Takes the bids out of their envelopes, and shares the allowance among them.
+fn open_bids(edit db: State, postmaster: Staff, now: Moment, allowance: Volume) -> Auction {
+  claim never panics except [
+    store.panic_too_many_rows,
+    store.panic_key_has_wrong_type,
+    store.panic_missing_row,
+  ]
+  claim db.bids.size() == 0 and result.awards.size == (old db).bids.size()
+  claim every it in result.awards { turns.stood(old db, it.member_id, it.bid, it.placed_at) }
+  claim records.are_orderly(result.awards) and result.awarded() <= allowance
+  claim result.awards.is_empty() or records.is_fair(result, allowance)
+  claim if (old db).is_valid() { can_all_pay(db, result.awards, result.price) }
+
+  decide(now, allowance, access.unseal_bids(edit db, postmaster))
+}
+
 fn decide(now: Moment, allowance: Volume, entrants: [Entrant]) -> Auction {
+  claim never panics
   claim if entrants.size > 0 { records.is_fair(result, allowance) }
   claim if entrants.all_distinct(it => it.member_id) { records.are_orderly(result.awards) }
+  claim every it in result.awards {
+    cost(it.messages, result.price) + deposit_for(it.messages) <= it.bid.pledge()
+  }
+
   claim result.awards.size == entrants.size
   claim every it in result.awards {
     entrants.has(Entrant { member_id: it.member_id, bid: it.bid, placed_at: it.placed_at })

@@ -1,5 +1,7 @@
 // What the server saves, and the rules that it follows. Rows are held in memory, and each change is
 // synced to a log on disk before the reply is sent.
+part validity
+
 import server/members
 import server/private_rows { Private }
 import server/saved_state
@@ -80,13 +82,22 @@ pub State is saved_state.Stored {
   keeps_jobs = true
   staff_role = Role.postmaster.rank()  // The lowest rank for an export that takes `Staff`.
 
-  // These run after every change. If one is broken, nothing is saved.
+  // These run after every change. If one is broken, nothing is saved. Here and in `invariants`, the
+  // panics that are let off are the store's checks on itself.
   fn rules(before: State, after: State, edit tx: saved_state.Tx) {
+    claim never panics except [
+      store.panic_rule_is_inconsistent,
+      store.panic_row_holds_nan,
+      store.panic_key_has_wrong_type,
+    ]
+
     State { names, wallets, pot: _, ledger, goal, day, rounds, bids } = after
     is_postmaster = tx.role >= Role.postmaster.rank()
 
     only_own_name = names.all_changes(before.names, (member_id, _, _) => member_id == tx.user_id)
-    tx.guard_rule("only a postmaster can set someone else's name", only_own_name or is_postmaster)
+    kept_names =
+      tx.keeps_rule("only a postmaster can set someone else's name", only_own_name or is_postmaster)
+    proved require kept_names
 
     only_gives = wallets.all_changes(before.wallets, (member_id, _, _) => {
       (was, now) = (before.wallet(member_id), after.wallet(member_id))
@@ -140,15 +151,18 @@ pub State is saved_state.Stored {
     follow_record = turns.credits_follow_record(before, after)
     tx.guard_rule("a day's credits move as its record shows", follow_record)
 
+    // These two rules are proved of any change to a valid state, and every change leaves it valid.
     if not tx.skips_proof {
-      proved require if before.is_valid() { follow_record }
       proved require if before.is_valid() { follows_results }
+      proved require if before.is_valid() { follow_record }
       proved require if before.is_valid() { after.is_valid() }
     }
   }
 
   // These are also tested on the rows that a new release starts with.
   fn invariants(before: State, after: State, edit checks: saved_state.Checks) {
+    claim never panics except [store.panic_row_holds_nan, store.panic_key_has_wrong_type]
+
     members_gain = after.wallets.total_change(before.wallets, wallet => wallet.total())
     kept_total = checks.keeps_rule(
       "the total of all credits stays fixed",
@@ -227,63 +241,25 @@ pub State is saved_state.Stored {
     are_deposits_right = after.check_deposits(before)
     checks.guard_rule("a deposit is held just while its award is being sent", are_deposits_right)
 
-    // These let through all the valid states, and no others.
+    is_numbered = after.ledger.size() >= before.ledger.size()
+      and after.ledger.all_changes(before.ledger, (number, _, _) => number <= after.ledger.size())
+    kept_numbered = checks.keeps_rule("the ledger's lines are numbered in turn", is_numbered)
+    proved require kept_numbered
+
+    are_bids_timely = after.bids.size() == 0 or after.is_bidding()
+    checks.guard_rule("there are only sealed bids while the bidding is open", are_bids_timely)
+
+    // The invariants only let a valid state through, and those with `guard_rule` never refuse one.
     proved require if before.is_valid() and checks.have_passed() { after.is_valid() }
     proved require if after.is_valid() {
-      are_orderly and are_settled_fairly and are_in_sequence and are_deposits_right
+      are_orderly
+        and are_settled_fairly
+        and are_in_sequence
+        and are_deposits_right
+        and are_bids_timely
     }
   }
 }
-
-// What's true of all the saved rows, between one change and the next.
-pub spec fn State.is_valid(self) -> Bool {
-  (every day: Int { @is_in_sequence(day) })
-    and (every day: Int {
-      if @rounds.row(day) is some(round) { records.has_fair_outcomes(round) }
-    })
-    and records.are_orderly(@awards_being_sent())
-    and @holds_deposits_of(@awards_being_sent())
-}
-
-// Each of these awards' members has just its deposit held, and nobody else has any.
-pub spec fn State.holds_deposits_of(self, awards: [Award]) -> Bool {
-  (every award in awards {
-    @wallet(award.member_id).deposit == deposit_for(award.messages)
-  })
-    and every id: Text {
-      @wallet(id).deposit == 0 or any award in awards { award.member_id == id }
-    }
-}
-
-// A deposit could be left over from an award that's been settled, or be new in this change.
-fn State.check_deposits(self, before: State) -> Bool {
-  claim if @wallets.has_same_origin(before.wallets)
-      and before.holds_deposits_of(before.awards_being_sent()) {
-    result == @holds_deposits_of(@awards_being_sent())
-  }
-
-  awards = @awards_being_sent()
-  senders = Set.of(awards.map(award => award.member_id))
-  prove every id: Text {
-    senders.has(id) == any award in awards { award.member_id == id }
-  }
-
-  awards.all(award => @wallet(award.member_id).deposit == deposit_for(award.messages))
-    and before.awards_being_sent()
-      .all(it => senders.has(it.member_id) or @wallet(it.member_id).deposit == 0)
-    and @wallets.all_changes(
-      before.wallets,
-      (id, _, _) => senders.has(id) or @wallet(id).deposit == 0,
-    )
-}
-
-fn State.is_in_sequence(self, day: Int) -> Bool {
-  has_begun = 1 <= day <= @day
-  round = @rounds.get(day) else return not has_begun
-  has_begun and (round.outcomes is none) == (day == @day)
-}
-
-pub proof fn new_state_is_valid() { claim State {}.is_valid() }
 
 // This looks inside anyone's bid, so it's private to the invariants.
 fn State.covers_pledge(self, member_id: Str) -> Bool {

@@ -88,6 +88,24 @@ test "a deposit isn't put up with no line, or with the wrong one" {
   expect misrecorded == "every movement is in the ledger"
 }
 
+test "the ledger's lines are numbered in turn" {
+  skipped = broken_rule("pat", db => {
+    move(edit db, "ann", :grant, 5)
+    db.ledger.put(3, db.ledger.get(2) else panic("it was just added"))
+    db.ledger.remove(2)
+  })
+
+  expect skipped == "the ledger's lines are numbered in turn"
+}
+
+test "there are only sealed bids while the bidding is open" {
+  var early = State {}
+  move(edit early, "ann", :grant, 100)
+  force_bid(edit early, "ann", 55)
+  expect rule_broken_from(early, "pat", db => move(edit db, "ann", :grant, 1))
+    == "there are only sealed bids while the bidding is open"
+}
+
 test "only a postmaster runs the rounds" {
   rule = "only a postmaster runs the rounds"
   expect broken_rule("pat", db => { db.goal = 5_000 }) is none

@@ -2,21 +2,23 @@
 // `State.rules` runs these, and records.stet checks the record that the change leaves.
 import server/private_rows { Private }
 import ../share/results { Outcome }
-import ../share/terms { Price, cost, deposit_for }
+import ../share/terms { Bid, Price, cost, deposit_for }
 import ./auction { Award }
 import ./records
 import ./state { Auction, Entry, Envelope, State }
 
-// Nobody has two awards, so this leaves no bid out. It compares envelopes without opening them.
+// Nobody has two awards, so this leaves no bid out.
 pub fn awards_are_the_bids(before: State, after: State) -> Bool {
   if not before.is_bidding() { return true }
   auction = after.rounds.get(before.day)?.auction else return true
   auction.awards.size == before.bids.size()
-    and auction.awards.all(award => before.bids.get(award.member_id) == sealed(award))
+    and auction.awards.all(award => stood(before, award.member_id, award.bid, award.placed_at))
 }
 
-pub fn sealed(award: Award) -> Private<Envelope> {
-  Private(award.member_id, Envelope { bid: award.bid, placed_at: award.placed_at })
+// Whether this is the member's sealed bid. It compares two envelopes, and opens neither.
+pub fn stood(db: State, member_id: Str, bid: Bid, placed_at: Moment) -> Bool {
+  sealed = db.bids.get(member_id) else return false
+  sealed == Private(sealed.owner, Envelope { bid, placed_at })
 }
 
 // The days open one at a time, and each after the first has the allowance that the last one earned.
@@ -42,12 +44,12 @@ pub data Dues {
   share: Size = 0,
 }
 
-pub fn charges(award: Award, price: Price) -> Dues {
-  Dues { payment: cost(award.messages, price), hold: deposit_for(award.messages) }
+pub fn charges(awards: [Award], price: Price) -> List<Dues> {
+  awards.map(it => Dues { payment: cost(it.messages, price), hold: deposit_for(it.messages) })
 }
 
-pub fn payouts(outcome: Outcome) -> Dues {
-  Dues { refund: outcome.refund, forfeit: outcome.forfeit, share: outcome.share }
+pub fn payouts(outcomes: [Outcome]) -> List<Dues> {
+  outcomes.map(it => Dues { refund: it.refund, forfeit: it.forfeit, share: it.share })
 }
 
 // How much they add to the member's balance.
@@ -72,11 +74,11 @@ pub fn credits_follow_record(before: State, after: State) -> Bool {
   if after.rounds.get(before.day) is some(round) and round.auction is some(auction) {
     Auction { awards, price, .. } = auction
     if before.is_bidding() {
-      return moves_just(before, after, awards, awards.map(award => charges(award, price)))
+      return moves_just(before, after, awards, charges(awards, price))
     }
 
     if round.outcomes is some(outcomes) {
-      return moves_just(before, after, awards, outcomes.map(payouts))
+      return moves_just(before, after, awards, payouts(outcomes))
     }
   }
 
