@@ -2,6 +2,7 @@
 import calls
 import fields
 import server/backend { Staff, Tx, User }
+import server/members { Member }
 import ../share/terms { Amount }
 import ./access
 import ./account
@@ -16,8 +17,12 @@ pub Holder is fields.Fields
 // A sealed bid moves no credits, so these figures say nothing about one. Someone who has left is
 // listed for as long as they hold any.
 export query holdings(_user: User) -> Holdings {
-  db = database.state()
-  everyone = database.members().list().items.map(member => Holder {
+  holdings_of(database.state(), database.members().list().items)
+}
+
+// This is apart from the query, which calls the store, so that secrecy.stet can cover it.
+pub fn holdings_of(db: State, accounts: [Member]) -> Holdings {
+  everyone = accounts.map(member => Holder {
     id: member.id,
     name: account.name_of(db, member.id),
     balance: db.wallet(member.id).balance,
@@ -40,15 +45,25 @@ export mutation grant(
   recipients = Set.of(member_ids)
   if recipients.size == 0 { fail calls.invalid("Choose at least one member.") }
 
-  too_little = "The pot holds only {db.pot.with_noun("credit", "credits")}."
+  check_can_grant(tx, recipients, amount, db.pot)
+  grant_each(edit db, tx, recipients, amount)
+}
+
+// Every refusal comes before any credits move, so that secrecy.stet can compare them.
+fn check_can_grant(tx: Tx, recipients: Set<Text>, amount: Amount, pot: Int) {
   for member_id in recipients {
     if tx.members.get(member_id)?.disabled != false {
       fail calls.invalid("Someone that you chose is no longer a member.")
     }
-
-    if amount > db.pot { fail calls.invalid(too_little, field: "amount") }
-    ledger.move(edit db, tx, member_id, :grant, amount)
   }
+
+  if amount * recipients.size > pot {
+    fail calls.invalid("The pot holds only {pot.with_noun("credit", "credits")}.", field: "amount")
+  }
+}
+
+fn grant_each(edit db: State, tx: Tx, recipients: Set<Text>, amount: Amount) {
+  for member_id in recipients { ledger.move(edit db, tx, member_id, :grant, amount) }
 }
 
 export mutation give_back(user: User, edit db: State, edit tx: Tx, amount: Amount) {

@@ -1,27 +1,31 @@
-// A proof that the auction's queries don't give away a sealed bid. Nothing calls this code.
-import server/backend { User }
-import server/private_rows { Private }
+// Proofs that no reply gives away what's in a sealed bid. Nothing calls this code. Each proof makes
+// the same call on two states that differ only in one member's bid, for anyone else, whatever their
+// role. Add each new query to `Replies`, and each new mutation to `Change`.
+import calls { Edit, Seen }
+import error
+import extra/data_table { Query, ServerPage }
+import server/backend { Now, Staff, Tx, User }
+import server/members { Member }
+import ../share/terms { Amount, Bid, Volume }
+import ./account
 import ./bids
+import ./credits
 import ./days
 import ./ramp
-import ./state { Envelope, State }
+import ./reports { Figures }
+import ./rounds
+import ./state { State }
+import ./statement
 
-data Replies {
-  position: bids.Position,
-  bid_count: Int,
-  current: days.Day?,
-  record: days.Day,
-  so_far: ramp.Ramp,
-}
-
-fn replies_to(user: User, db: State, day: Int) -> Replies {
-  Replies {
-    position: bids.mine(user, db),
-    bid_count: bids.count(user, db),
-    current: days.current(user, db),
-    record: days.one(user, db, day),
-    so_far: ramp.so_far(user, db),
-  }
+// The bidder has a bid in both states, and nothing else differs.
+spec fn differ_only_in_bid(one: State, other: State, bidder_id: Text) -> Bool {
+  identical(one, State { ..other, bids: one.bids })
+    and one.bids.has(bidder_id)
+    and other.bids.has(bidder_id)
+    and one.bids.size() == other.bids.size()
+    and every id: Text {
+      id == bidder_id or identical(one.bids.row(id), other.bids.row(id))
+    }
 }
 
 // A refusal could give a secret away too, so those are compared as well.
@@ -31,21 +35,128 @@ fn answer<T, E>(ask: fn() -> T fails E) -> Answer<T, E> {
   :replied(ask() catch refusal { return :refused(refusal) })
 }
 
-// Swapping someone's bid for any other makes no difference to what anyone else is sent, whatever
-// their role.
+// ## Queries
+
+data Replies {
+  me: account.Me,
+  position: bids.Position,
+  bid_count: Int,
+  holdings: credits.Holdings,
+  current: days.Day?,
+  so_far: ramp.Ramp,
+  statement: ServerPage<statement.Line>,
+}
+
+fn replies_to(user: User, db: State, accounts: [Member], query: Query) -> Replies {
+  Replies {
+    me: account.me(user, db),
+    position: bids.mine(user, db),
+    bid_count: bids.count(user, db),
+    holdings: credits.holdings_of(db, accounts),
+    current: days.current(user, db),
+    so_far: ramp.so_far(user, db),
+    statement: statement.lines(user, db, query),
+  }
+}
+
+// `accounts` stands for the store's list of members.
 pub fn sealed_bid_changes_no_reply(
-  edit db: State,
+  one: State,
+  other: State,
+  bidder_id: Text,
   viewer: User,
   day: Int,
-  bidder_id: Str,
-  other: Envelope,
+  accounts: [Member],
+  query: Query,
 ) -> ProofOnly<Bool> fails nothing {
+  proved require differ_only_in_bid(one, other, bidder_id) and viewer.id != bidder_id
   claim result
 
-  if viewer.id == bidder_id or not db.bids.has(bidder_id) { return proof_only(true) }
+  first = (
+    answer(() => replies_to(viewer, one, accounts, query)),
+    answer(() => days.one(viewer, one, day)),
+  )
+  second = (
+    answer(() => replies_to(viewer, other, accounts, query)),
+    answer(() => days.one(viewer, other, day)),
+  )
+  proof_only(identical(first, second))
+}
 
-  before = answer(() => replies_to(viewer, db, day))
-  db.bids.put(bidder_id, Private(bidder_id, other))
-  after = answer(() => replies_to(viewer, db, day))
-  proof_only(identical(before, after))
+// ## Mutations
+
+pub type Change =
+  | place(day: Int, change: Edit<Bid?>)
+  | withdraw(day: Int, seen: Seen<Bid>)
+  | give_back(Amount)
+  | grant(member_ids: List<Text>, amount: Amount)
+  | reclaim(member_id: Text)
+  | return_balance(member_id: Text)  // what `people.withdraw` does to the State
+  | start(allowance: Volume, goal: Volume)
+  | set_goal(Edit<Volume>)
+  | close(day: Int)
+  | enter(day: Int, lines: List<Figures>)
+
+type Reply = nothing | bid(Bid?) | goal(Volume) | refused(calls.CallError) | failed(error.Error)
+
+fn reply_to(
+  edit db: State,
+  edit tx: Tx,
+  user: User,
+  staff: Staff,
+  now: Now,
+  change: Change,
+) -> Reply {
+  make(edit db, edit tx, user, staff, now, change) catch failure {
+    match failure {
+      calls.CallError(it) => :refused(it)
+      error.Error(it) => :failed(it)
+    }
+  }
+}
+
+fn make(edit db: State, edit tx: Tx, user: User, staff: Staff, now: Now, change: Change) -> Reply {
+  match change {
+    :place(day, edited) => return :bid(bids.place(user, now, edit db, day, edited))
+    :withdraw(day, seen) => bids.withdraw(user, edit db, day, seen)
+    :give_back(amount) => credits.give_back(user, edit db, edit tx, amount)
+    :grant(member_ids, amount) => credits.grant(staff, edit db, edit tx, member_ids, amount)
+    :reclaim(member_id) => credits.reclaim(staff, edit db, edit tx, member_id)
+    :return_balance(member_id) => credits.return_balance(edit db, tx, member_id)
+    :start(allowance, goal) => rounds.start(staff, edit db, allowance, goal)
+    :set_goal(goal) => return :goal(rounds.set_goal(staff, edit db, goal))
+    :close(day) => rounds.close(staff, edit db, edit tx, day)
+    :enter(day, lines) => reports.enter(staff, edit db, edit tx, day, lines)
+  }
+
+  :nothing
+}
+
+// The caller gets the same reply or refusal, and the states still differ only in that bid, so no
+// later call can tell them apart either. That second part leaves out closing, which is meant to
+// show the bids, and granting, where it's only tested.
+pub fn sealed_bid_changes_no_mutation(
+  edit one: State,
+  edit other: State,
+  bidder_id: Text,
+  user: User,
+  staff: Staff,
+  edit tx: Tx,
+  now: Now,
+  change: Change,
+) -> ProofOnly<Bool> fails nothing {
+  proved require differ_only_in_bid(one, other, bidder_id) and user.id != bidder_id
+  proved require one.is_valid()
+  claim result
+
+  var same_tx = copy tx
+  first = reply_to(edit one, edit tx, user, staff, now, change)
+
+  // allow(lost-edit): nothing here is saved
+  second = reply_to(edit other, edit same_tx, user, staff, now, change)
+  prove identical(first, second) by { cases change }
+  proof_only(
+    identical(first, second)
+      and (change is :close(_) | :grant(_, _) or differ_only_in_bid(one, other, bidder_id))
+  )
 }
