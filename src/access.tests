@@ -1,14 +1,14 @@
 import calls { Edit, Seen }
 import server/access_test { Customer }
-import server/scenarios { anonymous }
+import server/scenarios { TestClient, anonymous }
 import server/two_worlds
 import ../share/terms { Bid }
 import ./account { joined, signed_in }
-import ./bids { bidding }
+import ./bids { bid, bidding }
 import ./credits { funded }
 import ./main { play }
 import ./people { id_of, invited }
-import ./reports
+import ./reports { Figures, reporting }
 import ./rounds { started }
 
 // This finds each export by itself, and fails if a member can see or change what's another's, or
@@ -26,7 +26,7 @@ test "each route keeps users apart" with scenarios {
   ])
 }
 
-// The test above lets a `:shared` route send anything. The next two play a scene twice, changing
+// The test above lets a `:shared` route send anything. The next three play a scene twice, changing
 // only a secret, and fail if any route then sends an outsider something different.
 test "only a postmaster can tell what a member's email address is" with scenarios {
   set_time_limit(5m)
@@ -41,34 +41,77 @@ test "only a postmaster can tell what a member's email address is" with scenario
   })
 }
 
+const all_in = Bid { mailing: "Secret sale", messages: 2_000, price: 45 }  // It pledges 1,000.
+const token = Bid { mailing: "News", messages: 100, price: 1 }
+
+// Ann has 1,000 credits. She pledges all of them in one world, and 6 in the other.
+fn bid_secretly(edit worlds: two_worlds.Worlds, ann: TestClient, outsiders: [TestClient]) {
+  _ = worlds.secretly_either(
+    owner: ann,
+    outsiders: outsiders,
+    () => ann.post_call(Server.bids.place(1, Edit<Bid?>.of(none, all_in))),
+    () => ann.post_call(Server.bids.place(1, Edit<Bid?>.of(none, token))),
+  )
+
+  // She reads it now, in case she's signed out before the end.
+  _ = ann.send(Server.bids.mine())
+}
+
+// Has each rival make every call that moves credits or bids, some of them aimed at Ann. Di has left
+// with no bid, so that taking back credits works too.
+fn probe(pat: TestClient, bo: TestClient) {
+  (ann_id, (_, di_id)) = (id_of(pat, "ann"), invited("di"))
+  pat.send(Server.credits.grant([di_id, id_of(pat, "admin")], 500))
+  pat.send(Server.people.set_disabled(di_id, true))
+  for rival in [bo, pat] {
+    _ = rival.post_call(Server.credits.grant([ann_id, id_of(pat, "admin")], 500))
+    placed = rival.send(bidding(1, 500, 10)) else panic("it was placed")
+    rival.send(Server.bids.withdraw(1, Seen.of(placed)))
+    rival.send(Server.credits.give_back(1))
+    _ = rival.post_call(Server.rounds.set_goal(Edit.of(10_000, 1_000)))
+    _ = rival.post_call(Server.reports.enter(1, []))
+    _ = rival.post_call(Server.reports.enter(1, [
+      Figures { member_id: ann_id, sent: 200, bounced: 0 },
+    ]))
+    _ = rival.post_call(Server.credits.reclaim(ann_id))
+    _ = rival.post_call(Server.people.withdraw(ann_id))
+  }
+
+  pat.send(Server.credits.reclaim(di_id))
+}
+
 test "nothing that the postmaster or a rival does tells them what's in a sealed bid"
     with scenarios {
   set_time_limit(5m)
+  has_left = each(false, true)
   two_worlds.run(
     play,
     worlds => {
       (pat, ann, bo) = (started(), funded("ann", 1_000), funded("bo", 1_000))
-      ann_id = id_of(pat, "ann")
-      all_in = Bid { mailing: "Secret sale", messages: 2_000, price: 45 }
-      _ = worlds.secretly_either(
-        owner: ann,
-        outsiders: [pat, bo, anonymous()],
-        () => ann.post_call(Server.bids.place(1, Edit<Bid?>.of(none, all_in))),
-        () => ann.post_call(bidding(1, 100, 1)),
-      )
-
-      for rival in [pat, bo] {
-        _ = rival.post_call(Server.credits.grant([ann_id, id_of(pat, "admin")], 500))
-        placed = rival.send(bidding(1, 500, 10)) else panic("it was placed")
-        rival.send(Server.bids.withdraw(1, Seen.of(placed)))
-        rival.send(Server.credits.give_back(1))
-        _ = rival.post_call(Server.rounds.set_goal(Edit.of(10_000, 1_000)))
-        _ = rival.post_call(Server.reports.enter(1, []))
-        _ = rival.post_call(Server.credits.reclaim(ann_id))
+      bid_secretly(edit worlds, ann, [pat, bo, anonymous()])
+      if has_left {
+        pat.send(Server.people.set_disabled(id_of(pat, "ann"), true))
       }
+
+      probe(pat, bo)
     },
     except: ["POST /_calls/rounds/close"],
   )
+}
+
+// Results can't be entered while any bid is sealed, so this is the scene in which they can.
+test "a bid that was replaced is still secret once the day is closed and settled" with scenarios {
+  set_time_limit(5m)
+  two_worlds.run(play, worlds => {
+    (pat, ann, bo) = (started(), funded("ann", 1_000), funded("bo", 1_000))
+    bid_secretly(edit worlds, ann, [pat, bo, anonymous()])
+    probe(pat, bo)
+    last = Bid { mailing: "Second thoughts", messages: 600, price: 12 }
+    _ = ann.send(Server.bids.place(1, Edit.of(ann.send(Server.bids.mine()).bid, last)))
+    bid(bo, 1, 700, 8)
+    pat.send(Server.rounds.close(1))
+    pat.send(reporting(pat, 1, [(600, 13), (400, 0)]))
+  })
 }
 
 fn play_while_bidding(scene: fn()) {
