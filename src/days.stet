@@ -5,7 +5,8 @@ import server/backend { User }
 import ../share/results { Outcome }
 import ../share/terms { Bid, cost, deposit_for }
 import ./account
-import ./state { Round, State }
+import ./records
+import ./state { Auction, Round, State }
 
 pub type Stage = bidding | sending | settled
 
@@ -81,4 +82,23 @@ fn placings_of(db: State, round: Round) -> List<Placing> {
   }
 
   placings
+}
+
+// Each bidder is shown their own award and what they were charged for it. Once the results are in,
+// the winners and nobody else have an outcome, and it accounts for that winner's deposit.
+pub proof fn placings_show_the_record(db: State, round: Round, auction: Auction) {
+  require round.auction == auction and records.has_fair_outcomes(round)
+
+  spec placings = placings_of(db, round)
+  claim placings.size == auction.awards.size and every i, placing in placings {
+    spec award = auction.awards[i]
+    placing.member_id == award.member_id
+      and placing.awarded == award.messages
+      and placing.paid == cost(award.messages, auction.price)
+      and placing.deposit == deposit_for(award.messages)
+      and (placing.outcome is not none) == (round.outcomes is not none and placing.awarded > 0)
+      and if placing.outcome is some(outcome) {
+        outcome == round.outcomes?.get(i) and outcome.refund + outcome.forfeit == placing.deposit
+      }
+  }
 }
