@@ -31,13 +31,24 @@ test "each route keeps users apart" with scenarios {
 test "only a postmaster can tell what a member's email address is" with scenarios {
   set_time_limit(5m)
   two_worlds.run(play, worlds => {
-    (admin, (bo, _)) = (signed_in("admin"), invited("bo"))
+    (admin, bo) = (started(), funded("bo", 1_000))
     _ = worlds.secretly_either(
       owner: admin,
       outsiders: [bo, anonymous()],
       () => admin.post_call(Server.people.invite("Ann", "ann@example.com", :member)),
       () => admin.post_call(Server.people.invite("Ann", "amy@example.com", :member)),
     )
+
+    // A whole day goes by, so that every call has been seen to work.
+    bo.send(Server.bids.withdraw(1, Seen.of(bo.send(bidding(1, 100, 1)) else never)))
+    bid(bo, 1, 500, 10)
+    bo.send(Server.credits.give_back(1))
+    _ = admin.send(Server.rounds.set_goal(Edit.of(10_000, 2_000)))
+    admin.send(Server.rounds.close(1))
+    admin.send(reporting(admin, 1, [(500, 0)]))
+    (_, di_id) = invited("di")
+    admin.send(Server.people.set_disabled(di_id, true))
+    admin.send(Server.credits.reclaim(di_id))
   })
 }
 
