@@ -17,12 +17,15 @@ Bids and awards:
 - Nobody can place, change or withdraw a bid for someone else, or after the round is closed.
 - The awards for a day never add up to more than its allowance.
 - Nobody gets room while a higher bid goes short. Nobody gets more than they asked for, or pays more than they offered.
+- The awards are the bids that stood at the close, in whole hundreds, and each winner pays what the day's record shows.
+- A round with bids can always be closed, and then settled with any possible figures.
 - Once a round is closed its awards never change, and nor do its results once they're entered.
 
 Credits:
 - Nobody can pledge credits that they lack, even from two windows at once.
 - Credits only move between members and the common pot, so their total never changes.
 - Every movement is in the ledger, which is never rewritten.
+- A member's deposit is that of their award in the day being sent, and 0 at any other time.
 - A clean sender gets their whole deposit back. A dirty sender loses theirs, and gets no share of anyone's.
 
 The ramp:
@@ -31,6 +34,7 @@ The ramp:
 ## Other rules that a user would notice
 - Rounds are numbered days, and aren't tied to the calendar. Entering one day's results opens the bidding for the next.
 - A member has one bid in a round. A round with no bids can't be closed.
+- Which of two bids is earlier goes by the server's clock. If they have the very same time, the lower account id wins.
 - A bid stands even if its member is disabled. Once it's dealt with, the postmaster can return their credits to the pot.
 - A winner who sends nothing gets their deposit back, but no refund of the price and no share. If nobody sends, the allowance stays as it was.
 - Results can't say that a winner sent more than they won.

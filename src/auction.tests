@@ -30,4 +30,11 @@ test "a tie goes to the earlier bid" {
   expect outcome(1_000, [("zed", 800, 5), ("ann", 800, 5)]) == "zed 800, ann 200 at 5"
 }
 
+test "bids that are equal in price and time keep the order of their members' ids" {
+  bid = Bid { mailing: "News", messages: 800, price: 5 }
+  entrants = ["ann", "bo"].map(member_id => Entrant { member_id, bid, placed_at: Moment.epoch() })
+  expect allocate(1_000, entrants).map(award => "{award.member_id} {award.messages}")
+    == ["ann 800", "bo 200"]
+}
+
 expect allocate(1_000, []).is_empty()
