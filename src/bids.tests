@@ -68,6 +68,19 @@ test "a leaver's bid stands, and their credits can't be taken from under it" {
   })
 }
 
+test "trying to take back a member's credits doesn't tell the postmaster whether they've bid" {
+  play(() => {
+    (pat, ann, _) = (started(), funded("ann", 100), funded("bo", 100))
+    bid(ann, 1, 100, 1)
+    answers = ["ann", "bo"].map(name => {
+      pat.send(Server.people.set_disabled(id_of(pat, name), true))
+      pat.post_call(Server.credits.reclaim(id_of(pat, name))).status()
+    })
+
+    expect answers[0] == answers[1]
+  })
+}
+
 // ## Through the page
 
 fn fill_in(tab: BrowserTab, messages: Str, price: Str) {
