@@ -110,6 +110,32 @@ test "nothing that the postmaster or a rival does tells them what's in a sealed 
   )
 }
 
+test "nothing that the postmaster or a rival does tells them who has bid" with scenarios {
+  set_time_limit(5m)
+  have_left = each(false, true)
+  two_worlds.run(
+    play,
+    worlds => {
+      (pat, ann, bo, cy) =
+        (started(), funded("ann", 1_000), funded("bo", 1_000), funded("cy", 1_000))
+      _ = worlds.secretly_either(
+        owner: ann,
+        outsiders: [pat, bo, anonymous()],
+        () => ann.post_call(bidding(1, 100, 1)),
+        () => cy.post_call(bidding(1, 100, 1)),
+      )
+
+      _ = ann.send(Server.bids.mine())
+      for name in ["ann", "cy"] {
+        pat.send(Server.people.set_disabled(id_of(pat, name), have_left))
+      }
+
+      probe(pat, bo)
+    },
+    except: ["POST /_calls/rounds/close"],
+  )
+}
+
 // Results can't be entered while any bid is sealed, so this is the scene in which they can.
 test "a bid that was replaced is still secret once the day is closed and settled" with scenarios {
   set_time_limit(5m)

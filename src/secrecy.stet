@@ -1,5 +1,5 @@
-// Proofs that no reply gives away what's in a sealed bid. Nothing calls this code. Each proof makes
-// the same call on two states that differ only in one member's bid, for anyone else, whatever their
+// Proofs that no reply gives away who else has bid, or what. Nothing calls this code. Each proof
+// makes the same call on two states that differ only in other members' bids, whatever the caller's
 // role. Add each new query to `Replies`, and each new mutation to `Change`.
 import calls { Edit, Seen }
 import error
@@ -17,15 +17,12 @@ import ./rounds
 import ./state { State }
 import ./statement
 
-// The bidder has a bid in both states, and nothing else differs.
-spec fn differ_only_in_bid(one: State, other: State, bidder_id: Text) -> Bool {
+// The viewer may know their own bid, and how many there are. Everything else about the bids may
+// differ, including whose they are.
+spec fn look_alike_to(viewer: User, one: State, other: State) -> Bool {
   identical(one, State { ..other, bids: one.bids })
-    and one.bids.has(bidder_id)
-    and other.bids.has(bidder_id)
     and one.bids.size() == other.bids.size()
-    and every id: Text {
-      id == bidder_id or identical(one.bids.row(id), other.bids.row(id))
-    }
+    and identical(one.bids.row(viewer.id), other.bids.row(viewer.id))
 }
 
 // A refusal could give a secret away too, so those are compared as well.
@@ -63,13 +60,12 @@ fn replies_to(user: User, db: State, accounts: [Member], query: Query) -> Replie
 pub fn sealed_bid_changes_no_reply(
   one: State,
   other: State,
-  bidder_id: Text,
   viewer: User,
   day: Int,
   accounts: [Member],
   query: Query,
 ) -> ProofOnly<Bool> fails nothing {
-  proved require differ_only_in_bid(one, other, bidder_id) and viewer.id != bidder_id
+  proved require look_alike_to(viewer, one, other)
   claim result
 
   first = (
@@ -132,21 +128,22 @@ fn make(edit db: State, edit tx: Tx, user: User, staff: Staff, now: Now, change:
   :nothing
 }
 
-// The caller gets the same reply or refusal, and the states still differ only in that bid, so no
+// The caller gets the same reply or refusal, and the states still look alike to them, so no
 // later call can tell them apart either. That second part leaves out closing, which is meant to
 // show the bids, and granting, where it's only tested.
 pub fn sealed_bid_changes_no_mutation(
   edit one: State,
   edit other: State,
-  bidder_id: Text,
   user: User,
   staff: Staff,
   edit tx: Tx,
   now: Now,
   change: Change,
 ) -> ProofOnly<Bool> fails nothing {
-  proved require differ_only_in_bid(one, other, bidder_id) and user.id != bidder_id
-  proved require one.is_valid()
+  proved require look_alike_to(user, one, other) and one.is_valid()
+
+  // `people.withdraw` only gets that far for someone who has never signed in, and so hasn't bid.
+  proved require if change is :return_balance(id) { one.bids.has(id) == other.bids.has(id) }
   claim result
 
   var same_tx = copy tx
@@ -157,6 +154,6 @@ pub fn sealed_bid_changes_no_mutation(
   prove identical(first, second) by { cases change }
   proof_only(
     identical(first, second)
-      and (change is :close(_) | :grant(_, _) or differ_only_in_bid(one, other, bidder_id))
+      and (change is :close(_) | :grant(_, _) or look_alike_to(user, one, other))
   )
 }
