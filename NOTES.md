@@ -3,7 +3,7 @@
 ## Open questions about the spec
 - **May the postmaster bid?** The brief speaks of "another member's bid", so she is taken to be a member, who bids on the same terms. She also enters the results and grants credits, so every result and every grant is shown to all members.
 - **Who are "the others" that share a lost deposit?** They're taken to be that day's clean senders, in equal shares. What doesn't divide evenly goes to the pot, and so does all of it if nobody sent cleanly.
-- **Is it secret that a bid exists?** Only what's in it is. Everyone sees how many bids have come, so that the postmaster can tell when to close.
+- **Is it secret that a bid exists?** What's in it is, and so is whose it is. Everyone sees how many bids have come, so that the postmaster can tell when to close. That count can still give a bidder away, as when only one other member is able to bid.
 - **Does the ramp end?** The postmaster sets a goal, which is the server's full daily volume. Clean sending raises the allowance that far and no further, and the rounds go on.
 
 ## Rules that must always hold
@@ -13,7 +13,7 @@ Who may do what:
 - Only a postmaster starts the ramp, changes its goal, closes a round, enters its results, grants credits from the pot, and invites or disables people.
 
 Bids and awards:
-- Nobody, not even the postmaster, can see another member's bid before the round is closed.
+- Nobody, not even the postmaster, can see another member's bid, or whether they have one, before the round is closed.
 - Nobody can place, change or withdraw a bid for someone else, or after the round is closed.
 - The awards for a day never add up to more than its allowance.
 - Nobody gets room while a higher bid goes short. Nobody gets more than they asked for, or pays more than they offered.
@@ -35,7 +35,7 @@ The ramp:
 - Rounds are numbered days, and aren't tied to the calendar. Entering one day's results opens the bidding for the next.
 - A member has one bid in a round. A round with no bids can't be closed.
 - Which of two bids is earlier goes by the server's clock. If they have the very same time, the lower account id wins.
-- A bid stands even if its member is disabled. Once it's dealt with, the postmaster can return their credits to the pot.
+- A bid stands even if its member is disabled. The postmaster can return a leaver's credits to the pot only while no bid at all is sealed, so that a refusal doesn't say who has bid.
 - A winner who sends nothing gets their deposit back, but no refund of the price and no share. If nobody sends, the allowance stays as it was.
 - Results can't say that a winner sent more than they won.
 - Withdrawing an invitation returns any credits that were granted with it.

@@ -69,7 +69,7 @@ fn bid_secretly(edit worlds: two_worlds.Worlds, ann: TestClient, outsiders: [Tes
 }
 
 // Has each rival make every call that moves credits or bids, some of them aimed at Ann. Di has left
-// with no bid, so that taking back credits works too.
+// with no bid.
 fn probe(pat: TestClient, bo: TestClient) {
   (ann_id, (_, di_id)) = (id_of(pat, "ann"), invited("di"))
   pat.send(Server.credits.grant([di_id, id_of(pat, "admin")], 500))
@@ -85,10 +85,9 @@ fn probe(pat: TestClient, bo: TestClient) {
       Figures { member_id: ann_id, sent: 200, bounced: 0 },
     ]))
     _ = rival.post_call(Server.credits.reclaim(ann_id))
+    _ = rival.post_call(Server.credits.reclaim(di_id))
     _ = rival.post_call(Server.people.withdraw(ann_id))
   }
-
-  pat.send(Server.credits.reclaim(di_id))
 }
 
 test "nothing that the postmaster or a rival does tells them what's in a sealed bid"
@@ -136,7 +135,8 @@ test "nothing that the postmaster or a rival does tells them who has bid" with s
   )
 }
 
-// Results can't be entered while any bid is sealed, so this is the scene in which they can.
+// Results can't be entered, or credits taken back, while any bid is sealed. So this is the scene in
+// which they can.
 test "a bid that was replaced is still secret once the day is closed and settled" with scenarios {
   set_time_limit(5m)
   two_worlds.run(play, worlds => {
@@ -148,6 +148,7 @@ test "a bid that was replaced is still secret once the day is closed and settled
     bid(bo, 1, 700, 8)
     pat.send(Server.rounds.close(1))
     pat.send(reporting(pat, 1, [(600, 13), (400, 0)]))
+    pat.send(Server.credits.reclaim(id_of(pat, "di")))
   })
 }
 

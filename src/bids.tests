@@ -64,7 +64,7 @@ test "a leaver's bid stands, and their credits can't be taken from under it" {
     bid(ann, 1, 100, 1)
     pat.send(Server.people.set_disabled(id_of(pat, "ann"), true))
     expect pat.send(Server.credits.reclaim(id_of(pat, "ann"))) fails e
-      and e.message.starts_with("Their bid still stands.")
+      and e.message.starts_with("Bids are sealed")
   })
 }
 

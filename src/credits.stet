@@ -85,14 +85,18 @@ export mutation reclaim(_: Staff, edit db: State, edit tx: Tx, member_id: Text) 
     fail calls.invalid("Credits can only be taken back from someone who has been disabled.")
   }
 
+  // Asking about just this member's bid would tell the postmaster whether they have one.
+  if db.bids.size() > 0 {
+    fail calls.invalid(
+      "Bids are sealed, and one may be theirs. Try again once the round is closed."
+    )
+  }
+
   return_balance(edit db, tx, member_id)
 }
 
 pub fn return_balance(edit db: State, tx: Tx, member_id: Str) {
-  // Taking just the part that isn't pledged would give away the size of the pledge.
-  if db.bids.has(member_id) {
-    fail calls.invalid("Their bid still stands. Try again once the round is closed.")
-  }
+  require not db.bids.has(member_id)
 
   ledger.move(edit db, tx, member_id, :reclaim, db.wallet(member_id).balance)
 }

@@ -1,9 +1,11 @@
 import test_tabs { css }
 import server/scenarios { TestClient, becomes_true }
 import ./account { joined, signed_in }
+import ./bids { bid }
 import ./main { play }
 import ./people { id_of, invited }
 import ./reports { with_two_senders }
+import ./rounds { started }
 
 with scenarios
 
@@ -72,13 +74,14 @@ test "credits are only taken back from someone who has left" with test_tabs {
   })
 }
 
-test "withdrawing an invitation returns its credits to the pot" {
+test "withdrawing an invitation returns its credits to the pot, even while bids are sealed" {
   play(() => {
-    pat = signed_in("admin")
+    pat = started()
+    bid(funded("bo", 10), 1, 100, 1)
     pat.send(Server.people.invite("ann", "ann@example.com", :member))
     pat.send(Server.credits.grant([id_of(pat, "ann")], 100))
     pat.send(Server.people.withdraw(id_of(pat, "ann")))
-    expect books(pat) == "pot 100000, Pat 0"
+    expect books(pat) == "pot 99990, Pat 0, bo 10"
   })
 }
 

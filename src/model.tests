@@ -71,7 +71,7 @@ pub fn Model.apply(edit self, step: Step) -> Bool {
     }
     :set_disabled(member, is_disabled) => @accounts[member].is_disabled = is_disabled
     :reclaim(member) => {
-      if not @accounts[member].is_disabled or @offer_of(member) is not none { return false }
+      if not @accounts[member].is_disabled or not @offers.is_empty() { return false }
       balance = @accounts[member].balance
       @record(member, :reclaim, balance, balance: -balance)
     }

@@ -75,7 +75,7 @@ Invitation is backend.Change {
 }
 
 // Removes someone who hasn't accepted, which ends their link and frees their address. Their name
-// stays, since the ledger may mention them.
+// stays, since the ledger may mention them. They've never signed in, so they have no bid.
 export mutation withdraw(staff: Staff, edit db: State, edit tx: Tx, id: Text) {
   members.withdraw_invitation(edit tx, id, members.as_staff(staff), database)
   credits.return_balance(edit db, tx, id)

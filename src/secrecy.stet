@@ -141,9 +141,7 @@ pub fn sealed_bid_changes_no_mutation(
   change: Change,
 ) -> ProofOnly<Bool> fails nothing {
   proved require look_alike_to(user, one, other) and one.is_valid()
-
-  // `people.withdraw` only gets that far for someone who has never signed in, and so hasn't bid.
-  proved require if change is :return_balance(id) { one.bids.has(id) == other.bids.has(id) }
+  proved require one.bids.size() > 0  // Otherwise there's nothing to hide.
   claim result
 
   var same_tx = copy tx
