@@ -6,6 +6,7 @@ import ./main { play }
 import ./people { id_of, invited }
 import ./reports { with_two_senders }
 import ./rounds { started }
+import ./state { move }
 
 with scenarios
 
@@ -115,4 +116,13 @@ test "deposits are shown apart from balances, and count toward the total" with t
     expect tab.texts(css(".stats dd")) == ["97,080", "2,870", "50", "100,000"]
     expect tab.texts(css(".holders td:nth-child(3)")) == ["0", "20", "30", "0"]
   })
+}
+
+// The query reads the wallets and then the accounts, and a change can be saved between the two.
+test "the total is whole even if an invitation is withdrawn while the holdings are being read" {
+  var db = State {}
+  db.names.put("ann", "Ann")
+  move(edit db, "ann", :grant, 7)
+  Holdings { pot, holders } = holdings_of(db, [])
+  expect pot + holders.sum(holder => holder.balance + holder.deposit) == 100_000
 }
