@@ -22,6 +22,13 @@ export query holdings(_user: User) -> Holdings {
 
 // This is apart from the query, which calls the store, so that secrecy.stet can cover it.
 pub fn holdings_of(db: State, accounts: [Member]) -> Holdings {
+  // Every credit is shown once, with its owner, even if the accounts were read at another moment.
+  claim result.pot == db.pot
+  claim result.holders.sum(it => it.balance + it.deposit) == db.wallets.sum(it => it.total())
+  claim every it in result.holders {
+    it.balance == db.wallet(it.id).balance and it.deposit == db.wallet(it.id).deposit
+  }
+
   everyone = accounts.map(member => Holder {
     id: member.id,
     name: account.name_of(db, member.id),
