@@ -7,7 +7,7 @@ import ../share/terms { Amount }
 import ./access
 import ./account
 import ./ledger
-import ./state { database, State }
+import ./state { database, State, Wallet }
 
 pub data Holder { key id: Text, name: Text, balance: Int, deposit: Int, has_left: Bool }
 pub data Holdings { pot: Int, holders: List<Holder> }
@@ -23,22 +23,31 @@ export query holdings(_user: User) -> Holdings {
 // This is apart from the query, which calls the store, so that secrecy.stet can cover it.
 pub fn holdings_of(db: State, accounts: [Member]) -> Holdings {
   // Every credit is shown once, with its owner, even if the accounts were read at another moment.
+  spec with_members = db.wallets.entries().sum(it => it.1.total())
   claim result.pot == db.pot
-  claim result.holders.sum(it => it.balance + it.deposit) == db.wallets.sum(it => it.total())
+  claim result.holders.sum(it => it.balance + it.deposit) == with_members
   claim every it in result.holders {
     it.balance == db.wallet(it.id).balance and it.deposit == db.wallet(it.id).deposit
   }
 
-  everyone = accounts.map(member => Holder {
-    id: member.id,
-    name: account.name_of(db, member.id),
-    balance: db.wallet(member.id).balance,
-    deposit: db.wallet(member.id).deposit,
-    has_left: member.disabled,
+  current = Set.of(accounts.filter(member => not member.disabled).map(member => member.id))
+  var wallets = db.wallets.all().to_list().filter(((_, wallet)) => wallet.total() > 0)
+  for id in current {
+    invariant wallets.sum(it => it.1.total()) == with_members
+    invariant every it in wallets { it.1 == db.wallet(it.0) }
+
+    if db.wallet(id).total() == 0 { wallets.push((id, Wallet {})) }
+  }
+
+  holders = wallets.map(((id, wallet)) => Holder {
+    id,
+    name: account.name_of(db, id),
+    balance: wallet.balance,
+    deposit: wallet.deposit,
+    has_left: not current.has(id),
   })
 
-  holders = everyone.filter(holder => not holder.has_left or holder.balance + holder.deposit > 0)
-  Holdings { pot: db.pot, holders }
+  Holdings { pot: db.pot, holders: holders.sorted_by(holder => holder.id[..]) }
 }
 
 // Gives `amount` to each of these members, or to none of them if the pot can't cover it.
