@@ -36,12 +36,26 @@ pub data Day {
 
 // The round that's under way, or none before the warm-up starts.
 export query current(_user: User, db: State) -> Day? {
+  claim succeeds
+    and if result is some(day) { is_day(day, db, db.day) } else { not db.rounds.has(db.day) }
+
   shown(db, db.day, try db.rounds.get(db.day))
 }
 
 export query one(_user: User, db: State, number: Int) -> Day {
+  claim if succeeds { is_day(result, db, number) } else { not db.rounds.has(number) }
+
   round = db.rounds.get(number) else fail calls.not_found("The warm-up has no day {number} yet.")
   shown(db, number, round)
+}
+
+// It's that day's record and no other's. `placings_show_the_record` says what's in the placings.
+spec fn is_day(day: Day, db: State, number: Int) -> Bool {
+  db.rounds.row(number) is some(round)
+    and day.number == number
+    and day.allowance == round.allowance
+    and day.price == round.auction?.price
+    and identical(day.placings, placings_of(db, round))
 }
 
 fn shown(db: State, number: Int, round: Round) -> Day {
@@ -84,8 +98,8 @@ fn placings_of(db: State, round: Round) -> List<Placing> {
   placings
 }
 
-// Each bidder is shown their own award and what they were charged for it. Once the results are in,
-// the winners and nobody else have an outcome, and it accounts for that winner's deposit.
+// Each bidder is shown by name, with their own bid, award and charge. Once the results are in, the
+// winners and nobody else have an outcome, and it accounts for that winner's deposit.
 pub proof fn placings_show_the_record(db: State, round: Round, auction: Auction) {
   require round.auction == auction and records.has_fair_outcomes(round)
 
@@ -93,6 +107,9 @@ pub proof fn placings_show_the_record(db: State, round: Round, auction: Auction)
   claim placings.size == auction.awards.size and every i, placing in placings {
     spec award = auction.awards[i]
     placing.member_id == award.member_id
+      and placing.name == (db.names.row(award.member_id) else "")
+      and placing.rank == i + 1
+      and placing.bid == award.bid
       and placing.awarded == award.messages
       and placing.paid == cost(award.messages, auction.price)
       and placing.deposit == deposit_for(award.messages)
