@@ -24,6 +24,7 @@ Bids and awards:
 Credits:
 - Nobody can pledge credits that they lack, even from two windows at once.
 - Credits only move between members and the common pot, so their total never changes.
+- Outside a round, a current member's credits only go to the pot if they give them.
 - Every movement is in the ledger, which is never rewritten.
 - A member's deposit is that of their award in the day being sent, and 0 at any other time.
 - A clean sender gets their whole deposit back. A dirty sender loses theirs, and gets no share of anyone's.

@@ -112,7 +112,8 @@ export mutation reclaim(_: Staff, edit db: State, edit tx: Tx, member_id: Text) 
 }
 
 pub fn return_balance(edit db: State, tx: Tx, member_id: Str) {
-  require not db.bids.has(member_id)
+  has_left = tx.members.get(member_id)?.disabled != false
+  if not has_left or db.bids.has(member_id) { panic("this is only for a leaver who has no bid") }
 
   ledger.move(edit db, tx, member_id, :reclaim, db.wallet(member_id).balance)
 }

@@ -157,6 +157,19 @@ pub State is saved_state.Stored {
       proved require if before.is_valid() { follow_record }
       proved require if before.is_valid() { after.is_valid() }
     }
+
+    are_allowed = ledger.all_changes(before.ledger, (_, _, line) => {
+      entry = line else return false
+      match entry.movement {
+        :gift => entry.member_id == tx.user_id
+        :reclaim => is_postmaster and tx.members.get(entry.member_id)?.disabled != false
+        else => is_postmaster
+      }
+    })
+
+    kept_allowed =
+      tx.keeps_rule("credits are given by their owner, or taken from a leaver", are_allowed)
+    proved require kept_allowed
   }
 
   // These are also tested on the rows that a new release starts with.

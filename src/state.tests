@@ -63,6 +63,22 @@ test "a member can only give away their own credits" {
   expect broken_rule("bo", db => move(edit db, "ann", :gift, 5)) == rule
 }
 
+test "credits are given by their owner, or taken from a leaver" {
+  rule = "credits are given by their owner, or taken from a leaver"
+  expect broken_rule("pat", db => move(edit db, "ann", :gift, 5)) == rule
+  expect broken_rule("ann", db => move(edit db, "ann", :reclaim, 5)) == rule
+
+  // Ann has no account here, as if her invitation had been withdrawn. Bo has one.
+  expect broken_rule("pat", db => move(edit db, "ann", :reclaim, 5)) is none
+  var before = State {}, tx = saved_state.fake_tx("pat", Moment.epoch(), Role.postmaster.rank())
+  bo = members.add_account(edit tx, "bo@example.com", members.no_password(), database)
+  move(edit before, bo.id, :grant, 5)
+  var after = copy before
+  move(edit after, bo.id, :reclaim, 5)
+  saved_state.run_rules(before, after, edit tx)
+  expect tx.broken_rule?.text() == rule
+}
+
 test "every movement is in the ledger, which is never rewritten" {
   unrecorded = broken_rule("pat", db => {
     db.wallets.put("bo", Wallet { balance: 1 })
