@@ -58,6 +58,14 @@ export mutation grant(
   member_ids: List<Text>,
   amount: Amount,
 ) {
+  claim if succeeds {
+    every id: Text {
+      spec was = (old db).wallet(id)
+      db.wallet(id).deposit == was.deposit
+        and db.wallet(id).balance == was.balance + if member_ids.has(id) { amount } else { 0 }
+    }
+  }
+
   recipients = Set.of(member_ids)
   if recipients.size == 0 { fail calls.invalid("Choose at least one member.") }
 
@@ -79,7 +87,16 @@ fn check_can_grant(tx: Tx, recipients: Set<Text>, amount: Amount, pot: Int) {
 }
 
 fn grant_each(edit db: State, tx: Tx, recipients: Set<Text>, amount: Amount) {
-  for member_id in recipients { ledger.move(edit db, tx, member_id, :grant, amount) }
+  for member_id in recipients {
+    invariant every id: Text {
+      spec was = (old db).wallet(id)
+      spec is_done = recipients.has(id) and not _rest.has(id)
+      db.wallet(id).deposit == was.deposit
+        and db.wallet(id).balance == was.balance + if is_done { amount } else { 0 }
+    }
+
+    ledger.move(edit db, tx, member_id, :grant, amount)
+  }
 }
 
 export mutation give_back(user: User, edit db: State, edit tx: Tx, amount: Amount) {

@@ -130,7 +130,7 @@ fn make(edit db: State, edit tx: Tx, user: User, staff: Staff, now: Now, change:
 
 // The caller gets the same reply or refusal, and the states still look alike to them, so no
 // later call can tell them apart either. That second part leaves out closing, which is meant to
-// show the bids, and granting, where it's only tested.
+// show the bids, and granting, whose own claim says what it does to the wallets.
 pub fn sealed_bid_changes_no_mutation(
   edit one: State,
   edit other: State,
