@@ -1,5 +1,5 @@
 // Shares out an allowance among the bids. It's a uniform-price auction, so every winner pays the
-// same price, and nobody is punished for offering what the room is really worth to them.
+// same price, which is set by the best bid that goes short.
 import ../share/terms { Bid, Messages, Price, Volume, cost, deposit_for, least_price }
 
 pub data Entrant { member_id: Text, bid: Bid, placed_at: Moment }

@@ -30,7 +30,7 @@ claim never uses private_rows.read_as except [
 
 claim never uses access.unseal_bids except [rounds.close]
 
-// This can test a guess at a sealed bid.
+// This can test a guess at a sealed bid. So can `==` on two of them, which no claim rules out.
 claim never uses turns.stood except [state.State.rules]
 
 fn main() {
