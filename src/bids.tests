@@ -4,7 +4,9 @@ import server/scenarios { TestClient, anonymous, becomes_true, wait }
 import ./credits { books, funded }
 import ./main { Lag, play }
 import ./people { id_of }
+import ./reports { reporting }
 import ./rounds { started }
+import ./days
 
 with scenarios
 
@@ -26,6 +28,46 @@ test "a bid may pledge a member's whole balance, counting the deposit, and no mo
     expect ann.send(Server.credits.give_back(1)) fails e
       and e.message == "You can spare only 0 credits."
     expect books(ann) == "pot 99900, Pat 0, ann 100"
+  })
+}
+
+fn changing(member: TestClient, day: Int, messages: Int, price: Int) -> calls.ExportCall<Bid?> {
+  was = member.send(Server.bids.mine()).bid
+  Server.bids.place(day, Edit<Bid?>.of(was, Bid { mailing: "News", messages, price }))
+}
+
+test "a bid may ask for the whole of its day's allowance, and no more" {
+  play(() => {
+    (pat, ann) = (started(), funded("ann", 1_000))
+    expect ann.send(bidding(1, 1_100, 50)) fails e
+      and e.message == "Day 1 has room for only 1,000 messages."
+    expect ann.send(Server.bids.count()) == 0
+    bid(ann, 1, 1_000, 50)
+    pat.send(Server.rounds.close(1))
+    expect ann.send(Server.days.one(1)).price == 1
+    expect books(ann) == "pot 99010, Pat 0, ann 940+50"
+
+    // She can't afford the change either, but it's the room that she's told about.
+    pat.send(reporting(pat, 1, [(1_000, 0)]))
+    bid(ann, 2, 1_500, 10)
+    expect ann.send(changing(ann, 2, 1_600, 100)) fails e
+      and e.message == "Day 2 has room for only 1,500 messages."
+  })
+}
+
+test "a change that asks for too much leaves the earlier bid, and its place in a tie" {
+  play(() => {
+    (pat, bo, ann) = (started(), funded("bo", 1_000), funded("ann", 1_000))
+    bid(ann, 1, 600, 8)
+    wait(1s)
+    bid(bo, 1, 600, 8)
+    wait(1s)
+    expect ann.send(changing(ann, 1, 1_100, 8)) fails e
+      and e.message == "Day 1 has room for only 1,000 messages."
+    pat.send(Server.rounds.close(1))
+    placings = bo.send(Server.days.one(1)).placings
+    expect placings.map(it => "{it.name} {it.awarded} for {it.paid}")
+      == ["ann 600 for 48", "bo 400 for 32"]
   })
 }
 
