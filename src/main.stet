@@ -26,6 +26,7 @@ claim never uses private_rows.read_as except [
   access.own_envelope,
   access.unseal_bids,
   state.State.invariants,
+  state.State.rules,
 ]
 
 claim never uses access.unseal_bids except [rounds.close]

@@ -56,6 +56,7 @@ pub fn Model.apply(edit self, step: Step) -> Bool {
       if not @may_bid(offer.member, day) { return false }
       if @offer_of(offer.member) != was { return false }
       if offer == was { return true }
+      if offer.blocks * 100 > @allowance { return false }
       if pledge(offer) > @accounts[offer.member].balance { return false }
       @offers.retain(other => other.member != offer.member)
       @offers.push(offer)

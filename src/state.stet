@@ -130,6 +130,16 @@ pub State is saved_state.Stored {
     )
     proved require kept_own_bid
 
+    // This isn't an invariant, since a larger bid that an earlier release saved still stands.
+    bids_fit = bids.all_changes(before.bids, (_, _, new_bid) => {
+      sealed = new_bid else return true
+      envelope = sealed.read(private_rows.read_as(sealed.owner)) else return false
+      rounds.get(day) is some(round) and envelope.bid.messages <= round.allowance
+    })
+
+    kept_fit = tx.keeps_rule("a new or changed bid fits in its day's allowance", bids_fit)
+    proved require kept_fit
+
     is_history_fixed = rounds.all_changes(before.rounds, (_, old_round, new_round) => {
       was = old_round else return true
       now = new_round else return false

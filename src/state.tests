@@ -19,9 +19,9 @@ fn closed_round(sizes: [Int]) -> Round {
   Round { allowance: 1_000, auction: Auction { closed_at: at, price: 1, awards } }
 }
 
-// The bid is for one block, so it pledges its price and 5 more.
-fn force_bid(edit db: State, member_id: Str, price: Int) {
-  bid = Bid { mailing: "News", messages: 100, price }
+// A bid for one block pledges its price and 5 more.
+fn force_bid(edit db: State, member_id: Str, price: Int, messages: Int = 100) {
+  bid = Bid { mailing: "News", messages, price }
   db.bids.put(member_id, Private(member_id, Envelope { bid, placed_at: Moment.epoch() }))
 }
 
@@ -136,6 +136,21 @@ test "only its member changes a bid, while bidding is open" {
   expect broken_rule(each("bo", "pat"), db => db.bids.remove("ann")) == rule
   expect broken_rule(each("bo", "pat"), db => force_bid(edit db, "ann", 1)) == rule
   expect broken_rule("pat", db => db.rounds.put(2, closed_round([]))) == rule
+}
+
+test "a new or changed bid fits in its day's allowance" {
+  rule = "a new or changed bid fits in its day's allowance"
+  var before = sample_state()
+  move(edit before, "bo", :grant, 100)
+  name = each("ann", "bo")
+  expect rule_broken_from(before, name, db => force_bid(edit db, name, 1, messages: 1_000)) is none
+  expect rule_broken_from(before, name, db => force_bid(edit db, name, 1, messages: 1_100)) == rule
+
+  // One that's already saved only breaks the rule if it's changed.
+  force_bid(edit before, name, 1, messages: 1_100)
+  expect rule_broken_from(before, name, db => move(edit db, name, :gift, 1)) is none
+  expect rule_broken_from(before, name, db => db.bids.remove(name)) is none
+  expect rule_broken_from(before, name, db => force_bid(edit db, name, 2, messages: 1_100)) == rule
 }
 
 test "nobody pledges credits that they lack" {
