@@ -1,7 +1,6 @@
 # Notes
 
 ## Open questions about the spec
-- **Should a bid for more than the allowance be refused?** It's accepted, and as it can't wholly fit, the price is at least its own. So with room for 1,000, a lone bidder who offers 50 pays 10 credits by asking for 1,000, and 500 by asking for 1,100. The page doesn't warn them.
 - **May two members have the same name?** They may, and the ledger and the list for granting credits then can't tell them apart. The alternative is to refuse an invitation with a name that's in use.
 
 ## Rules that must always hold
@@ -15,6 +14,7 @@ Bids and awards:
 - Nobody who uses the app, not even the postmaster, can see another member's bid, or whether they have one, before the round is closed. The count of bids is public, even where that gives a bidder away.
 - Whoever runs the server, or can read the members' mail, is trusted and shouldn't bid.
 - Nobody can place, change or withdraw a bid for someone else, or after the round is closed.
+- No bid that's placed or changed asks for more than its day's allowance.
 - The awards for a day never add up to more than its allowance.
 - A tie goes to the bid that was sealed first by the server's clock, and within one millisecond to the lower account id.
 - Nobody gets room while a higher bid goes short. Nobody gets more than they asked for, or pays more than they offered.
@@ -39,6 +39,8 @@ The ramp:
 ## Other rules that a user would notice
 - Rounds are numbered days, and aren't tied to the calendar. Entering one day's results opens the bidding for the next.
 - A member has one bid in a round. A round with no bids can't be closed.
+- A bid that asks for too much room, and pledges too much as well, is refused for the room. A refused change leaves the earlier bid, and its place in a tie.
+- A bid for more than the allowance that an earlier release saved stands, and is priced like any bid that doesn't wholly fit. Its member can withdraw it, save it again as it is, or change it to one that fits.
 - A bid stands even if its member is disabled.
 - A winner who sends nothing gets their deposit back, but no refund of the price and no share. If nobody sends, the allowance stays as it was.
 - Results can't say that a winner sent more than they won.

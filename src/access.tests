@@ -52,7 +52,7 @@ test "only a postmaster can tell what a member's email address is" with scenario
   })
 }
 
-const all_in = Bid { mailing: "Secret sale", messages: 2_000, price: 45 }  // It pledges 1,000.
+const all_in = Bid { mailing: "Secret sale", messages: 1_000, price: 95 }  // It pledges 1,000.
 const token = Bid { mailing: "News", messages: 100, price: 1 }
 
 // Ann has 1,000 credits. She pledges all of them in one world, and 6 in the other.

@@ -98,6 +98,7 @@ pub proof fn nobody_is_overcharged(allowance: Volume, entrants: [Entrant]) {
 // Nobody bids against themselves. With no rival, a bid that the day has room for is filled at 1.
 pub proof fn a_lone_bidder_pays_the_least(allowance: Volume, entrant: Entrant) {
   require entrant.bid.messages <= allowance
+
   spec awards = allocate(allowance, [entrant])
   claim awards.size == 1 and awards[0].messages == entrant.bid.messages
   claim clearing_price(awards) == 1

@@ -4,7 +4,7 @@ import server/backend { Now, User }
 import server/private_rows { Private }
 import ../share/terms { Bid }
 import ./access
-import ./state { Envelope, State }
+import ./state { Envelope, Round, State }
 
 pub data Position { bid: Bid?, balance: Int, deposit: Int }
 
@@ -18,9 +18,17 @@ export query count(_user: User, db: State) -> Int { db.bids.size() }
 
 // Places a bid or changes it. The Edit keeps a window from replacing a bid that it hasn't shown.
 export mutation place(user: User, now: Now, edit db: State, day: Int, change: Edit<Bid?>) -> Bid? {
-  check_is_open(db, day)
+  allowance = open_round(db, day).allowance
   current = access.own_envelope(db, user)?.bid
   bid = change.over(current) else fail calls.invalid("Fill in your bid.")
+
+  // Saving a bid as it was mustn't lose it its place in a tie.
+  if bid == current { return bid }
+
+  if bid.messages > allowance {
+    fail calls.invalid("Day {day} has room for only {allowance.with_commas()} messages.")
+  }
+
   balance = db.wallet(user.id).balance
   if bid.pledge() > balance {
     fail calls.invalid(
@@ -28,25 +36,23 @@ export mutation place(user: User, now: Now, edit db: State, day: Int, change: Ed
     )
   }
 
-  // Saving a bid as it was mustn't lose it its place in a tie.
-  if current != bid {
-    db.bids.put(user.id, Private(user.id, Envelope { bid, placed_at: now }))
-  }
-
+  db.bids.put(user.id, Private(user.id, Envelope { bid, placed_at: now }))
   bid
 }
 
 export mutation withdraw(user: User, edit db: State, day: Int, seen: Seen<Bid>) {
-  check_is_open(db, day)
+  _ = open_round(db, day)
   envelope = access.own_envelope(db, user) else return
   seen.check_unchanged(envelope.bid)
   db.bids.remove(user.id)
 }
 
 // `day` is the one that the member was shown, so a screen that's behind can't bid in a later round.
-fn check_is_open(db: State, day: Int) {
-  if not db.rounds.has(day) { fail calls.invalid("Bidding for day {day} hasn't opened.") }
+fn open_round(db: State, day: Int) -> Round {
+  round = db.rounds.get(day) else fail calls.invalid("Bidding for day {day} hasn't opened.")
   if day != db.day or not db.is_bidding() {
     fail calls.invalid("Bidding for day {day} has closed.")
   }
+
+  round
 }
