@@ -163,6 +163,28 @@ test "a bid that's too dear is explained, and what was typed stays" with test_ta
   })
 }
 
+test "the form shows the day's limit, and explains a bid that's over it" with test_tabs {
+  play(() => {
+    (pat, tab) = (started(), funded("ann", 1_000).open_tab("/"))
+    expect tab.is_visible("You can bid for up to 1,000 messages.")
+    fill_in(tab, "1100", "50")
+    expect tab.count(css("#bid-limit.danger")) == 1
+    tab.click("Seal bid")
+    expect tab.is_visible("Day 1 has room for only 1,000 messages.")
+    expect tab.value("Messages") == "1100" and tab.is_visible("No bids yet")
+    tab.type("Messages", "1000")
+    expect tab.count(css("#bid-limit.danger")) == 0
+    tab.click("Seal bid")
+    expect tab.is_visible("Sealed")
+
+    pat.send(Server.rounds.close(1))
+    pat.send(reporting(pat, 1, [(1_000, 0)]))
+    expect becomes_true(15s, () => tab.is_visible("You can bid for up to 1,500 messages."))
+    tab.click("Rules")
+    expect tab.screen().contains("up to the day's allowance")
+  })
+}
+
 test "a late bid from a second window doesn't add to the first, or replace it" with test_tabs {
   play(() => {
     (_, ann) = (started(), funded("ann", 110))

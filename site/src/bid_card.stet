@@ -7,8 +7,9 @@ import ../../share/terms { Bid, cost, deposit_for }
 import ../../src/bids { Position }
 import ./layout { Field, Figure }
 
-pub view BidCard(day: Int, position: Position) {
+pub view BidCard(day: Int, allowance: Int, position: Position) {
   var draft = Draft.of(position.bid)
+  live is_too_large = (@draft.messages.value() else 0) > allowance
 
   <form
     class="card"
@@ -38,11 +39,15 @@ pub view BidCard(day: Int, position: Position) {
         type="number"
         min="100"
         step="100"
+        aria-describedby="bid-limit"
         value={edit @draft.messages}
         required
       />
       <Field label="Credits per 100" type="number" min="1" value={edit @draft.price} required/>
     </div>
+    <p id="bid-limit" class={if @is_too_large { "danger" } else { "muted" }}>
+      "You can bid for up to {allowance.with_commas()} messages."
+    </p>
     <Pledge
       messages={@draft.messages.value() else 0}
       price={@draft.price.value()}

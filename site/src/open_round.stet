@@ -32,6 +32,6 @@ pub view OpenRound(day: Day, position: Position, bid_count: Int) {
         <small class="muted">"Not even the postmaster can read them before closing."</small>
       </div>
     </div>
-    <BidCard day={day.number} position={position}/>
+    <BidCard day={day.number} allowance={day.allowance} position={position}/>
   </div>
 }

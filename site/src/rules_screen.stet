@@ -15,7 +15,7 @@ view RulesScreen() at "/rules" in Shell {
       <div class="card stack">
         <h2><Icon name={icons.lock}/>"1. Seal a bid"</h2>
         <p>
-          "Say how many messages you want to send, and the most you'd pay for each 100. Your balance has to cover that, plus a deposit of {deposit_per_block} credits per 100."
+          "Say how many messages you want to send, up to the day's allowance, and the most you'd pay for each 100. Your balance has to cover that, plus a deposit of {deposit_per_block} credits per 100."
         </p>
         <p>
           "You can change or withdraw it until the round closes. Everyone else, including the postmaster, sees only how many bids there are."
