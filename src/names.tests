@@ -1,0 +1,74 @@
+// No invitation gives two people the same name.
+import tasks
+import server/scenarios { TestClient, anonymous, checkpoint, wait }
+import ./account { mailed_code, signed_in }
+import ./main { Lag, play }
+import ./people { id_of, invited }
+import ./reset
+
+with scenarios
+
+const taken = "Someone already has that name. Add something to tell them apart."
+
+// Returns "invited", or the refusal.
+pub fn invite(pat: TestClient, name: Str, email: Str) -> Text {
+  pat.send(Server.people.invite(name, email, :member)) catch e { return copy e.message }
+  "invited"
+}
+
+pub fn everyone(pat: TestClient) -> Text {
+  pat.send(Server.people.list()).map(person => person.name).join(", ")
+}
+
+test "a member's name is refused in any case or spacing, even once they're disabled" {
+  play(() => {
+    (pat, since) = (signed_in("admin"), checkpoint())
+    expect invite(pat, "Ann Lee", "ann@example.com") == "invited"
+    anonymous().send(Server.reset.set_password(mailed_code("ann", since), "a-password"))
+    for is_disabled in [false, true] {
+      pat.send(Server.people.set_disabled(id_of(pat, "ann"), is_disabled))
+      before = pat.send(Server.people.list())
+      expect invite(pat, " ann  LEE ", "lee@example.com") == taken
+      expect pat.send(Server.people.list()) == before
+    }
+
+    expect invite(pat, "Ann Lee (Oakhost)", "oak@example.com") == "invited"
+    wait(1m)
+    expect since.outgoing_calls("MAIL oak@example.com").size == 1
+    expect since.outgoing_calls("MAIL lee@example.com").is_empty()
+  })
+}
+
+test "an invitation holds its name for its own address, until it's withdrawn" {
+  play(() => {
+    (pat, _) = (signed_in("admin"), invited("bo"))
+    links = [1, 2].map(_ => {
+      since = checkpoint()
+      expect invite(pat, "Cy", "cy@example.com") == "invited"
+      mailed_code("cy", since)
+    })
+
+    expect links[0] != links[1]
+    expect invite(pat, "Cy", "cy@example.org") == taken
+    expect invite(pat, "Bo", "cy@example.com") == taken
+    expect everyone(pat) == "Pat, bo, Cy"
+    pat.send(Server.people.withdraw(id_of(pat, "cy")))
+    expect invite(pat, "Cy", "cy@example.org") == "invited"
+  })
+}
+
+test "of two postmasters who invite the same name at once, only one succeeds" (lags: [Lag; 2]) {
+  set_time_limit(2m)
+  play(() => {
+    postmasters = [signed_in("admin"), invited("ann", :postmaster).0]
+    simulate(only: [], () => {
+      answers = tasks.map_index(2, i => {
+        wait(1ms * lags[i])
+        invite(postmasters[i], "Di", "di{i}@example.com")
+      })
+
+      expect answers.sorted() == [taken, "invited"]
+      expect everyone(postmasters[0]) == "Pat, ann, Di"
+    })
+  })
+}
