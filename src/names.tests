@@ -1,4 +1,5 @@
 // No invitation gives two people the same name.
+import random
 import tasks
 import server/scenarios { TestClient, anonymous, checkpoint, wait }
 import ./account { mailed_code, signed_in }
@@ -70,5 +71,46 @@ test "of two postmasters who invite the same name at once, only one succeeds" (l
       expect answers.sorted() == [taken, "invited"]
       expect everyone(postmasters[0]) == "Pat, ann, Di"
     })
+  })
+}
+
+// Each row has the spellings of one name. Some rows only look like their neighbors.
+const spellings: List<List<Text>> = [
+  ["Pat", " pAT"],
+  ["Ann Lee", " ann  LEE ", "Ann\u{a0}Lee\u{3000}", "ANN\tLEE"],
+  ["AnnLee", "Annlee"],
+  ["Zoë Weiß", "ZOË  WEISS"],
+  ["Zoe Weiß"],
+  ["Zoe\u{308} Weiß"],
+  ["Νίκος", "ΝΊΚΟΣ"],
+]
+
+// Someone under People. `row` is their name's, in `spellings`.
+data Listed { row: Int, name: Text, is_disabled: Bool = false }
+
+test "whoever comes and goes, a name is refused just if someone else has it" (seed: u32) {
+  set_time_limit(2m)
+  play(() => {
+    pat = signed_in("admin")
+    var rng = random.new(seed), listed = Map<Text, Listed>()  // by the start of their address
+    listed["admin"] = Listed { row: 0, name: "Pat" }
+    for _ in 0..30 {
+      (who, row) = ("guest{rng.below(4)}", rng.below(spellings.size))
+      (name, person) = (spellings[row][rng.below(spellings[row].size)], copy listed.get(who))
+      if person is some(it) and rng.below(4) == 0 {
+        pat.send(Server.people.withdraw(id_of(pat, who)))
+        _ = listed.swap_remove(who)
+      } else if person is some(it) and (it.is_disabled or rng.below(4) == 0) {
+        pat.send(Server.people.set_disabled(id_of(pat, who), not it.is_disabled))
+        listed[who] = Listed { ..it, is_disabled: not it.is_disabled }
+      } else {
+        is_taken = listed.any((other, it) => other != who and it.row == row)
+        expect invite(pat, name, "{who}@example.com") == if is_taken { taken } else { "invited" }
+        if not is_taken { listed[who] = Listed { row, name } }
+      }
+
+      expect pat.send(Server.people.list()).map(it => it.name).sorted()
+        == listed.values().map(it => it.name).sorted()
+    }
   })
 }

@@ -10,6 +10,7 @@ import ../share/movements { Movement }
 import ../share/results { Outcome }
 import ../share/terms { Bid, Credits, Price, Volume, deposit_for, max_messages, total_credits }
 import ./auction { Award }
+import ./names { has_taken_anothers }
 import ./records
 import ./roles { Role }
 import ./turns
@@ -89,6 +90,7 @@ pub State is saved_state.Stored {
       store.panic_rule_is_inconsistent,
       store.panic_row_holds_nan,
       store.panic_key_has_wrong_type,
+      store.panic_too_many_rows,
     ]
 
     State { names, wallets, pot: _, ledger, goal, day, rounds, bids } = after
@@ -98,6 +100,15 @@ pub State is saved_state.Stored {
     kept_names =
       tx.keeps_rule("only a postmaster can set someone else's name", only_own_name or is_postmaster)
     proved require kept_names
+
+    // ADMIN_NAME may be anyone's, and it's the only name that someone arrives with by themselves.
+    are_apart = names.all_changes(before.names, (member_id, was, _) => {
+      is_own_first = was is none and member_id == tx.user_id
+      is_own_first or not has_taken_anothers(after, tx.members, member_id, was)
+    })
+
+    kept_apart = tx.keeps_rule("nobody is given someone else's name", are_apart)
+    proved require kept_apart
 
     only_gives = wallets.all_changes(before.wallets, (member_id, _, _) => {
       (was, now) = (before.wallet(member_id), after.wallet(member_id))

@@ -48,6 +48,32 @@ test "only a postmaster can set someone else's name" {
   expect broken_rule("bo", db => db.names.put("ann", "Ann")) is not none
 }
 
+test "nobody is given someone else's name" {
+  rule = "nobody is given someone else's name"
+  var before = State {}, tx = saved_state.fake_tx("pat", Moment.epoch(), Role.postmaster.rank())
+  ids = ["ann", "bo", "cy"].map(name => {
+    copy members.add_account(edit tx, "{name}@example.com", members.no_password(), database).id
+  })
+
+  (ann, bo, cy) = (ids[0], ids[1], ids[2])
+  before.names.put(ann, "Ann")
+  before.names.put(bo, "Bo")
+  before.names.put("withdrawn", "Di")
+  (changes, is_refused): (List<(Text, Text)>, Bool) = each(
+    ([(cy, "ANN")], true),
+    ([(bo, "Ann")], true),
+    ([(bo, "Eve"), (cy, "Eve")], true),
+    ([(ann, "ANN")], false),
+    ([(cy, "Di")], false),
+    ([("pat", "Ann")], false),  // This is how ADMIN_NAME is saved.
+  )
+
+  var after = copy before
+  for (id, name) in changes { after.names.put(id, name) }
+  saved_state.run_rules(before, after, edit tx)
+  expect (tx.broken_rule?.text() == rule) == is_refused
+}
+
 test "the total of all credits stays fixed" {
   rule = "the total of all credits stays fixed"
   expect broken_rule("pat", db => db.pot += each(1, -1)) == rule
