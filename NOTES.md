@@ -1,7 +1,7 @@
 # Notes
 
 ## Open questions about the spec
-- **May two members have the same name?** They may, and the ledger and the list for granting credits then can't tell them apart. The alternative is to refuse an invitation with a name that's in use.
+There are none.
 
 ## Rules that must always hold
 Who may do what:
@@ -9,6 +9,10 @@ Who may do what:
 - A member sees the allowance, every closed round, the ramp, everyone's credits and the ledger. They place, change and withdraw their own bid, and can give their own credits back to the pot.
 - Only a postmaster starts the ramp, changes its goal, closes a round, enters its results, grants credits from the pot, and invites or disables people.
 - A postmaster may bid on the same terms as any member, since every grant and result is public.
+
+Names:
+- No invitation gives two people the same name, even from two windows at once. Everyone under People counts, whether active, invited or disabled.
+- Saved data with shared names still opens, and ADMIN_NAME never stops the server from starting or from adding a postmaster.
 
 Bids and awards:
 - Nobody who uses the app, not even the postmaster, can see another member's bid, or whether they have one, before the round is closed. The count of bids is public, even where that gives a bidder away.
@@ -44,4 +48,5 @@ The ramp:
 - A bid stands even if its member is disabled.
 - A winner who sends nothing gets their deposit back, but no refund of the price and no share. If nobody sends, the allowance stays as it was.
 - Results can't say that a winner sent more than they won.
-- Withdrawing an invitation returns any credits that were granted with it.
+- Withdrawing an invitation frees its name, and returns any credits that were granted with it. Its lines in the ledger keep that name.
+- Inviting the same address again may keep its name, even one that it shares. If it's refused for its name, no mail goes out and the earlier link still works.

@@ -1,7 +1,8 @@
 // No invitation gives two people the same name.
 import random
 import tasks
-import server/scenarios { TestClient, anonymous, checkpoint, wait }
+import test_tabs
+import server/scenarios { TestClient, anonymous, checkpoint, start, wait }
 import ./account { mailed_code, signed_in }
 import ./main { Lag, play }
 import ./people { id_of, invited }
@@ -71,6 +72,41 @@ test "of two postmasters who invite the same name at once, only one succeeds" (l
       expect answers.sorted() == [taken, "invited"]
       expect everyone(postmasters[0]) == "Pat, ann, Di"
     })
+  })
+}
+
+test "inviting someone again under another's name doesn't end their link" {
+  play(() => {
+    (pat, since) = (signed_in("admin"), checkpoint())
+    expect invite(pat, "Cy", "cy@example.com") == "invited"
+    code = mailed_code("cy", since)
+    expect invite(pat, "Pat", "cy@example.com") == taken
+    anonymous().send(Server.reset.set_password(code, "a-password"))
+    expect signed_in("cy").send(Server.account.me()).name == "Cy"
+  })
+}
+
+test "ADMIN_NAME may be someone else's, who keeps it when they're invited again" {
+  play(() => {
+    expect invite(signed_in("admin"), "Cy", "cy@example.com") == "invited"
+    start(["ADMIN_NAME=Cy", "ADMIN_EMAIL=second@example.com"])
+    second = signed_in("second")
+    expect invite(second, "Cy", "CY@example.com") == "invited"
+    expect invite(second, "Cy", "third@example.com") == taken
+    expect everyone(second) == "Pat, Cy, Cy"
+  })
+}
+
+test "the form explains a name that's taken, and what was typed stays" with test_tabs {
+  play(() => {
+    tab = signed_in("admin").open_tab("/people")
+    tab.type("Their name", "pat")
+    tab.type("Their email", "pat@example.org")
+    tab.click("Invite")
+    expect tab.is_visible(taken) and tab.value("Their email") == "pat@example.org"
+    tab.type("Their name", "Pat (Oakhost)")
+    tab.click("Invite")
+    expect tab.is_visible("Pat (Oakhost)") and not tab.is_visible(taken)
   })
 }
 

@@ -3,6 +3,7 @@
 //
 // Nothing here sets a password or an address, since whoever can do that can sign in as anyone, and
 // read what's private to them. People choose their own passwords, by a link that's mailed to them.
+import calls
 import fields
 import settings
 import server/backend { After, Staff, Tx }
@@ -13,6 +14,7 @@ import ./account
 import ./account { UserName }
 import ./account_mail
 import ./credits
+import ./names
 import ./roles
 import ./roles { Role }
 import ./state { database, State }
@@ -70,12 +72,21 @@ Invitation is backend.Change {
   fn save(self, staff: Staff, edit db: State, edit tx: Tx) {
     member = password_reset.invite(edit tx, @email, members.as_staff(staff), database)
     members.set_role(edit tx, member.id, @role.rank(), members.as_staff(staff), database)
+    was = db.names.get(member.id)
     db.names.put(member.id, @name)
+
+    // Failing undoes all of the above, so no mail goes out and an earlier link still works.
+    if names.has_taken_anothers(db, tx.members, member.id, was) {
+      fail calls.invalid(
+        "Someone already has that name. Add something to tell them apart.",
+        field: "name",
+      )
+    }
   }
 }
 
-// Removes someone who hasn't accepted, which ends their link and frees their address. Their name
-// stays, since the ledger may mention them. They've never signed in, so they have no bid.
+// Removes someone who hasn't accepted, which ends their link and frees their address and their
+// name. That stays saved, as the ledger may mention them. They've never signed in, so have no bid.
 export mutation withdraw(staff: Staff, edit db: State, edit tx: Tx, id: Text) {
   members.withdraw_invitation(edit tx, id, members.as_staff(staff), database)
   credits.return_balance(edit db, tx, id)
