@@ -1,0 +1,2 @@
+
+167744314 11870 19 2 5182
