@@ -97,6 +97,13 @@ test "ADMIN_NAME may be someone else's, who keeps it when they're invited again"
   })
 }
 
+test "an ADMIN_NAME that can't be a name doesn't stop the server, or its new postmaster" {
+  play(() => {
+    start(["ADMIN_NAME={each("", "  ", "x".repeat(101))}", "ADMIN_EMAIL=second@example.com"])
+    expect everyone(signed_in("second")) == "Pat, Postmaster"
+  })
+}
+
 test "the form explains a name that's taken, and what was typed stays" with test_tabs {
   play(() => {
     tab = signed_in("admin").open_tab("/people")
