@@ -5,9 +5,9 @@
 // read what's private to them. People choose their own passwords, by a link that's mailed to them.
 import calls
 import fields
+import logging
 import settings
 import server/backend { After, Staff, Tx }
-import server/config
 import server/members
 import server/password_reset
 import ./account
@@ -22,9 +22,7 @@ import ./state { database, State }
 // If the role went to whoever joined first, a stranger could take over a new server. If no
 // postmaster can sign in, a new ADMIN_EMAIL adds another, who can then disable the old ones.
 pub fn add_first_postmaster() {
-  name = UserName.of("{settings.text("ADMIN_NAME") else "Postmaster"}")
-    else fail config.invalid("ADMIN_NAME", "set it to a name of up to 100 characters")
-
+  name = admin_name()
   members.add_admin_from_env_with(
     "ADMIN_EMAIL",
     "ADMIN_PASSWORD",
@@ -32,6 +30,17 @@ pub fn add_first_postmaster() {
     Role.postmaster.rank(),
     (draft, postmaster) => { draft.state.names.insert(postmaster.id, name) },
   )
+}
+
+const default_name: UserName = "Postmaster"
+
+// ADMIN_NAME never stops the server, since adding a postmaster may be the only way back in.
+fn admin_name() -> UserName {
+  given = settings.text("ADMIN_NAME") else return default_name
+  UserName.of("{given}") else {
+    logging.warn("ADMIN_NAME is ignored, since it isn't a name of up to 100 characters")
+    default_name
+  }
 }
 
 pub data Person {
