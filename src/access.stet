@@ -1,7 +1,7 @@
-// Who may look inside a sealed bid. A claim in main.stet shows that no query or mutation has any
-// other way in.
+// Who may seal a bid, or look inside one. The claims in main.stet show that no query or mutation has
+// any other way.
 import server/backend { Staff, User }
-import server/private_rows
+import server/private_rows { Private }
 import server/store
 import ./auction { Entrant }
 import ./state { Envelope, State }
@@ -11,6 +11,13 @@ import ./turns
 pub fn own_envelope(db: State, user: User) -> Envelope? {
   sealed = try db.bids.get(user.id)
   sealed.read(private_rows.read_as(user.id)) else panic("a bid is saved under its owner's id")
+}
+
+// `==` compares owners too, so what this makes can't be used to test a guess at anyone else's bid.
+pub fn seal(user: User, envelope: Envelope) -> Private<Envelope> {
+  claim result.owner == user.id
+
+  Private(user.id, envelope)
 }
 
 // Takes every bid out of its envelope. It's for closing a round, and `State.rules` stops any other

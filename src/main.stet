@@ -29,9 +29,13 @@ claim never uses private_rows.read_as except [
   state.State.rules,
 ]
 
+claim never uses private_rows.Private.read_for_index
 claim never uses access.unseal_bids except [rounds.close]
+claim never uses rounds.close except [rounds.add_routes]
 
-// This can test a guess at a sealed bid. So can `==` on two of them, which no claim rules out.
+// Nor can anything test a guess at one. `==` could, given a second envelope in the bidder's name.
+// But `seal` only makes one in the caller's, and `stood` is only for the rules.
+claim never uses private_rows.Private.new except [access.seal, turns.stood]
 claim never uses turns.stood except [state.State.rules]
 
 fn main() {

@@ -28,7 +28,57 @@ restore
 stet check src/main.stet
 
 guess='db.bids.get(member_id) == private_rows.Private(member_id, state.Envelope { bid, placed_at })'
-inputs='db: State, member_id: Text, bid: terms.Bid, placed_at: Moment'
+inputs='db: state.State, member_id: Text, bid: terms.Bid, placed_at: Moment'
 
 echo "export query guess(_user: User, $inputs) -> Bool { $guess }" >>src/bids.stet
 expect_refused Private.new bids.guess
+
+# It's no different in a helper, even beside the functions that are let off.
+for module in access state turns new_module; do
+  echo "pub fn is_bid($inputs) -> Bool { $guess }" >>src/$module.stet
+  echo "export query guess(_user: User, $inputs) -> Bool {
+  $module.is_bid(db, member_id, bid, placed_at)
+}" >>src/bids.stet
+  expect_refused Private.new $module.is_bid
+done
+
+# Or in the mutation that saves a bid.
+sed "/db.bids.put(/i\\
+  (member_id, placed_at) = (copy bid.mailing, now)\\
+  if $guess { return none }
+" "$project/src/bids.stet" >src/bids.stet
+expect_refused Private.new bids.place
+
+# The rules' own comparison would do as well.
+echo "export query guess(_user: User, $inputs) -> Bool {
+  turns.stood(db, member_id, bid, placed_at)
+}" >>src/bids.stet
+expect_refused stood bids.guess
+
+# So would an index, which may look inside its rows.
+cat >>src/bids.stet <<'END'
+data Prices { price: store.Index<Int> }
+
+Prices is store.Indexes<Text, private_rows.Private<Envelope>> {
+  fn add_keys(edit self, _key: Text, sealed: private_rows.Private<Envelope>) {
+    @price.add(sealed.read_for_index(@price).bid.price)
+  }
+}
+
+export query guess(_user: User, db: State, member_id: Text, price: Int) -> Bool {
+  var rows = store.Table<Text, private_rows.Private<Envelope>, store.InMemory, Prices>()
+  rows.put(member_id, db.bids.get(member_id) else return false)
+  rows.count_by(it => it.price, price) > 0
+}
+END
+expect_refused Private.read_for_index bids.guess
+
+# And so would closing a copy of the data.
+cat >>src/bids.stet <<'END'
+export mutation guess(staff: backend.Staff, edit db: State, edit tx: backend.Tx, bid: Bid) -> Bool {
+  var closed = copy db
+  rounds.close(staff, edit closed, edit tx, db.day)
+  closed.awards_being_sent().any(award => award.bid == bid)
+}
+END
+expect_refused close bids.guess
