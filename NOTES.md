@@ -16,6 +16,7 @@ Names:
 
 Bids and awards:
 - Nobody who uses the app, not even the postmaster, can see another member's bid, or whether they have one, before the round is closed. The count of bids is public, even where that gives a bidder away.
+- Nobody can confirm a guess at another member's sealed bid.
 - Whoever runs the server, or can read the members' mail, is trusted and shouldn't bid.
 - Nobody can place, change or withdraw a bid for someone else, or after the round is closed.
 - No bid that's placed or changed asks for more than its day's allowance.

@@ -1,7 +1,6 @@
 // A member's own sealed bid. No answer or refusal here depends on what anyone else has bid.
 import calls { Edit, Seen }
 import server/backend { Now, User }
-import server/private_rows { Private }
 import ../share/terms { Bid }
 import ./access
 import ./state { Envelope, Round, State }
@@ -36,7 +35,7 @@ export mutation place(user: User, now: Now, edit db: State, day: Int, change: Ed
     )
   }
 
-  db.bids.put(user.id, Private(user.id, Envelope { bid, placed_at: now }))
+  db.bids.put(user.id, access.seal(user, Envelope { bid, placed_at: now }))
   bid
 }
 
