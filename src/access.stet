@@ -1,5 +1,5 @@
-// Who may seal a bid, or look inside one. The claims in main.stet show that no query or mutation has
-// any other way.
+// Who may seal a bid, or look inside one. The claims in main.stet show that no query or mutation
+// has any other way.
 import server/backend { Staff, User }
 import server/private_rows { Private }
 import server/store
