@@ -3,21 +3,29 @@
 import server/backend { Staff, User }
 import server/private_rows { Private }
 import server/store
+import ../share/standing { Standing }
 import ./auction { Entrant }
 import ./state { Envelope, State }
 import ./turns
 
-// The caller's own bid, whatever their role.
-pub fn own_envelope(db: State, user: User) -> Envelope? {
-  sealed = try db.bids.get(user.id)
+pub fn own_envelope(db: State, user: User) -> Envelope? { own(user, try db.bids.get(user.id)) }
+
+pub fn own_standing(db: State, user: User) -> Standing? {
+  own(user, try db.standing.get(user.id)).terms
+}
+
+// Opens a row that's the caller's own. Their role makes no difference.
+pub fn own<T: Copy + Owned>(user: User, sealed: Private<T>) -> T {
+  claim sealed.owner == user.id
+
   sealed.read(private_rows.read_as(user.id)) else panic("a bid is saved under its owner's id")
 }
 
 // `==` compares owners too, so what this makes can't be used to test a guess at anyone else's bid.
-pub fn seal(user: User, envelope: Envelope) -> Private<Envelope> {
+pub fn seal<T>(user: User, take row: T) -> Private<T> {
   claim result.owner == user.id
 
-  Private(user.id, envelope)
+  Private(user.id, row)
 }
 
 // Takes every bid out of its envelope. It's for closing a round, and `State.rules` stops any other

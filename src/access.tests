@@ -4,7 +4,7 @@ import server/scenarios { TestClient, anonymous }
 import server/two_worlds
 import ../share/terms { Bid }
 import ./account { joined, signed_in }
-import ./bids { bid, bidding }
+import ./bids { bid, bidding, placing }
 import ./credits { funded }
 import ./main { play }
 import ./people { id_of, invited }
@@ -40,7 +40,7 @@ test "only a postmaster can tell what a member's email address is" with scenario
     )
 
     // A whole day goes by, so that every call has been seen to work.
-    bo.send(Server.bids.withdraw(1, Seen.of(bo.send(bidding(1, 100, 1)) else never)))
+    bo.send(Server.bids.withdraw(1, Seen.of(bo.send(bidding(1, 100, 1))?.as_ordinary() else never)))
     bid(bo, 1, 500, 10)
     bo.send(Server.credits.give_back(1))
     _ = admin.send(Server.rounds.set_goal(Edit.of(10_000, 2_000)))
@@ -60,8 +60,8 @@ fn bid_secretly(edit worlds: two_worlds.Worlds, ann: TestClient, outsiders: [Tes
   _ = worlds.secretly_either(
     owner: ann,
     outsiders: outsiders,
-    () => ann.post_call(Server.bids.place(1, Edit<Bid?>.of(none, all_in))),
-    () => ann.post_call(Server.bids.place(1, Edit<Bid?>.of(none, token))),
+    () => ann.post_call(placing(1, none, all_in)),
+    () => ann.post_call(placing(1, none, token)),
   )
 
   // She reads it now, in case she's signed out before the end.
@@ -76,7 +76,7 @@ fn probe(pat: TestClient, bo: TestClient) {
   pat.send(Server.people.set_disabled(di_id, true))
   for rival in [bo, pat] {
     _ = rival.post_call(Server.credits.grant([ann_id, id_of(pat, "admin")], 500))
-    placed = rival.send(bidding(1, 500, 10)) else panic("it was placed")
+    placed = rival.send(bidding(1, 500, 10))?.as_ordinary() else panic("it was placed")
     rival.send(Server.bids.withdraw(1, Seen.of(placed)))
     rival.send(Server.credits.give_back(1))
     _ = rival.post_call(Server.rounds.set_goal(Edit.of(10_000, 1_000)))
@@ -144,7 +144,7 @@ test "a bid that was replaced is still secret once the day is closed and settled
     bid_secretly(edit worlds, ann, [pat, bo, anonymous()])
     probe(pat, bo)
     last = Bid { mailing: "Second thoughts", messages: 600, price: 12 }
-    _ = ann.send(Server.bids.place(1, Edit.of(ann.send(Server.bids.mine()).bid, last)))
+    _ = ann.send(placing(1, ann.send(Server.bids.mine()).bid, last))
     bid(bo, 1, 700, 8)
     pat.send(Server.rounds.close(1))
     pat.send(reporting(pat, 1, [(600, 13), (400, 0)]))
@@ -166,9 +166,9 @@ fn set_up_users(name: Str) -> Customer {
   (leaver, leaver_id) = invited("left-{name}", :postmaster)
 
   bid = Bid { mailing: "{name} news", messages: 100, price: 7 }
-  _ = member.send(Server.bids.place(1, Edit<Bid?>.of(none, bid)))
+  _ = member.send(placing(1, none, bid))
   member.send(Server.bids.withdraw(1, Seen.of(bid)))
-  _ = member.send(Server.bids.place(1, Edit<Bid?>.of(none, bid)))
+  _ = member.send(placing(1, none, bid))
   Customer {
     people: [member],
     staff: [copy postmaster],

@@ -10,9 +10,17 @@ import ./days
 
 with scenarios
 
+// The call that a window makes to replace the ordinary bid that it shows, if any, with another.
+pub fn placing(day: Int, was: Bid?, bid: Bid?) -> calls.ExportCall<Order?> {
+  Server.bids.place(
+    day,
+    Edit.of(was.map(it => orders.behind(it, none)), bid.map(it => orders.behind(it, none))),
+  )
+}
+
 // The call that a window makes when it shows no bid yet.
-pub fn bidding(day: Int, messages: Int, price: Int) -> calls.ExportCall<Bid?> {
-  Server.bids.place(day, Edit<Bid?>.of(none, Bid { mailing: "News", messages, price }))
+pub fn bidding(day: Int, messages: Int, price: Int) -> calls.ExportCall<Order?> {
+  placing(day, none, Bid { mailing: "News", messages, price })
 }
 
 pub fn bid(member: TestClient, day: Int, messages: Int, price: Int) {
@@ -31,9 +39,9 @@ test "a bid may pledge a member's whole balance, counting the deposit, and no mo
   })
 }
 
-fn changing(member: TestClient, day: Int, messages: Int, price: Int) -> calls.ExportCall<Bid?> {
+fn changing(member: TestClient, day: Int, messages: Int, price: Int) -> calls.ExportCall<Order?> {
   was = member.send(Server.bids.mine()).bid
-  Server.bids.place(day, Edit<Bid?>.of(was, Bid { mailing: "News", messages, price }))
+  placing(day, was, Bid { mailing: "News", messages, price })
 }
 
 test "a bid may ask for the whole of its day's allowance, and no more" {

@@ -23,7 +23,7 @@ import ./turns
 
 // Nothing else can look inside a sealed bid.
 claim never uses private_rows.read_as except [
-  access.own_envelope,
+  access.own,
   access.unseal_bids,
   state.State.invariants,
   state.State.rules,

@@ -1,10 +1,10 @@
 // test/old_data/ was saved by a release that allowed shared names and oversized bids. Day 1 has
 // room for 1,000, and two members named Ann have 1,000 credits each. The second has the only bid.
-import calls { Edit, Seen }
+import calls { Seen }
 import server/scenarios { TestClient, anonymous, checkpoint }
 import ../share/terms { Bid }
 import ./account { mailed_code, signed_in }
-import ./bids
+import ./bids { placing }
 import ./credits { books }
 import ./days
 import ./main { play_on }
@@ -48,15 +48,15 @@ test "shared names and an oversized bid still open, and the bid is priced as bef
 
 test "an oversized bid can be saved as it is, withdrawn or made to fit, but not otherwise changed" {
   play_on_old_data((_, ann) => {
-    expect ann.send(Server.bids.place(1, Edit<Bid?>.of(oversized, oversized))) == oversized
+    expect ann.send(placing(1, oversized, oversized))?.as_ordinary() == oversized
     cheaper = Bid { ..oversized, price: 49 }
-    expect ann.send(Server.bids.place(1, Edit<Bid?>.of(oversized, cheaper))) fails e
+    expect ann.send(placing(1, oversized, cheaper)) fails e
       and e.message == "Day 1 has room for only 1,000 messages."
     fitting: Bid? = each(none, some(Bid { ..oversized, messages: 1_000 }))
     if fitting is none {
       ann.send(Server.bids.withdraw(1, Seen.of(oversized)))
     } else {
-      _ = ann.send(Server.bids.place(1, Edit<Bid?>.of(oversized, fitting)))
+      _ = ann.send(placing(1, oversized, fitting))
     }
 
     expect ann.send(Server.bids.mine()).bid == fitting

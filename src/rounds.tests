@@ -4,7 +4,7 @@ import test_tabs { css }
 import server/scenarios { TestClient, becomes_true, wait }
 import ../share/terms { Bid }
 import ./account { joined, signed_in }
-import ./bids { bid, bidding }
+import ./bids { bid, bidding, placing }
 import ./credits { books, funded }
 import ./days
 import ./main { Lag, play }
@@ -118,12 +118,12 @@ test "a round with no bids stays open" {
 test "a bid that's changed loses its place in a tie, and one that's only saved again keeps it" {
   play(() => {
     (pat, ann, bo) = (started(), funded("ann", 500), funded("bo", 500))
-    first = ann.send(bidding(1, 800, 5))
+    first = ann.send(bidding(1, 800, 5))?.as_ordinary()
     wait(1s)
     bid(bo, 1, 800, 5)
     wait(1s)
     (messages, expected) = each((800, "ann 800, bo 200"), (900, "bo 800, ann 200"))
-    _ = ann.send(Server.bids.place(1, Edit.of(first, Bid { mailing: "News", messages, price: 5 })))
+    _ = ann.send(placing(1, first, Bid { mailing: "News", messages, price: 5 }))
     pat.send(Server.rounds.close(1))
     expect awards_on(bo, 1) == expected
   })

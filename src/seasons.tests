@@ -47,8 +47,7 @@ pub fn Cast.send(self, step: Step) -> Bool {
     :grant(member, amount) => pat.post_call(Server.credits.grant([@ids[member]], amount))
     :give_back(member, amount) => @clients[member].post_call(Server.credits.give_back(amount))
     :place(day, was, offer) => {
-      change = Edit<Bid?>.of(was.map(bid_of), bid_of(offer))
-      @clients[offer.member].post_call(Server.bids.place(day, change))
+      @clients[offer.member].post_call(bids.placing(day, was.map(bid_of), bid_of(offer)))
     }
     :withdraw(day, was) => {
       @clients[was.member].post_call(Server.bids.withdraw(day, Seen.of(bid_of(was))))

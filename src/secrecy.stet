@@ -6,6 +6,8 @@ import error
 import extra/data_table { Query, ServerPage }
 import server/backend { Now, Staff, Tx, User }
 import server/members { Member }
+import ../share/orders { Order }
+import ../share/standing { Standing }
 import ../share/terms { Amount, Bid, Volume }
 import ./account
 import ./bids
@@ -82,8 +84,9 @@ pub fn sealed_bid_changes_no_reply(
 // ## Mutations
 
 pub type Change =
-  | place(day: Int, change: Edit<Bid?>)
+  | place(day: Int, change: Edit<Order?>)
   | withdraw(day: Int, seen: Seen<Bid>)
+  | stop(Seen<Standing>)
   | give_back(Amount)
   | grant(member_ids: List<Text>, amount: Amount)
   | reclaim(member_id: Text)
@@ -93,7 +96,7 @@ pub type Change =
   | close(day: Int)
   | enter(day: Int, lines: List<Figures>)
 
-type Reply = nothing | bid(Bid?) | goal(Volume) | refused(calls.CallError) | failed(error.Error)
+type Reply = nothing | order(Order?) | goal(Volume) | refused(calls.CallError) | failed(error.Error)
 
 fn reply_to(
   edit db: State,
@@ -113,8 +116,9 @@ fn reply_to(
 
 fn make(edit db: State, edit tx: Tx, user: User, staff: Staff, now: Now, change: Change) -> Reply {
   match change {
-    :place(day, edited) => return :bid(bids.place(user, now, edit db, day, edited))
+    :place(day, edited) => return :order(bids.place(user, now, edit db, day, edited))
     :withdraw(day, seen) => bids.withdraw(user, edit db, day, seen)
+    :stop(seen) => bids.stop(user, edit db, seen)
     :give_back(amount) => credits.give_back(user, edit db, edit tx, amount)
     :grant(member_ids, amount) => credits.grant(staff, edit db, edit tx, member_ids, amount)
     :reclaim(member_id) => credits.reclaim(staff, edit db, edit tx, member_id)

@@ -8,10 +8,12 @@ import server/saved_state
 import server/store
 import ../share/movements { Movement }
 import ../share/results { Outcome }
+import ../share/standing { Standing }
 import ../share/terms { Bid, Credits, Price, Volume, deposit_for, max_messages, total_credits }
 import ./auction { Award }
 import ./names { has_taken_anothers }
 import ./records
+import ./renewals
 import ./roles { Role }
 import ./turns
 
@@ -28,6 +30,9 @@ pub fn Wallet.total(self) -> Int { @balance + @deposit }
 pub data Entry { at: Moment, member_id: Text, movement: Movement, amount: Credits, day: Int? }
 
 pub data Envelope { bid: Bid, placed_at: Moment }
+
+// `placed_at` is when its member last changed it, which each day's bid takes as its own.
+pub data StandingBid { terms: Standing, placed_at: Moment }
 
 // `awards` has every bid, with the best first.
 pub data Auction { closed_at: Moment, price: Price, awards: List<Award> }
@@ -55,6 +60,10 @@ pub type State {
 
   // The open round's bids, by user id. They take nothing from a wallet, which everyone can see.
   pub bids: store.Table<Text, Private<Envelope>> = store.Table(),
+
+  // The standing bids that are running, by user id. Each has its day's bid in `bids`, until the
+  // close.
+  pub standing: store.Table<Text, Private<StandingBid>> = store.Table(),
 }
 
 pub fn State.is_bidding(self) -> Bool { @rounds.get(@day) is some(round) and round.auction is none }
@@ -93,7 +102,7 @@ pub State is saved_state.Stored {
       store.panic_too_many_rows,
     ]
 
-    State { names, wallets, pot: _, ledger, goal, day, rounds, bids } = after
+    State { names, wallets, pot: _, ledger, goal, day, rounds, bids, standing } = after
     is_postmaster = tx.role >= Role.postmaster.rank()
 
     only_own_name = names.all_changes(before.names, (member_id, _, _) => member_id == tx.user_id)
@@ -140,6 +149,18 @@ pub State is saved_state.Stored {
       if is_closing { bids.size() == 0 } else { only_own_bid },
     )
     proved require kept_own_bid
+
+    only_own_standing = standing.all_changes(before.standing, (member_id, _, now) => {
+      member_id == tx.user_id and (now is none or before.is_bidding())
+    })
+
+    kept_own_standing =
+      tx.keeps_rule("only its member changes or stops a standing bid", only_own_standing)
+    proved require kept_own_standing
+
+    are_on_terms = renewals.bids_are_on_terms(before, after)
+    kept_terms = tx.keeps_rule("a standing bid bids just what its terms call for", are_on_terms)
+    proved require kept_terms
 
     // This isn't an invariant, since a larger bid that an earlier release saved still stands.
     bids_fit = bids.all_changes(before.bids, (_, _, new_bid) => {

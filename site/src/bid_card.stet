@@ -3,12 +3,13 @@ import calls
 import editing { Draft }
 import icons { Icon }
 import widgets/toasts
+import ../../share/orders
 import ../../share/terms { Bid, cost, deposit_for }
 import ../../src/bids { Position }
 import ./layout { Field, Figure }
 
 pub view BidCard(day: Int, allowance: Int, position: Position) {
-  var draft = Draft.of(position.bid)
+  var draft = Draft.of(position.bid.map(bid => orders.behind(bid, position.standing)))
   live is_too_large = (@draft.messages.value() else 0) > allowance
 
   <form
@@ -23,7 +24,7 @@ pub view BidCard(day: Int, allowance: Int, position: Position) {
     <div class="row">
       <h2>"Your bid"</h2>
       if position.bid is some(sealed) {
-        if @draft.value() == sealed {
+        if @draft.value()?.as_ordinary() == sealed {
           <span class="badge success end"><Icon name={icons.lock}/>"Sealed"</span>
         } else {
           <span class="badge warning end">
