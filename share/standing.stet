@@ -1,5 +1,6 @@
 // A standing bid, which bids each day until its mailing is sent. The page uses this too, to show
 // the day's bid before it's sealed.
+import json { Json }
 import ./results { Report }
 import ./terms { Bid, Credits, Mailing, Messages, Price, Volume, block_size, deposit_per_block }
 
@@ -41,6 +42,8 @@ spec fn Standing.allows(self, messages: Int, allowance: Int, balance: Int) -> Bo
 pub type Reason = all_sent | dirty_list | nothing_sent | disabled | no_credits
 
 pub data Ending { mailing: Mailing, left: Messages, reason: Reason }
+
+pub Ending is Json  // All of it is for its member to see.
 
 // How things stand for a member once a day's results are in. `report` is none if they won nothing,
 // and `allowance` is the new day's.

@@ -1,11 +1,13 @@
 // Who may seal a bid, or look inside one. The claims in main.stet show that no query or mutation
 // has any other way.
-import server/backend { Staff, User }
+import server/backend { Staff, Tx, User }
 import server/private_rows { Private }
 import server/store
-import ../share/standing { Standing }
+import ../share/results { Report }
+import ../share/standing { Ending, Morning, Standing }
+import ../share/terms { Volume }
 import ./auction { Entrant }
-import ./state { Envelope, State }
+import ./state { Envelope, StandingBid, State }
 import ./turns
 
 pub fn own_envelope(db: State, user: User) -> Envelope? { own(user, try db.bids.get(user.id)) }
@@ -13,6 +15,8 @@ pub fn own_envelope(db: State, user: User) -> Envelope? { own(user, try db.bids.
 pub fn own_standing(db: State, user: User) -> Standing? {
   own(user, try db.standing.get(user.id)).terms
 }
+
+pub fn own_ending(db: State, user: User) -> Ending? { own(user, try db.endings.get(user.id)) }
 
 // Opens a row that's the caller's own. Their role makes no difference.
 pub fn own<T: Copy + Owned>(user: User, sealed: Private<T>) -> T {
@@ -47,4 +51,30 @@ pub fn unseal_bids(edit db: State, _postmaster: Staff) -> List<Entrant> {
 
   db.bids.clear()
   entrants
+}
+
+// Ends each standing bid, or seals its bid for the day that has just opened with this allowance.
+// It returns nothing and can't fail, so the postmaster learns nothing from it.
+pub fn carry_on(edit db: State, tx: Tx, reports: Map<Text, Report>, allowance: Volume)
+    fails nothing {
+  for (id, sealed) in db.standing.all().to_list() {
+    StandingBid { terms, placed_at } = sealed.read(private_rows.read_as(sealed.owner)) else never
+    morning = Morning {
+      report: reports.get(id),
+      is_disabled: tx.members.get(id)?.disabled != false,
+      balance: db.wallet(id).balance,
+      allowance,
+    }
+
+    match terms.next(morning) {
+      :carries_on(rest, bid) => {
+        db.standing.put(id, Private(id, StandingBid { terms: rest, placed_at }))
+        db.bids.put(id, Private(id, Envelope { bid, placed_at }))
+      }
+      :ends(ending) => {
+        db.standing.remove(id)
+        db.endings.put(id, Private(id, ending))
+      }
+    }
+  }
 }

@@ -3,19 +3,26 @@ import calls { Edit, Seen }
 import server/backend { Now, User }
 import ../share/orders
 import ../share/orders { Order }
-import ../share/standing { Standing }
+import ../share/standing { Ending, Standing }
 import ../share/terms { Bid, Credits, Volume }
 import ./access
 import ./state { Envelope, Round, StandingBid, State }
 
 // `bid` is the one that's sealed for the day, even if `standing` made it.
-pub data Position { bid: Bid?, standing: Standing?, balance: Credits, deposit: Int }
+pub data Position {
+  bid: Bid?,
+  standing: Standing?,
+  ending: Ending?,
+  balance: Credits,
+  deposit: Int,
+}
 
 export query mine(user: User, db: State) -> Position {
   state.Wallet { balance, deposit } = db.wallet(user.id)
   Position {
     bid: access.own_envelope(db, user)?.bid,
     standing: access.own_standing(db, user),
+    ending: access.own_ending(db, user),
     balance,
     deposit,
   }
@@ -52,6 +59,7 @@ export mutation place(
   }
 
   db.bids.put(user.id, access.seal(user, Envelope { bid, placed_at: now }))
+  db.endings.remove(user.id)
   if standing is some(terms) {
     db.standing.put(user.id, access.seal(user, StandingBid { terms, placed_at: now }))
   } else {

@@ -15,6 +15,7 @@ import server/saved_state
 import ./access
 import ./people
 import ./progress  // so that a release proves it
+import ./reports
 import ./rounds
 import ./routes
 import ./secrecy  // so that a release proves it
@@ -23,6 +24,7 @@ import ./turns
 
 // Nothing else can look inside a sealed bid.
 claim never uses private_rows.read_as except [
+  access.carry_on,
   access.own,
   access.unseal_bids,
   state.State.invariants,
@@ -32,10 +34,13 @@ claim never uses private_rows.read_as except [
 claim never uses private_rows.Private.read_for_index
 claim never uses access.unseal_bids except [rounds.close]
 claim never uses rounds.close except [rounds.add_routes]
+claim never uses access.carry_on except [reports.enter]
+claim never uses reports.enter except [reports.add_routes]
 
 // Nor can anything test a guess at one. `==` could, given a second envelope in the bidder's name.
-// But `seal` only makes one in the caller's, and `stood` is only for the rules.
-claim never uses private_rows.Private.new except [access.seal, turns.stood]
+// But `seal` only makes one in the caller's, `carry_on` only from their own standing bid, and
+// `stood` is only for the rules.
+claim never uses private_rows.Private.new except [access.carry_on, access.seal, turns.stood]
 claim never uses turns.stood except [state.State.rules]
 
 fn main() {

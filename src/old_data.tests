@@ -9,6 +9,7 @@ import ./credits { books }
 import ./days
 import ./main { play_on }
 import ./names { everyone, invite }
+import ./reports { reporting }
 import ./reset
 import ./rounds
 
@@ -60,5 +61,15 @@ test "an oversized bid can be saved as it is, withdrawn or made to fit, but not 
     }
 
     expect ann.send(Server.bids.mine()).bid == fitting
+  })
+}
+
+test "a bid that an earlier release saved is an ordinary one" {
+  play_on_old_data((pat, ann) => {
+    mine = ann.send(Server.bids.mine())
+    expect mine.bid == oversized and mine.standing is none
+    pat.send(Server.rounds.close(1))
+    pat.send(reporting(pat, 1, [(1_000, 0)]))
+    expect pat.send(Server.bids.count()) == 0 and ann.send(Server.bids.mine()).ending is none
   })
 }

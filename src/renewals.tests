@@ -1,8 +1,10 @@
 // These tests break the rules about standing bids on purpose.
-import ../share/standing { Standing }
+import server/saved_state
+import ../share/standing { Ending, Standing }
 import ../share/terms { Bid }
-import ./records { force_close, while_bidding }
-import ./state { StandingBid, rule_broken_from }
+import ./records { force_close, force_settle, while_bidding }
+import ./roles { Role }
+import ./state { database, move, rule_broken_from }
 
 // It calls for Ann's bid in `while_bidding`, which is 600 at 12.
 const anns_terms = Standing { mailing: "News", left: 2_000, price: 12, daily_limit: 600 }
@@ -53,4 +55,85 @@ test "a standing bid bids just what its terms call for" {
   expect rule_broken_from(before, "ann", db => {
     force_standing(edit db, "ann", Standing { ..anns_terms, left: 500 })
   }) == rule
+}
+
+fn force_ending(edit db: State, name: Str, left: Int, reason: standing.Reason) {
+  db.standing.remove(name)
+  db.endings.put(name, Private(name, Ending { mailing: "News", left, reason }))
+}
+
+test "an ending is shown until its member next bids" {
+  rule = "an ending is shown until its member next bids"
+  var before = while_bidding()
+  force_ending(edit before, "di", 100, :dirty_list)
+  expect rule_broken_from(before, each("di", "pat"), db => db.endings.remove("di")) == rule
+  expect rule_broken_from(before, "di", db => force_ending(edit db, "di", 0, :all_sent)) == rule
+  bidding_again = rule_broken_from(before, "di", db => {
+    force_bid(edit db, "di", 100, 1)
+    db.endings.remove("di")
+  })
+
+  expect bidding_again is none
+}
+
+const carries_on = "each standing bid carries on or ends as the day's results call for"
+
+// Settles day 1 by the house rules, and leaves the standing bids to `make_edit`.
+fn settling_breaks(make_edit: fn(edit State)) -> Text? {
+  rule_broken_from(with_standing_bid(true), "pat", db => {
+    force_settle(edit db)
+    make_edit(edit db)
+  })
+}
+
+// Ann has no account here, so she counts as disabled. She sent 600.
+test "a standing bid that's due to end does so, for the right reason, and bids no more" {
+  expect settling_breaks(db => force_ending(edit db, "ann", 1_400, :disabled)) is none
+  expect settling_breaks(_ => {}) == carries_on
+  expect settling_breaks(db => db.standing.remove("ann")) == carries_on
+  expect settling_breaks(db => force_ending(edit db, "ann", 2_000, :disabled)) == carries_on
+  expect settling_breaks(db => force_ending(edit db, "ann", 1_400, :no_credits)) == carries_on
+  still_bidding = settling_breaks(db => {
+    force_ending(edit db, "ann", 1_400, :disabled)
+    force_bid(edit db, "ann", 600, 12)
+  })
+
+  expect still_bidding == carries_on
+}
+
+test "opening a day does nothing for someone who has no standing bid" {
+  is_bid = each(false, true)
+  meddling = settling_breaks(db => {
+    force_ending(edit db, "ann", 1_400, :disabled)
+    if is_bid {
+      force_bid(edit db, "cy", 100, 1)
+    } else {
+      force_ending(edit db, "cy", 0, :all_sent)
+    }
+  })
+
+  expect meddling
+    == if is_bid { "only its member changes a bid, while bidding is open" } else { carries_on }
+}
+
+test "a standing bid that's due to carry on keeps its terms and its place in a tie" {
+  var tx = saved_state.fake_tx("pat", Moment.epoch(), Role.postmaster.rank())
+  eve = copy members.add_account(edit tx, "eve@example.com", members.no_password(), database).id
+  var before = records.while_sending()
+  move(edit before, eve, :grant, 1_000)
+  force_standing(edit before, eve, anns_terms)
+  (terms, delay) = each(
+    (anns_terms, 0s),
+    (anns_terms, 1s),
+    (Standing { ..anns_terms, left: 2_100 }, 0s),
+    (Standing { ..anns_terms, price: 13 }, 0s),
+  )
+
+  var after = copy before
+  force_settle(edit after)
+  force_standing(edit after, eve, terms, Moment.epoch() + delay)
+  force_bid(edit after, eve, 600, terms.price, Moment.epoch() + delay)
+  saved_state.run_rules(before, after, edit tx)
+  expect tx.broken_rule?.text()
+    == if terms == anns_terms and delay == 0s { none } else { some(carries_on) }
 }

@@ -3,6 +3,7 @@ import calls
 import server/backend { Staff, Tx }
 import ../share/results { Outcome, Report, Sender }
 import ../share/terms { Messages, deposit_for }
+import ./access
 import ./auction { Award }
 import ./ledger
 import ./records
@@ -27,7 +28,9 @@ export mutation enter(_: Staff, edit db: State, edit tx: Tx, day: Int, lines: Li
   db.rounds.put(day, round)
 
   reports = outcomes.map(outcome => outcome.report)
-  rounds.open_next_round(edit db, results.next_allowance(round.allowance, db.goal, reports))
+  allowance = results.next_allowance(round.allowance, db.goal, reports)
+  rounds.open_next_round(edit db, allowance)
+  access.carry_on(edit db, tx, round.reports(), allowance)
 }
 
 // There's a line for each winner, who sent no more than they won, and bounced no more than that.

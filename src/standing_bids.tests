@@ -1,13 +1,16 @@
 // Standing bids, by way of the server's calls. Day 1 has room for 1,000 messages.
 import calls { Edit, Seen }
-import server/scenarios { TestClient, wait }
+import tasks
+import server/scenarios { TestClient, kill, start, wait }
 import ../share/orders
 import ../share/orders { Order, Plan }
+import ./account { signed_in }
 import ./bids { bid }
 import ./credits { books, funded }
 import ./days
-import ./main { play }
+import ./main { Lag, play }
 import ./people { id_of }
+import ./reports { reporting }
 import ./rounds { started }
 
 with scenarios
@@ -40,6 +43,7 @@ fn position(member: TestClient) -> Text {
   var parts = List<Text>()
   if mine.bid is some(bid) { parts.push("asks {bid.messages}, pledges {bid.pledge()}") }
   if mine.standing is some(standing) { parts.push("{standing.left} left") }
+  if mine.ending is some(ending) { parts.push("{ending.reason.name} with {ending.left} left") }
   parts.join("; ")
 }
 
@@ -49,6 +53,21 @@ fn close(pat: TestClient, day: Int) -> Text {
   pat.send(Server.days.one(day)).placings
     .map(it => "{it.name} {it.awarded} for {it.paid}")
     .join(", ")
+}
+
+// Enters the day's results, and describes the day that opens.
+fn settle(pat: TestClient, day: Int, figures: [(Int, Int)]) -> Text {
+  pat.send(reporting(pat, day, figures))
+  "room for {pat.send(Server.days.one(day + 1)).allowance}, {pat.send(Server.bids.count())} sealed"
+}
+
+// Returns the postmaster, and Ann. Her standing bid of 2,350 at 10 has won all of day 1.
+pub fn with_ann_sending() -> (TestClient, TestClient) {
+  (pat, ann) = (started(), funded("ann", 1_000))
+  stand(ann, 1, 2_350, 10)
+  expect position(ann) == "asks 1000, pledges 150; 2350 left"
+  expect close(pat, 1) == "ann 1000 for 10"
+  (pat, ann)
 }
 
 // ## Placing and changing
@@ -153,14 +172,184 @@ test "a late stop doesn't take away a bid that's been given other terms, or made
 
 test "after the close it pledges nothing, and can be stopped but not changed" {
   play(() => {
-    (pat, ann) = (started(), funded("ann", 1_000))
-    stand(ann, 1, 2_350, 10)
-    _ = close(pat, 1)
+    (_, ann) = with_ann_sending()
     expect position(ann) == "2350 left" and ann.send(Server.bids.count()) == 0
     expect ann.send(saving(ann, 1, standing_order(9_000, 10))) fails e
       and e.message == "Bidding for day 1 has closed."
     ann.send(Server.credits.give_back(940))
     ann.send(stopping(ann))
     expect position(ann) == "" and books(ann) == "pot 99950, Pat 0, ann 0+50"
+  })
+}
+
+test "once it's stopped, the award stands and the next day has no bid" {
+  play(() => {
+    (pat, ann) = with_ann_sending()
+    ann.send(stopping(ann))
+    expect ann.send(Server.days.one(1)).placings.map(it => it.awarded) == [1_000]
+    expect settle(pat, 1, [(1_000, 0)]) == "room for 1500, 0 sealed" and position(ann) == ""
+  })
+}
+
+test "a stop that races the results, or comes after them, leaves no bid" (lags: [Lag; 2]) {
+  set_time_limit(2m)
+  play(() => {
+    (pat, ann) = with_ann_sending()
+    (entering, stop) = (reporting(pat, 1, [(1_000, 0)]), stopping(ann))
+    simulate(only: [], () => {
+      statuses = tasks.map_index(2, i => {
+        wait(1ms * lags[i])
+        if i == 0 { pat.post_call(entering).status() } else { ann.post_call(stop).status() }
+      })
+
+      expect statuses == [200, 200] and pat.send(Server.days.current())?.number == 2
+      expect position(ann) == "" and pat.send(Server.bids.count()) == 0
+    })
+  })
+}
+
+// ## Carrying on
+
+test "it bids each day until it's all sent, through a restart" {
+  play(() => {
+    (pat, ann) = with_ann_sending()
+    kill()
+    start([])
+    expect settle(pat, 1, [(1_000, 0)]) == "room for 1500, 1 sealed"
+    expect position(ann) == "asks 1400, pledges 210; 1350 left"
+    expect close(pat, 2) == "ann 1400 for 14"
+    expect settle(pat, 2, [(1_350, 0)]) == "room for 2200, 0 sealed"
+    expect position(ann) == "all_sent with 0 left" and books(ann) == "pot 99024, Pat 0, ann 976"
+  })
+}
+
+test "what was sent comes off once, even if the server crashes or its disk fails" {
+  play(() => {
+    (pat, ann) = with_ann_sending()
+    (same_call, entering) =
+      (pat.with_header("idempotency-key", "day-1"), reporting(pat, 1, [(1_000, 0)]))
+    _ = simulate(() => same_call.post_call(entering))
+    same_call.send(entering)
+    expect position(ann) == "asks 1400, pledges 210; 1350 left"
+  })
+}
+
+test "it carries on after winning nothing, and only what was sent comes off" {
+  play(() => {
+    (pat, ann, bo) = (started(), funded("ann", 1_000), funded("bo", 1_000))
+    stand(ann, 1, 2_000, 8, limit: 600)
+    bid(bo, 1, 1_000, 9)
+    expect close(pat, 1) == "bo 1000 for 80, ann 0 for 0"
+    expect settle(pat, 1, [(1_000, 0)]) == "room for 1500, 1 sealed"
+    expect position(ann) == "asks 600, pledges 78; 2000 left"
+    bid(bo, 2, 1_200, 8)
+    expect close(pat, 2) == "ann 600 for 48, bo 900 for 72"
+    expect settle(pat, 2, [(450, 0), (900, 0)]) == "room for 2200, 1 sealed"
+    expect position(ann) == "asks 600, pledges 78; 1550 left" and position(bo) == ""
+  })
+}
+
+test "in a tie, it counts as sealed when its member last changed it" {
+  play(() => {
+    (pat, ann, bo) = (started(), funded("ann", 1_000), funded("bo", 1_000))
+    stand(bo, 1, 5_000, 8)
+    stand(ann, 1, 5_000, 8)
+    expect close(pat, 1) == "bo 1000 for 80, ann 0 for 0"
+    expect settle(pat, 1, [(1_000, 0)]) == "room for 1500, 2 sealed"
+    expect position(ann) == "asks 1500, pledges 195; 5000 left"
+    expect position(bo) == "asks 1500, pledges 195; 4000 left"
+    (left, awards) =
+      each((4_000, "bo 1500 for 120, ann 0 for 0"), (4_500, "ann 1500 for 120, bo 0 for 0"))
+    stand(bo, 2, left, 8)
+    expect close(pat, 2) == awards
+  })
+}
+
+test "it asks for what the balance can pledge, and a grant only counts once it's saved again" {
+  play(() => {
+    (pat, ann, bo) = (started(), funded("ann", 200), funded("bo", 1_000))
+    stand(ann, 1, 5_000, 20)
+    expect position(ann) == "asks 800, pledges 200; 5000 left"
+    bid(bo, 1, 1_000, 15)
+    expect close(pat, 1) == "ann 800 for 120, bo 200 for 30"
+    _ = settle(pat, 1, [(800, 0), (200, 0)])
+    expect ann.send(Server.bids.mine()).balance == 80
+    expect position(ann) == "asks 300, pledges 75; 4200 left"
+    pat.send(Server.credits.grant([id_of(pat, "ann")], 100))
+    expect position(ann) == "asks 300, pledges 75; 4200 left"
+    stand(ann, 2, 4_200, 20)
+    expect position(ann) == "asks 700, pledges 175; 4200 left"
+  })
+}
+
+test "it ends for lack of credits, counting that day's refund and share" {
+  play(() => {
+    (pat, ann, bo) = (started(), funded("ann", each(110, 150)), funded("bo", 1_000))
+    is_richer = ann.send(Server.bids.mine()).balance == 150
+    stand(ann, 1, 5_000, 100)
+    bid(bo, 1, 1_000, 90)
+    expect close(pat, 1) == "ann 100 for 90, bo 900 for 810"
+    if is_richer {
+      // Her 55 credits, her deposit of 5 and Bo's of 45 are just enough.
+      expect settle(pat, 1, [(100, 0), (900, 19)]) == "room for 700, 1 sealed"
+      expect position(ann) == "asks 100, pledges 105; 4900 left"
+      return
+    }
+
+    expect settle(pat, 1, [(100, 0), (900, 0)]) == "room for 1500, 0 sealed"
+    expect ann.send(saving(ann, 2, standing_order(4_900, 100))) fails e
+      and e.message == "Even 100 messages would pledge 105 credits, and you have 20."
+    expect position(ann) == "no_credits with 4900 left"
+  })
+}
+
+test "it ends for a dirty list, or if it won room and sent nothing" {
+  play(() => {
+    (pat, ann) = with_ann_sending()
+    (figures, opened, shown) = each(
+      ((1_000, 20), "room for 1500, 1 sealed", "asks 1400, pledges 210; 1350 left"),
+      ((1_000, 21), "room for 700, 0 sealed", "dirty_list with 1350 left"),
+      ((0, 0), "room for 1000, 0 sealed", "nothing_sent with 2350 left"),
+    )
+    expect settle(pat, 1, [figures]) == opened and position(ann) == shown
+  })
+}
+
+test "an ended one never restarts, and is shown until its member next bids" {
+  play(() => {
+    ((pat, ann), bo) = (with_ann_sending(), funded("bo", 1_000))
+    late = stopping(ann)
+    _ = settle(pat, 1, [(0, 0)])
+    ann.send(late)
+    bid(bo, 2, 100, 1)
+    expect close(pat, 2) == "bo 100 for 1"
+    expect settle(pat, 2, [(100, 0)]) == "room for 1100, 0 sealed"
+    expect position(ann) == "nothing_sent with 2350 left"
+    bid(ann, 3, 100, 1)
+    expect position(ann) == "asks 100, pledges 6"
+  })
+}
+
+test "it ends if its member is disabled, whose credits can be taken back after the close" {
+  play(() => {
+    (pat, _) = with_ann_sending()
+    ann_id = id_of(pat, "ann")
+    pat.send(Server.people.set_disabled(ann_id, true))
+    pat.send(Server.credits.reclaim(ann_id))
+    expect settle(pat, 1, [(1_000, 0)]) == "room for 1500, 0 sealed"
+    expect books(pat) == "pot 99950, Pat 0, ann 50"
+    pat.send(Server.people.set_disabled(ann_id, false))
+    expect pat.send(Server.bids.count()) == 0
+    expect position(signed_in("ann")) == "disabled with 1350 left"
+  })
+}
+
+test "if its member is only disabled once a day has opened, that day's bid stands" {
+  play(() => {
+    (pat, _) = with_ann_sending()
+    _ = settle(pat, 1, [(1_000, 0)])
+    pat.send(Server.people.set_disabled(id_of(pat, "ann"), true))
+    expect close(pat, 2) == "ann 1400 for 14"
+    expect settle(pat, 2, [(1_000, 0)]) == "room for 2000, 0 sealed"
   })
 }

@@ -7,8 +7,8 @@ import server/private_rows { Private }
 import server/saved_state
 import server/store
 import ../share/movements { Movement }
-import ../share/results { Outcome }
-import ../share/standing { Standing }
+import ../share/results { Outcome, Report }
+import ../share/standing { Ending, Standing }
 import ../share/terms { Bid, Credits, Price, Volume, deposit_for, max_messages, total_credits }
 import ./auction { Award }
 import ./names { has_taken_anothers }
@@ -48,6 +48,22 @@ pub fn Auction.awarded(self) -> i128 {
 // The winners come first in the awards, and have an outcome each, in the same order.
 pub data Round { allowance: Volume, auction: Auction? = none, outcomes: List<Outcome>? = none }
 
+// What each winner sent, by user id. It's empty until the results are in.
+pub fn Round.reports(self) -> Map<Text, Report> {
+  spec awards = @auction?.awards else []
+  spec outcomes = @outcomes else []
+  claim if records.has_fair_outcomes(self) and records.are_orderly(awards) {
+    every i, award in awards { result.get(award.member_id) == outcomes.get(i)?.report }
+  }
+
+  var reports = Map<Text, Report>()
+  for i, award in @auction?.awards else [] {
+    if @outcomes?.get(i) is some(outcome) { reports[award.member_id] = outcome.report }
+  }
+
+  reports
+}
+
 pub type State {
   // By user id. Show these to others, and not email addresses.
   pub names: store.Table<Text, UserName> = store.Table(),
@@ -64,6 +80,9 @@ pub type State {
   // The standing bids that are running, by user id. Each has its day's bid in `bids`, until the
   // close.
   pub standing: store.Table<Text, Private<StandingBid>> = store.Table(),
+
+  // Why each member's standing bid ended by itself, by user id, until they next bid.
+  pub endings: store.Table<Text, Private<Ending>> = store.Table(),
 }
 
 pub fn State.is_bidding(self) -> Bool { @rounds.get(@day) is some(round) and round.auction is none }
@@ -102,7 +121,7 @@ pub State is saved_state.Stored {
       store.panic_too_many_rows,
     ]
 
-    State { names, wallets, pot: _, ledger, goal, day, rounds, bids, standing } = after
+    State { names, wallets, pot: _, ledger, goal, day, rounds, bids, standing, endings } = after
     is_postmaster = tx.role >= Role.postmaster.rank()
 
     only_own_name = names.all_changes(before.names, (member_id, _, _) => member_id == tx.user_id)
@@ -144,9 +163,12 @@ pub State is saved_state.Stored {
       (member_id, _, _) => member_id == tx.user_id and before.is_bidding(),
     )
     is_closing = before.is_bidding() and rounds.get(before.day)?.auction is not none
+    is_opening = day != before.day
+    only_standing =
+      bids.all_changes(before.bids, (member_id, _, _) => before.standing.has(member_id))
     kept_own_bid = tx.keeps_rule(
       "only its member changes a bid, while bidding is open",
-      if is_closing { bids.size() == 0 } else { only_own_bid },
+      if is_closing { bids.size() == 0 } else if is_opening { only_standing } else { only_own_bid },
     )
     proved require kept_own_bid
 
@@ -154,9 +176,19 @@ pub State is saved_state.Stored {
       member_id == tx.user_id and (now is none or before.is_bidding())
     })
 
-    kept_own_standing =
-      tx.keeps_rule("only its member changes or stops a standing bid", only_own_standing)
+    kept_own_standing = tx.keeps_rule(
+      "only its member changes or stops a standing bid",
+      only_own_standing or is_opening,
+    )
     proved require kept_own_standing
+
+    stay_shown = endings.all_changes(before.endings, (member_id, _, now) => {
+      member_id == tx.user_id and now is none and bids.has(member_id)
+    })
+
+    kept_shown =
+      tx.keeps_rule("an ending is shown until its member next bids", stay_shown or is_opening)
+    proved require kept_shown
 
     are_on_terms = renewals.bids_are_on_terms(before, after)
     kept_terms = tx.keeps_rule("a standing bid bids just what its terms call for", are_on_terms)
@@ -193,10 +225,15 @@ pub State is saved_state.Stored {
     follow_record = turns.credits_follow_record(before, after)
     tx.guard_rule("a day's credits move as its record shows", follow_record)
 
-    // These two rules are proved of any change to a valid state, and every change leaves it valid.
+    carry_on = not is_opening or renewals.carry_on_rightly(before, after, tx.members)
+    tx.guard_rule("each standing bid carries on or ends as the day's results call for", carry_on)
+
+    // These three rules are proved of any change to a valid state, and every change leaves it
+    // valid.
     if not tx.skips_proof {
       proved require if before.is_valid() { follows_results }
       proved require if before.is_valid() { follow_record }
+      proved require if before.is_valid() { carry_on }
       proved require if before.is_valid() { after.is_valid() }
     }
 
