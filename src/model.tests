@@ -2,7 +2,9 @@
 // calculations or constants, so that a slip in one of those shows up as a disagreement.
 import ../share/movements { Movement }
 
-pub data Offer { member: Int, blocks: Int, price: Int }
+// A standing bid has a `plan`, from which its `blocks` are worked out.
+pub data Offer { member: Int, blocks: Int, price: Int, plan: Plan? = none }
+pub data Plan { left: Int, limit: Int? }
 pub data Sending { member: Int, sent: Int, bounced: Int }
 
 // One call. A member is an index into `Model.accounts`, and `was` is what the caller's window
@@ -12,14 +14,15 @@ pub type Step =
   | give_back(member: Int, amount: Int)
   | place(day: Int, was: Offer?, offer: Offer)
   | withdraw(day: Int, was: Offer)
+  | stop(was: Offer)
   | set_goal(was: Int, goal: Int)
   | set_disabled(member: Int, is_disabled: Bool)
   | reclaim(member: Int)
   | close(day: Int)
   | enter(day: Int, lines: List<Sending>)
 
-pub data Account { name: Text, balance: Int = 0, deposit: Int = 0, is_disabled: Bool = false }
-pub data Standing { offer: Offer, won: Int = 0, result: Text = "" }
+pub data Account { name: Text, balance: Int = 0, deposit: Int = 0, is_disabled: Bool = false, ending: Text = "" }
+pub data Placing { offer: Offer, won: Int = 0, result: Text = "" }
 
 pub data Model {
   accounts: List<Account>,
@@ -28,16 +31,21 @@ pub data Model {
   pot: Int = 100_000,
   day: Int = 1,
   offers: List<Offer> = [],        // the open round's, oldest first
-  standings: List<Standing> = [],  // the closed round's, best first
+  placings: List<Placing> = [],  // the closed round's, best first
+  waiting: List<Offer> = [],  // the closed round's standing bids, oldest first
   price: Int = 0,
   records: List<Text> = [],  // one for each day that's over
   ledger: List<Text> = [],
 }
 
-pub fn Model.is_bidding(self) -> Bool { @standings.is_empty() }
+pub fn Model.is_bidding(self) -> Bool { @placings.is_empty() }
 
 pub fn Model.offer_of(self, member: Int) -> Offer? {
   copy @offers.first_where(offer => offer.member == member)
+}
+
+pub fn Model.standing_of(self, member: Int) -> Offer? {
+  copy (@offers + @waiting).first_where(offer => offer.member == member and offer.plan is not none)
 }
 
 // Returns whether the step is accepted. If it isn't, nothing changes.
@@ -52,19 +60,29 @@ pub fn Model.apply(edit self, step: Step) -> Bool {
       if @accounts[member].is_disabled or amount > spare { return false }
       @record(member, :gift, amount, balance: -amount)
     }
-    :place(day, was, offer) => {
+    :place(day, was, asked) => {
+      offer = @worked_out(asked)
       if not @may_bid(offer.member, day) { return false }
-      if @offer_of(offer.member) != was { return false }
-      if offer == was { return true }
+      if @offer_of(offer.member).map(as_typed) != was.map(as_typed) { return false }
+      if offer == @offer_of(offer.member) { return true }
+      if offer.blocks == 0 { return false }
       if offer.blocks * 100 > @allowance { return false }
       if pledge(offer) > @accounts[offer.member].balance { return false }
       @offers.retain(other => other.member != offer.member)
       @offers.push(offer)
+      @accounts[offer.member].ending = ""
     }
     :withdraw(day, was) => {
       if not @may_bid(was.member, day) { return false }
-      if @offer_of(was.member) is some(offer) and offer != was { return false }
+      if @offer_of(was.member) is some(offer) and (offer.blocks, offer.price) != (was.blocks, was.price) { return false }
       @offers.retain(other => other.member != was.member)
+    }
+    :stop(was) => {
+      if @accounts[was.member].is_disabled { return false }
+      offer = @standing_of(was.member) else return @offer_of(was.member) is none
+      if offer.price != was.price or offer.plan?.limit != was.plan?.limit { return false }
+      @offers.retain(other => other.member != was.member)
+      @waiting.retain(other => other.member != was.member)
     }
     :set_goal(was, goal) => {
       if @goal != was or goal < @allowance { return false }
@@ -83,6 +101,7 @@ pub fn Model.apply(edit self, step: Step) -> Bool {
     :enter(day, lines) => {
       if day != @day or not @are_possible(lines) { return false }
       @settle(lines)
+      @carry_on(lines)
     }
   }
 
@@ -90,6 +109,24 @@ pub fn Model.apply(edit self, step: Step) -> Bool {
 }
 
 fn pledge(offer: Offer) -> Int { offer.blocks * (offer.price + 5) }
+
+fn as_typed(offer: Offer) -> Offer {
+  if offer.plan is none { offer } else { Offer { ..offer, blocks: 0 } }
+}
+
+// A standing bid asks for one more block until one of its four limits stops it.
+fn Model.worked_out(self, offer: Offer) -> Offer {
+  plan = offer.plan else return offer
+  var blocks = 0
+  while blocks * 100 < plan.left
+      and blocks * 100 != plan.limit
+      and blocks * 100 < @allowance
+      and (blocks + 1) * (offer.price + 5) <= @accounts[offer.member].balance {
+    blocks += 1
+  }
+
+  Offer { ..offer, blocks }
+}
 
 fn Model.may_bid(self, member: Int, day: Int) -> Bool {
   day == @day and @is_bidding() and not @accounts[member].is_disabled
@@ -114,23 +151,24 @@ fn Model.record(
 // Hands out the allowance a block at a time.
 fn Model.close(edit self) {
   for price in reverse 1..=1_000 {
-    for offer in @offers.filter(it => it.price == price) { @standings.push(Standing { offer }) }
+    for offer in @offers.filter(it => it.price == price) { @placings.push(Placing { offer }) }
   }
 
+  @waiting = @offers.filter(it => it.plan is not none)
   @offers.clear()
   for _ in 0..@allowance / 100 {
-    if @standings.find_where(it => it.won < it.offer.blocks) is some(at) { @standings[at].won += 1 }
+    if @placings.find_where(it => it.won < it.offer.blocks) is some(at) { @placings[at].won += 1 }
   }
 
-  @price = @standings.first_where(it => it.won < it.offer.blocks)?.offer.price else 1
-  for Standing { offer, won, .. } in copy @standings {
+  @price = @placings.first_where(it => it.won < it.offer.blocks)?.offer.price else 1
+  for Placing { offer, won, .. } in copy @placings {
     @record(offer.member, :payment, won * @price, balance: -won * @price, day: @day)
     @record(offer.member, :hold, won * 5, balance: -won * 5, deposit: won * 5, day: @day)
   }
 }
 
 fn Model.are_possible(self, lines: [Sending]) -> Bool {
-  winners = @standings.filter(it => it.won > 0)
+  winners = @placings.filter(it => it.won > 0)
   if @is_bidding() or lines.size != winners.size { return false }
   for i, line in lines {
     if line.member != winners[i].offer.member { return false }
@@ -152,14 +190,14 @@ fn Model.settle(edit self, lines: [Sending]) {
     @record(line.member, :refund, back, balance: back, deposit: -back, day: @day)
     @record(line.member, :forfeit, held - back, deposit: back - held, day: @day)
     @record(line.member, :share, share, balance: share, day: @day)
-    for edit standing in @standings {
-      if standing.offer.member != line.member { continue }
-      standing.result = " {line.bounced}/{line.sent} back {back} lost {held - back} plus {share}"
+    for edit placing in @placings {
+      if placing.offer.member != line.member { continue }
+      placing.result = " {line.bounced}/{line.sent} back {back} lost {held - back} plus {share}"
     }
   }
 
   @records.push(@today())
-  @standings.clear()
+  @placings.clear()
   @day += 1
   if lines.any(line => line.is_dirty()) {
     cut = @allowance * 3 / 4
@@ -171,11 +209,33 @@ fn Model.settle(edit self, lines: [Sending]) {
   }
 }
 
+fn Model.carry_on(edit self, lines: [Sending]) {
+  for offer in replace(edit @waiting, []) {
+    plan = offer.plan else panic("only standing bids wait")
+    line = lines.first_where(it => it.member == offer.member)
+    left = max(0, plan.left - (line?.sent else 0))
+    next = @worked_out(Offer { ..offer, plan: Plan { ..plan, left } })
+    reasons = [
+      ("all_sent", left == 0),
+      ("dirty_list", line?.is_dirty() == true),
+      ("nothing_sent", line?.sent == 0),
+      ("disabled", @accounts[offer.member].is_disabled),
+      ("no_credits", next.blocks == 0),
+    ]
+
+    if reasons.first_where(it => it.1) is some((reason, _)) {
+      @accounts[offer.member].ending = " ended {reason} {left}"
+    } else {
+      @offers.push(next)
+    }
+  }
+}
+
 // ## What members should be shown
 
 pub fn Model.books(self) -> Text {
   var text = "pot {@pot}"
-  for Account { name, balance, deposit, is_disabled } in @accounts {
+  for Account { name, balance, deposit, is_disabled, .. } in @accounts {
     if is_disabled and balance + deposit == 0 { continue }
     text.add(", {name} {balance}")
     if deposit > 0 { text.add("+{deposit}") }
@@ -187,7 +247,7 @@ pub fn Model.books(self) -> Text {
 pub fn Model.today(self) -> Text {
   var text = "day {@day} for {@allowance}"
   if not @is_bidding() { text.add(" at {@price}") }
-  for Standing { offer, won, result } in @standings {
+  for Placing { offer, won, result } in @placings {
     text.add(
       ", {@accounts[offer.member].name} {won * 100} of {offer.blocks * 100} at {offer.price}"
     )
@@ -195,4 +255,15 @@ pub fn Model.today(self) -> Text {
   }
 
   text
+}
+
+// What only this member is shown.
+pub fn Model.position(self, member: Int) -> Text {
+  var text = copy @accounts[member].name
+  if @offer_of(member) is some(offer) { text.add(" bids {offer.blocks * 100} at {offer.price}") }
+  if @standing_of(member) is some(offer) and offer.plan is some(plan) {
+    text.add(" stands {plan.left} at {offer.price} by {plan.limit else 0}")
+  }
+
+  text + @accounts[member].ending
 }

@@ -3,16 +3,18 @@ import calls { Edit, Seen }
 import random
 import extra/data_table { Query }
 import server/scenarios { TestClient, kill, start, wait }
+import ../share/orders { Order }
 import ../share/terms { Bid }
 import ./account { signed_in }
 import ./bids
 import ./credits { books }
 import ./days { Day }
 import ./main { play }
-import ./model { Account, Model, Offer, Sending, Step }
+import ./model { Account, Model, Offer, Plan, Sending, Step }
 import ./people { id_of, invited }
 import ./reports { Figures }
 import ./rounds
+import ./standing_bids { standing_order }
 import ./statement
 
 with scenarios
@@ -40,6 +42,11 @@ fn bid_of(offer: Offer) -> Bid {
   Bid { mailing: "News", messages: offer.blocks * 100, price: offer.price }
 }
 
+fn order_of(offer: Offer) -> Order {
+  plan = offer.plan else return orders.behind(bid_of(offer), none)
+  standing_order(plan.left, offer.price, plan.limit)
+}
+
 // Makes the step's call, and returns whether it was accepted. A server error is never an answer.
 pub fn Cast.send(self, step: Step) -> Bool {
   pat = @clients[0]
@@ -47,10 +54,15 @@ pub fn Cast.send(self, step: Step) -> Bool {
     :grant(member, amount) => pat.post_call(Server.credits.grant([@ids[member]], amount))
     :give_back(member, amount) => @clients[member].post_call(Server.credits.give_back(amount))
     :place(day, was, offer) => {
-      @clients[offer.member].post_call(bids.placing(day, was.map(bid_of), bid_of(offer)))
+      change = Edit<Order?>.of(was.map(order_of), order_of(offer))
+      @clients[offer.member].post_call(Server.bids.place(day, change))
     }
     :withdraw(day, was) => {
       @clients[was.member].post_call(Server.bids.withdraw(day, Seen.of(bid_of(was))))
+    }
+    :stop(was) => {
+      seen = Seen.of(order_of(was).as_standing() else panic("it has a plan"))
+      @clients[was.member].post_call(Server.bids.stop(seen))
     }
     :set_goal(was, goal) => pat.post_call(Server.rounds.set_goal(Edit.of(was, goal)))
     :set_disabled(member, is_disabled) => {
@@ -78,6 +90,23 @@ pub fn Cast.take_step(edit self, edit model: Model, step: Step) {
   }
 
   expect @shows() == model_shows(model)
+  for member, Account { name, is_disabled, .. } in model.accounts {
+    if not is_disabled {
+      expect name + position(@clients[member]) == model.position(member)
+    }
+  }
+}
+
+fn position(member: TestClient) -> Text {
+  mine = member.send(Server.bids.mine())
+  var text = ""
+  if mine.bid is some(bid) { text.add(" bids {bid.messages} at {bid.price}") }
+  if mine.standing is some(it) {
+    text.add(" stands {it.left} at {it.price} by {it.daily_limit else 0}")
+  }
+
+  if mine.ending is some(it) { text.add(" ended {it.reason.name} {it.left}") }
+  text
 }
 
 pub fn Cast.shows(self) -> Text {
@@ -125,7 +154,12 @@ pub fn drawn_step(edit rng: random.Rng, model: Model) -> Step {
   blocks = 1 + rng.below(model.allowance / 100 + 1)
   all_in = (account.balance / blocks - 5 + rng.below(2)).clamp(1, 1_000)
   spare = account.balance - (was.map(offer => offer.blocks * (offer.price + 5)) else 0)
-  match rng.below(16) {
+  plan = Plan {
+    left: [1 + rng.below(3 * model.allowance), 100 * blocks][rng.below(2)],
+    limit: [none, some(100 * (1 + rng.below(15)))][rng.below(2)],
+  }
+
+  match rng.below(23) {
     0 | 1 => :grant(member, 1 + rng.below(600))
     2 => :grant(member, max(1, min(100_000, model.pot + rng.below(2))))
     3 => :give_back(member, max(1, min(100_000, spare + rng.below(2))))
@@ -134,8 +168,12 @@ pub fn drawn_step(edit rng: random.Rng, model: Model) -> Step {
     6 if member > 0 => :set_disabled(member, not account.is_disabled)
     7 => :reclaim(model.accounts.find_where(it => it.is_disabled) else member)
     8 => :place(day, was, Offer { member, blocks, price: all_in })
+    9 => :stop(model.standing_of(member) else Offer { member, blocks, price: 1, plan })
+    10 => :place(day, was, Offer { member, blocks, price: all_in, plan })
+    11 if was is some(same) => :place(day, was, same)
     _ if account.is_disabled and rng.below(2) == 0 => :set_disabled(member, false)
     _ if account.balance < 50 => :grant(member, 500)
+    12..=16 => :place(day, was, Offer { member, blocks, price: 1 + rng.below(4), plan })
     _ => :place(day, was, Offer { member, blocks: 1 + blocks / 2, price: 1 + rng.below(4) })
   }
 }
@@ -143,11 +181,11 @@ pub fn drawn_step(edit rng: random.Rng, model: Model) -> Step {
 // Figures that could be true. The bounces are often just at the limit, or one over it.
 pub fn drawn_figures(edit rng: random.Rng, model: Model) -> List<Sending> {
   var lines = List<Sending>()
-  for standing in model.standings.filter(it => it.won > 0) {
-    room = standing.won * 100
+  for placing in model.placings.filter(it => it.won > 0) {
+    room = placing.won * 100
     sent = [0, rng.below(room + 1), room, room, room][rng.below(5)]
     bounced = min(sent, [0, 0, 0, sent / 50, sent / 50, sent / 50 + 1][rng.below(6)])
-    lines.push(Sending { member: standing.offer.member, sent, bounced })
+    lines.push(Sending { member: placing.offer.member, sent, bounced })
   }
 
   lines
