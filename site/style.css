@@ -17,7 +17,7 @@
 
 .brand svg { box-shadow: 0 0 14px #ffab3d88 }
 main.flow > section { border-top: 1px solid var(--border); padding-top: 1.25rem }
-.recap p { max-width: none }
+.recap p, .ending { max-width: none }
 .tight { --gap: 0.4rem }
 .whoami { color: inherit; text-decoration: none }
 
@@ -61,6 +61,15 @@ main.flow > section { border-top: 1px solid var(--border); padding-top: 1.25rem 
 .tally { display: grid; grid-template-columns: 1fr; gap: 0.4rem; font-variant-numeric: tabular-nums }
 .tally > div { display: flex; align-items: baseline; justify-content: space-between; gap: 1rem }
 .tally > .sum { padding-top: 0.5rem; border-top: 1px solid var(--border); font-weight: 600 }
+
+/* A member's own standing bid. A mailing's name may be one long word. */
+.standing, .ending { overflow-wrap: anywhere }
+.standing { --gap: 0.75rem }
+.standing h2 svg { margin-inline-end: 0.5rem; color: var(--primary-text) }
+.standing dl { display: flex; flex-wrap: wrap; gap: 0.5rem clamp(1.25rem, 5vw, 3rem) }
+.standing dd { font-size: 1.25rem; font-weight: 600 }
+.standing .row > p { flex: 1 1 16rem; max-width: none }
+#days-bid:empty { display: none }
 
 .rules { --column-width: 24rem; --gap: 1.25rem; align-items: stretch }
 .rules h2 { display: flex; align-items: center; gap: 0.6rem }

@@ -21,7 +21,14 @@ pub type Step =
   | close(day: Int)
   | enter(day: Int, lines: List<Sending>)
 
-pub data Account { name: Text, balance: Int = 0, deposit: Int = 0, is_disabled: Bool = false, ending: Text = "" }
+pub data Account {
+  name: Text,
+  balance: Int = 0,
+  deposit: Int = 0,
+  is_disabled: Bool = false,
+  ending: Text = "",
+}
+
 pub data Placing { offer: Offer, won: Int = 0, result: Text = "" }
 
 pub data Model {
@@ -30,9 +37,9 @@ pub data Model {
   goal: Int,
   pot: Int = 100_000,
   day: Int = 1,
-  offers: List<Offer> = [],        // the open round's, oldest first
+  offers: List<Offer> = [],      // the open round's, oldest first
   placings: List<Placing> = [],  // the closed round's, best first
-  waiting: List<Offer> = [],  // the closed round's standing bids, oldest first
+  waiting: List<Offer> = [],     // the closed round's standing bids, oldest first
   price: Int = 0,
   records: List<Text> = [],  // one for each day that's over
   ledger: List<Text> = [],
@@ -74,7 +81,11 @@ pub fn Model.apply(edit self, step: Step) -> Bool {
     }
     :withdraw(day, was) => {
       if not @may_bid(was.member, day) { return false }
-      if @offer_of(was.member) is some(offer) and (offer.blocks, offer.price) != (was.blocks, was.price) { return false }
+      if @offer_of(was.member) is some(offer)
+          and (offer.blocks, offer.price) != (was.blocks, was.price) {
+        return false
+      }
+
       @offers.retain(other => other.member != was.member)
     }
     :stop(was) => {

@@ -1,7 +1,8 @@
 // Standing bids, by way of the server's calls. Day 1 has room for 1,000 messages.
 import calls { Edit, Seen }
 import tasks
-import server/scenarios { TestClient, kill, start, wait }
+import test_tabs { BrowserTab, css }
+import server/scenarios { TestClient, becomes_true, kill, start, wait }
 import ../share/orders
 import ../share/orders { Order, Plan }
 import ./account { signed_in }
@@ -351,5 +352,135 @@ test "if its member is only disabled once a day has opened, that day's bid stand
     pat.send(Server.people.set_disabled(id_of(pat, "ann"), true))
     expect close(pat, 2) == "ann 1400 for 14"
     expect settle(pat, 2, [(1_000, 0)]) == "room for 2000, 0 sealed"
+  })
+}
+
+// ## Through the page
+
+const keep_bidding = "Keep bidding until it's sent"
+
+fn terms_shown(tab: BrowserTab) -> List<Text> { tab.texts(css(".standing dd")) }
+
+test "a member seals a standing bid, and sees it at every stage until it's sent" with test_tabs {
+  play(() => {
+    (pat, tab) = (started(), funded("ann", 1_000).open_tab("/"))
+    tab.type("Mailing", "Seed swap")
+    tab.type("Messages", "2350")
+    tab.type("Credits per 100", "10")
+    tab.click(keep_bidding)
+    expect tab.value("Left to send") == "2350" and tab.screen().contains("they may infer it")
+    expect tab.is_visible("On day 1 it would ask for 1,000 messages.")
+    expect tab.texts(css(".tally dd")) == ["100", "50", "150 of your 1,000 credits"]
+    tab.click("Seal bid")
+    expect tab.is_visible("Sealed") and terms_shown(tab) == ["2,350", "10", "None"]
+
+    _ = close(pat, 1)
+    expect becomes_true(15s, () => tab.is_visible("You won room for 1,000 messages"))
+    expect tab.is_visible("Your standing bid for “Seed swap”")
+    expect terms_shown(tab) == ["2,350", "10", "None"]
+    expect not pat.open_tab("/").screen().contains("standing")
+
+    _ = settle(pat, 1, [(1_000, 0)])
+    expect becomes_true(15s, () => tab.is_visible("On day 2 it asks for 1,400 messages."))
+    expect terms_shown(tab) == ["1,350", "10", "None"] and tab.value("Left to send") == "1350"
+    expect tab.is_visible("Sealed") and tab.is_visible("1 sealed bid")
+
+    _ = close(pat, 2)
+    _ = settle(pat, 2, [(1_350, 0)])
+    ended = "Your standing bid for “Seed swap” ended because it's all sent, with nothing left."
+    expect becomes_true(15s, () => tab.is_visible(ended))
+    expect terms_shown(tab).is_empty() and not tab.is_checked(keep_bidding)
+  })
+}
+
+test "a member switches between the two kinds, and stops a standing bid" with test_tabs {
+  play(() => {
+    (_, ann) = (started(), funded("ann", 1_000))
+    bid(ann, 1, 900, 10)
+    tab = ann.open_tab("/")
+    tab.click(keep_bidding)
+    expect tab.is_visible("Still sealed: 900 at 10")
+    tab.type("Daily limit (optional)", "650")
+    tab.click("Change bid")
+    expect tab.is_visible("Enter a multiple of 100, from 100 to 1,000,000.")
+    tab.type("Daily limit (optional)", "600")
+    tab.click("Change bid")
+    expect position(ann) == "asks 600, pledges 90; 900 left"
+    expect tab.is_visible("Sealed") and terms_shown(tab) == ["900", "10", "600"]
+
+    if each(false, true) {
+      tab.click("Stop bidding")
+      expect position(ann) == "" and tab.is_visible("No bids yet")
+    } else {
+      tab.click(keep_bidding)
+      tab.click("Change bid")
+      expect position(ann) == "asks 900, pledges 135" and tab.is_visible("Sealed")
+    }
+
+    expect terms_shown(tab).is_empty()
+  })
+}
+
+test "the form checks the number by the kind of bid that's chosen" with test_tabs {
+  play(() => {
+    (_, ann) = (started(), funded("ann", 1_000))
+    tab = ann.open_tab("/")
+    tab.type("Mailing", "News")
+    tab.type("Credits per 100", "10")
+    tab.type("Messages", "250")
+    tab.click(keep_bidding)
+    tab.type("Left to send", each("0", "1000001"))
+    tab.click("Seal bid")
+    expect tab.is_visible("Enter a whole number from 1 to 1,000,000.")
+    tab.type("Left to send", "250")
+    tab.click(keep_bidding)
+    tab.click("Seal bid")
+    expect tab.is_visible("Enter a multiple of 100, from 100 to 1,000,000.")
+    tab.click(keep_bidding)
+    tab.click("Seal bid")
+    expect position(ann) == "asks 300, pledges 45; 250 left"
+  })
+}
+
+test "the form shows what a grant would add, and when credits are too few" with test_tabs {
+  play(() => {
+    (pat, ann) = (started(), funded("ann", 80))
+    stand(ann, 1, 4_200, 20)
+    pat.send(Server.credits.grant([id_of(pat, "ann")], 100))
+    tab = ann.open_tab("/")
+    expect tab.is_visible("Still sealed: 300 at 20")
+    expect tab.screen().contains("Its bid for day 1 is sealed, for 300 messages.")
+    expect tab.is_visible("On day 1 it would ask for 700 messages.")
+    tab.click("Change bid")
+    expect tab.is_visible("Sealed") and position(ann) == "asks 700, pledges 175; 4200 left"
+    tab.type("Credits per 100", "176")
+    expect tab.is_visible("You can't pledge even 100 messages at that price.")
+  })
+}
+
+test "a member stops a standing bid after the close, and keeps their room" with test_tabs {
+  play(() => {
+    (pat, ann) = with_ann_sending()
+    tab = ann.open_tab("/")
+    tab.click("Stop bidding")
+    expect terms_shown(tab).is_empty() and tab.is_visible("You won room for 1,000 messages")
+    expect settle(pat, 1, [(1_000, 0)]) == "room for 1500, 0 sealed"
+  })
+}
+
+test "a member is shown why it ended and what was left, at either stage" with test_tabs {
+  play(() => {
+    (pat, ann) = with_ann_sending()
+    (figures, why) = each(
+      ((1_000, 21), "its list was dirty, with 1,350 messages left."),
+      ((0, 0), "it won room and nothing was sent, with 2,350 messages left."),
+    )
+    _ = settle(pat, 1, [figures])
+    (tab, notice) = (ann.open_tab("/"), "Your standing bid for “News” ended because {why}")
+    expect tab.is_visible(notice)
+    bid(funded("bo", 100), 2, 100, 1)
+    _ = close(pat, 2)
+    expect becomes_true(15s, () => tab.is_visible("You didn't bid on this day"))
+    expect tab.is_visible(notice)
   })
 }

@@ -13,6 +13,7 @@ import ./layout { Shell }
 import ./open_round { OpenRound }
 import ./ramp_chart { RampChart }
 import ./recap { Recap }
+import ./standing_status { StandingStatus }
 
 view AuctionScreen() at "/" in Shell {
   live me = await Server.account.me()
@@ -32,6 +33,7 @@ view AuctionScreen() at "/" in Shell {
           <a class="button primary" href="/ramp/{day.number}/results">"Enter results"</a>
         }
       </header>
+      <StandingStatus day={day.number} position={@position}/>
       if day.stage is :bidding {
         if @so_far.steps.first_where(step => step.day == day.number - 1) is some(last) {
           <Recap last={last} allowance={day.allowance}/>

@@ -1,9 +1,12 @@
 // Where a member places, changes or withdraws their sealed bid.
 import calls
+import editing
 import editing { Draft }
 import icons { Icon }
 import widgets/toasts
 import ../../share/orders
+import ../../share/orders { Plan }
+import ../../share/standing { Standing }
 import ../../share/terms { Bid, cost, deposit_for }
 import ../../src/bids { Position }
 import ./layout { Field, Figure }
@@ -11,6 +14,32 @@ import ./layout { Field, Figure }
 pub view BidCard(day: Int, allowance: Int, position: Position) {
   var draft = Draft.of(position.bid.map(bid => orders.behind(bid, position.standing)))
   live is_too_large = (@draft.messages.value() else 0) > allowance
+  live is_standing = @draft.plan.is_on()
+
+  // What saving the form would seal for the day. It doesn't wait for the mailing's name.
+  live messages: terms.Messages = if @is_standing {
+    days_messages(@draft.plan.value(), @draft.price.value(), allowance, position.balance) else 0
+  } else {
+    @draft.messages.value() else 0
+  }
+
+  live is_too_dear =
+    @messages == 0 and @draft.plan.value() is not none and @draft.price.value() is not none
+
+  live is_sealed = position.bid is some(bid)
+    and @draft.value() == orders.behind(bid, position.standing)
+    and @messages == bid.messages
+
+  // The number that's been typed moves to the field that's now shown.
+  fn switch_kind() {
+    if @draft.plan.is_on() {
+      editing.enter(edit @draft.plan.left, copy @draft.messages.text())
+      @draft.messages.switch(false)
+    } else {
+      @draft.messages.switch(true)
+      editing.enter(edit @draft.messages, copy @draft.plan.left.text())
+    }
+  }
 
   <form
     class="card"
@@ -24,7 +53,7 @@ pub view BidCard(day: Int, allowance: Int, position: Position) {
     <div class="row">
       <h2>"Your bid"</h2>
       if position.bid is some(sealed) {
-        if @draft.value()?.as_ordinary() == sealed {
+        if @is_sealed {
           <span class="badge success end"><Icon name={icons.lock}/>"Sealed"</span>
         } else {
           <span class="badge warning end">
@@ -35,34 +64,65 @@ pub view BidCard(day: Int, allowance: Int, position: Position) {
     </div>
     <Field label="Mailing" value={edit @draft.mailing} placeholder="Spring newsletter" required/>
     <div class="pair">
+      if @is_standing {
+        <Field label="Left to send" type="number" min="1" value={edit @draft.plan.left} required/>
+      } else {
+        <Field
+          label="Messages"
+          type="number"
+          min="100"
+          step="100"
+          aria-describedby="bid-limit"
+          value={edit @draft.messages}
+          required
+        />
+      }
+      <Field label="Credits per 100" type="number" min="1" value={edit @draft.price} required/>
+    </div>
+    if not @is_standing {
+      <p id="bid-limit" class={if @is_too_large { "danger" } else { "muted" }}>
+        "You can bid for up to {allowance.with_commas()} messages."
+      </p>
+    }
+    <label>
+      <input type="checkbox" checked={edit @draft.plan} on.change={switch_kind()}/>
+      "Keep bidding until it's sent"
+    </label>
+    if @is_standing {
       <Field
-        label="Messages"
+        label="Daily limit (optional)"
         type="number"
         min="100"
         step="100"
-        aria-describedby="bid-limit"
-        value={edit @draft.messages}
-        required
+        value={edit @draft.plan.daily_limit}
       />
-      <Field label="Credits per 100" type="number" min="1" value={edit @draft.price} required/>
-    </div>
-    <p id="bid-limit" class={if @is_too_large { "danger" } else { "muted" }}>
-      "You can bid for up to {allowance.with_commas()} messages."
-    </p>
-    <Pledge
-      messages={@draft.messages.value() else 0}
-      price={@draft.price.value()}
-      balance={position.balance}
-    />
+      <p class="muted">
+        "Others aren't shown that it's standing, but they may infer it. Each day's bid is in the public count, and repeats a price that the last close showed."
+      </p>
+      <p id="days-bid" role="status" class.danger={@is_too_dear}>
+        if @is_too_dear {
+          "You can't pledge even 100 messages at that price."
+        } else if @messages > 0 {
+          <strong>"On day {day} it {if @is_sealed { "asks" } else { "would ask" }} for {@messages.with_commas()} messages."</strong>
+        }
+      </p>
+    }
+    <Pledge messages={@messages} price={@draft.price.value()} balance={position.balance}/>
     <footer>
       if position.bid is some(sealed) {
-        <WithdrawButton day={day} bid={sealed}/>
+        if position.standing is none { <WithdrawButton day={day} bid={sealed}/> }
         <button class="primary">"Change bid"</button>
       } else {
         <button class="primary"><Icon name={icons.lock}/>"Seal bid"</button>
       }
     </footer>
   </form>
+}
+
+fn days_messages(plan: Plan?, price: terms.Price?, allowance: Int, balance: Int) -> terms.Volume? {
+  Plan { left, daily_limit } = try plan
+  standing = Standing { mailing: "Unnamed", left, price: try price, daily_limit }
+  standing.bid_for(allowance, balance)?.messages
 }
 
 // Adds up what the bid that's being typed could take from the member's balance.
