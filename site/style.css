@@ -62,8 +62,10 @@ main.flow > section { border-top: 1px solid var(--border); padding-top: 1.25rem 
 .tally > div { display: flex; align-items: baseline; justify-content: space-between; gap: 1rem }
 .tally > .sum { padding-top: 0.5rem; border-top: 1px solid var(--border); font-weight: 600 }
 
-/* A member's own standing bid. A mailing's name may be one long word. */
-.standing, .ending { overflow-wrap: anywhere }
+/* A mailing's name may be one long word. */
+.standing, .ending, .floor hgroup { overflow-wrap: anywhere }
+
+/* A member's own standing bid. */
 .standing { --gap: 0.75rem }
 .standing h2 svg { margin-inline-end: 0.5rem; color: var(--primary-text) }
 .standing dl { display: flex; flex-wrap: wrap; gap: 0.5rem clamp(1.25rem, 5vw, 3rem) }

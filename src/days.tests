@@ -56,3 +56,18 @@ test "a day's record shows what became of each deposit" with test_tabs {
     expect tab.is_visible("The warm-up has no day 3 yet.")
   })
 }
+
+test "someone who didn't bid is told what happens next" with test_tabs {
+  play(() => {
+    pat = reports.with_two_senders().pat
+    tab = pat.open_tab("/")
+    expect tab.screen().contains("enters their results, bidding opens for day 2")
+    pat.send(reports.reporting(pat, 1, [(600, 0), (400, 0)]))
+    tab.visit("/ramp/1")
+    expect tab.is_visible("You didn't bid on this day")
+    expect tab.screen().contains("the warm-up has moved on")
+      and not tab.screen().contains("opens for")
+    tab.click("Auction page")
+    expect tab.is_visible("Seal bid")
+  })
+}

@@ -484,3 +484,10 @@ test "a member is shown why it ended and what was left, at either stage" with te
     expect tab.is_visible(notice)
   })
 }
+
+test "the house rules explain standing bids" with test_tabs {
+  play(() => {
+    tab = funded("ann", 1).open_tab("/rules")
+    expect tab.is_visible("Bid once for a whole mailing") and tab.count(css(".rules li")) == 4 + 5
+  })
+}

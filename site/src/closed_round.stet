@@ -26,7 +26,7 @@ pub view ClosedRound(day: Day, my_id: Str) {
       if day.placings.first_where(placing => placing.member_id == my_id) is some(mine) {
         <OwnPlacing placing={mine}/>
       } else {
-        <h2>"You didn't bid on this day"</h2>
+        <NoBid day={day}/>
       }
       <RoundFigures day={day}/>
     </div>
@@ -35,6 +35,24 @@ pub view ClosedRound(day: Day, my_id: Str) {
     <h2>"The bids, highest first"</h2>
     <PlacingsTable day={day}/>
   </section>
+}
+
+view NoBid(day: Day) {
+  <h2>"You didn't bid on this day"</h2>
+  if day.stage is :sending {
+    <p>
+      "The winners are sending now. Once the postmaster enters their results, bidding opens for day {day.number + 1}, and you can bid on the Auction page."
+    </p>
+    <p class="muted">
+      "If your mailing needs more than a day, choose “Keep bidding until it's sent”, and you'll only have to bid once."
+    </p>
+  } else {
+    <p>
+      "Its results are in, and the warm-up has moved on. You can bid on the "
+      <a href="/">"Auction page"</a>
+      " whenever bidding is open."
+    </p>
+  }
 }
 
 view OwnPlacing(placing: Placing) {

@@ -48,6 +48,42 @@ view RulesScreen() at "/rules" in Shell {
           "A day with any dirty list cuts it to three quarters, rounded down, but never below 100 messages."
         </p>
       </div>
+      <div class="card stack">
+        <h2><Icon name={icons.repeat}/>"Bid once for a whole mailing"</h2>
+        <p>
+          "Tick “Keep bidding until it's sent” to make a standing bid. Give your price, the messages left to send and, if you like, a daily limit. Those last two may be more than the allowance."
+        </p>
+        <p>"As each day opens, or when you save it, it bids for the least of:"</p>
+        <ul>
+          <li>"what's left, rounded up to 100"</li>
+          <li>"your daily limit"</li>
+          <li>"the day's allowance"</li>
+          <li>"the most hundreds that your balance can pledge"</li>
+        </ul>
+        <p>
+          "That's your one bid for the day. In a tie, it counts as sealed when you last changed it. Saving it only keeps that place if neither its terms nor the day's bid changes."
+        </p>
+        <p>
+          "Others only see each day's bid, at the close. But it's in the public count, and repeats a price that the last close showed, so they may infer it."
+        </p>
+      </div>
+      <div class="card stack">
+        <h2><Icon name={icons.circle_stop}/>"When a standing bid ends"</h2>
+        <p>
+          "Each day's results take what you sent, bounces included, off what's left. It then bids again, even if it won nothing, unless:"
+        </p>
+        <ul>
+          <li>"nothing is left"</li>
+          <li>"its list was dirty"</li>
+          <li>"it won room, and you sent nothing"</li>
+          <li>"your account is disabled"</li>
+          <li>"you can't pledge 100 messages"</li>
+        </ul>
+        <p>"The Auction page then tells you why it ended. It never restarts by itself."</p>
+        <p>
+          "You can change it while bidding is open, and stop it at any time. During bidding, that withdraws the day's bid. After the close, your award stands."
+        </p>
+      </div>
     </div>
   </main>
 }
