@@ -2,6 +2,8 @@ import calls { Edit, Seen }
 import server/access_test { Customer }
 import server/scenarios { TestClient, anonymous }
 import server/two_worlds
+import ../share/orders
+import ../share/standing { Standing }
 import ../share/terms { Bid }
 import ./account { joined, signed_in }
 import ./bids { bid, bidding, placing }
@@ -10,6 +12,7 @@ import ./main { play }
 import ./people { id_of, invited }
 import ./reports { Figures, reporting }
 import ./rounds { started }
+import ./standing_bids { saving, standing_order, stopping }
 
 // This finds each export by itself, and fails if a member can see or change what's another's, or
 // use what's only for a postmaster. What the whole cooperative is meant to see is listed here.
@@ -41,6 +44,8 @@ test "only a postmaster can tell what a member's email address is" with scenario
 
     // A whole day goes by, so that every call has been seen to work.
     bo.send(Server.bids.withdraw(1, Seen.of(bo.send(bidding(1, 100, 1))?.as_ordinary() else never)))
+    _ = bo.send(saving(bo, 1, standing_order(2_000, 10)))
+    bo.send(stopping(bo))
     bid(bo, 1, 500, 10)
     bo.send(Server.credits.give_back(1))
     _ = admin.send(Server.rounds.set_goal(Edit.of(10_000, 2_000)))
@@ -78,6 +83,8 @@ fn probe(pat: TestClient, bo: TestClient) {
     _ = rival.post_call(Server.credits.grant([ann_id, id_of(pat, "admin")], 500))
     placed = rival.send(bidding(1, 500, 10))?.as_ordinary() else panic("it was placed")
     rival.send(Server.bids.withdraw(1, Seen.of(placed)))
+    _ = rival.send(saving(rival, 1, standing_order(2_000, 10)))
+    rival.send(stopping(rival))
     rival.send(Server.credits.give_back(1))
     _ = rival.post_call(Server.rounds.set_goal(Edit.of(10_000, 1_000)))
     _ = rival.post_call(Server.reports.enter(1, []))
@@ -152,6 +159,101 @@ test "a bid that was replaced is still secret once the day is closed and settled
   })
 }
 
+// ## Standing bids
+
+// On day 1, all three of these ask for 1,000 at 10.
+fn anns_order(kind: Int) -> orders.Order {
+  match kind {
+    0 => orders.Order { mailing: "News", messages: 1_000, price: 10 }
+    1 => standing_order(2_350, 10)
+    else => standing_order(9_000, 10, limit: 1_200)
+  }
+}
+
+// Ann's bid is of one kind in each world. Returns the postmaster, Ann and Bo.
+fn stand_secretly(
+  edit worlds: two_worlds.Worlds,
+  kinds: (Int, Int),
+) -> (TestClient, TestClient, TestClient) {
+  (pat, ann, bo) = (started(), funded("ann", 1_000), funded("bo", 1_000))
+  _ = worlds.secretly_either(
+    owner: ann,
+    outsiders: [pat, bo, anonymous()],
+    () => ann.post_call(saving(ann, 1, anns_order(kinds.0))),
+    () => ann.post_call(saving(ann, 1, anns_order(kinds.1))),
+  )
+
+  _ = ann.send(Server.bids.mine())
+  probe(pat, bo)
+  (pat, ann, bo)
+}
+
+// Di's credits can only be taken back once no bid is sealed.
+fn close_and_reclaim(pat: TestClient) {
+  pat.send(Server.rounds.close(1))
+  pat.send(Server.credits.reclaim(id_of(pat, "di")))
+}
+
+test "until the results are in, nobody else can tell that a bid is standing" with scenarios {
+  set_time_limit(5m)
+  (kinds, is_closed) = (each((0, 1), (1, 2)), each(false, true))
+  two_worlds.run(
+    play,
+    worlds => {
+      (pat, _, _) = stand_secretly(edit worlds, kinds)
+      if is_closed { close_and_reclaim(pat) }
+    },
+    except: ["POST /_calls/reports/enter"],
+  )
+}
+
+// With 21 bounces it ends, with more left in one world.
+test "nobody else can tell what's left of a standing bid, or its limit" with scenarios {
+  set_time_limit(5m)
+  bounced = each(0, 21)
+  two_worlds.run(
+    play,
+    worlds => {
+      (pat, _, _) = stand_secretly(edit worlds, (1, 2))
+      close_and_reclaim(pat)
+      pat.send(reporting(pat, 1, [(1_000, bounced)]))
+    },
+    except: ["POST /_calls/rounds/close"],
+  )
+}
+
+// Her ordinary bid is followed by another, so that day 2's count is the same in both worlds.
+test "a carried bid only shows in the count" with scenarios {
+  set_time_limit(5m)
+  two_worlds.run(
+    play,
+    worlds => {
+      (pat, ann, _) = stand_secretly(edit worlds, (0, 1))
+      close_and_reclaim(pat)
+      pat.send(reporting(pat, 1, [(1_000, 0)]))
+      if ann.send(Server.bids.mine()).bid is none { bid(ann, 2, 100, 1) }
+    },
+    except: ["POST /_calls/rounds/close"],
+  )
+}
+
+// She stops it in one world, and in the other it ends for a dirty list.
+test "nobody else can tell that a standing bid was stopped, or why it ended" with scenarios {
+  set_time_limit(5m)
+  two_worlds.run(play, worlds => {
+    (pat, ann, bo) = (started(), funded("ann", 1_000), funded("bo", 1_000))
+    _ = ann.send(saving(ann, 1, anns_order(1)))
+    probe(pat, bo)
+    close_and_reclaim(pat)
+    _ = worlds.secretly(
+      owner: ann,
+      outsiders: [pat, bo, anonymous()],
+      () => ann.post_call(stopping(ann)),
+    )
+    pat.send(reporting(pat, 1, [(1_000, 21)]))
+  })
+}
+
 fn play_while_bidding(scene: fn()) {
   play(() => {
     _ = started()
@@ -168,7 +270,10 @@ fn set_up_users(name: Str) -> Customer {
   bid = Bid { mailing: "{name} news", messages: 100, price: 7 }
   _ = member.send(placing(1, none, bid))
   member.send(Server.bids.withdraw(1, Seen.of(bid)))
-  _ = member.send(placing(1, none, bid))
+  order = orders.Order { ..standing_order(2_350, 7), mailing: bid.mailing }
+  _ = member.send(saving(member, 1, order))
+  member.send(stopping(member))
+  _ = member.send(saving(member, 1, order))
   Customer {
     people: [member],
     staff: [copy postmaster],

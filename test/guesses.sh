@@ -82,3 +82,31 @@ export mutation guess(staff: backend.Staff, edit db: State, edit tx: backend.Tx,
 }
 END
 expect_refused close bids.guess
+
+# A standing bid is no easier to guess at.
+cat >>src/bids.stet <<'END'
+export query guess(_user: User, db: State, member_id: Text, wanted: Standing, placed_at: Moment) -> Bool {
+  db.standing.get(member_id) == private_rows.Private(member_id, StandingBid { terms: wanted, placed_at })
+}
+END
+expect_refused Private.new bids.guess
+
+# Carrying on a copy of the data would show which ones a given balance is too little for.
+cat >>src/bids.stet <<'END'
+export mutation guess(_user: User, edit db: State, edit tx: backend.Tx) -> Int {
+  var carried = copy db
+  access.carry_on(edit carried, tx, Map(), 100)
+  carried.bids.size()
+}
+END
+expect_refused carry_on bids.guess
+
+# So would entering results on one.
+cat >>src/bids.stet <<'END'
+export mutation guess(staff: backend.Staff, edit db: State, edit tx: backend.Tx) -> Int {
+  var settled = copy db
+  reports.enter(staff, edit settled, edit tx, db.day, [])
+  settled.bids.size()
+}
+END
+expect_refused enter bids.guess
