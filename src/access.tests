@@ -3,7 +3,6 @@ import server/access_test { Customer }
 import server/scenarios { TestClient, anonymous }
 import server/two_worlds
 import ../share/orders
-import ../share/standing { Standing }
 import ../share/terms { Bid }
 import ./account { joined, signed_in }
 import ./bids { bid, bidding, placing }

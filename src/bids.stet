@@ -94,7 +94,9 @@ export mutation withdraw(user: User, edit db: State, day: Int, seen: Seen<Bid>) 
 // Stops a standing bid at any stage. It takes no day, and lets what's left differ from what was
 // shown, so that it still works if a day's results get in first.
 export mutation stop(user: User, edit db: State, seen: Seen<Standing>) {
-  claim if succeeds { not db.standing.has(user.id) and not db.bids.has(user.id) }
+  claim if succeeds {
+    not db.standing.has(user.id) and not (db.is_bidding() and db.bids.has(user.id))
+  }
 
   if access.own_standing(db, user) is some(standing) {
     seen.check_unchanged(Standing { ..standing, left: seen.value.left })
@@ -102,7 +104,7 @@ export mutation stop(user: User, edit db: State, seen: Seen<Standing>) {
     fail calls.invalid("Your bid is an ordinary one now. You can withdraw it instead.")
   }
 
-  db.bids.remove(user.id)
+  if db.is_bidding() { db.bids.remove(user.id) }
   db.standing.remove(user.id)
 }
 

@@ -28,7 +28,11 @@ pub fn possible_figures_settle_the_day(
 ) {
   proved require db.is_valid() and db.day > 0 and not db.is_bidding() and db.day < 1 << 50
   proved require reports.are_possible(lines, db.awards_being_sent())
-  claim never panics
+  claim never panics except [
+    store.panic_too_many_rows,
+    store.panic_key_has_wrong_type,
+    store.panic_missing_row,
+  ]
   claim succeeds and db.day == (old db).day + 1 and db.is_bidding()
   claim db.rounds.get((old db).day)?.outcomes is some(saved)
     and saved.size == lines.size
@@ -36,12 +40,14 @@ pub fn possible_figures_settle_the_day(
       saved[i].report.sent == line.sent and saved[i].report.bounced == line.bounced
     }
 
-  spec awards = db.awards_being_sent()
-  prove awards.sum(it => it.messages) <= 1_000_000
-  prove lines.size <= 1_000_000 by {
-    sum_bounds(awards[..lines.size], it => it.messages, 1, 1_000_000)
-    prove awards[..lines.size].sum(it => it.messages) <= awards.sum(it => it.messages)
+  // They're also the figures that each winner's standing bid is judged by.
+  claim every line in lines {
+    db.last_reports().get(line.member_id) is some(report)
+      and report.sent == line.sent
+      and report.bounced == line.bounced
   }
 
+  spec awards = db.awards_being_sent()
+  prove awards.sum(it => it.messages) <= 1_000_000
   reports.enter(postmaster, edit db, edit tx, db.day, lines)
 }

@@ -13,7 +13,7 @@ pub fn bids_are_on_terms(before: State, after: State) -> Bool {
       and after.standing.all_changes(before.standing, (id, _, _) => is_on_terms(after, id)))
 }
 
-fn is_on_terms(db: State, member_id: Str) -> Bool {
+pub fn is_on_terms(db: State, member_id: Str) -> Bool {
   standing = opened(db.standing.get(member_id)) else return true
   round = db.rounds.get(db.day) else return false
   bid = standing.terms.bid_for(round.allowance, db.wallet(member_id).balance) else return false
@@ -24,8 +24,10 @@ fn is_on_terms(db: State, member_id: Str) -> Bool {
 // else's standing bid or ending is touched.
 pub fn carry_on_rightly(before: State, after: State, accounts: Members) -> Bool {
   allowance = after.rounds.get(after.day)?.allowance else return false
-  reports = after.rounds.get(before.day)?.reports() else Map()
-  before.standing.keys_in(:all).all(id => {
+  reports = after.last_reports()
+
+  // Day 1 follows no results.
+  have_stepped = after.day == 1 or before.standing.keys_in(:all).all(id => {
     morning = Morning {
       report: reports.get(id),
       is_disabled: accounts.get(id)?.disabled != false,
@@ -35,11 +37,13 @@ pub fn carry_on_rightly(before: State, after: State, accounts: Members) -> Bool 
 
     has_stepped(before, after, id, morning)
   })
+
+  have_stepped
     and after.standing.all_changes(before.standing, (id, _, _) => before.standing.has(id))
     and after.endings.all_changes(before.endings, (id, _, _) => before.standing.has(id))
 }
 
-fn has_stepped(before: State, after: State, id: Str, morning: Morning) -> Bool {
+pub fn has_stepped(before: State, after: State, id: Str, morning: Morning) -> Bool {
   StandingBid { terms, placed_at } = opened(before.standing.get(id)) else return false
   match terms.next(morning) {
     :carries_on(rest, bid) => opened(after.standing.get(id))

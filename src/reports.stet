@@ -28,9 +28,24 @@ export mutation enter(_: Staff, edit db: State, edit tx: Tx, day: Int, lines: Li
   db.rounds.put(day, round)
 
   reports = outcomes.map(outcome => outcome.report)
-  allowance = results.next_allowance(round.allowance, db.goal, reports)
-  rounds.open_next_round(edit db, allowance)
-  access.carry_on(edit db, tx, round.reports(), allowance)
+  rounds.open_next_round(edit db, results.next_allowance(round.allowance, db.goal, reports))
+  access.carry_on(edit db, tx)
+
+  // These steps lead the prover to the rule that the credits moved as the record shows.
+  spec (awards, dues) = (auction.awards, turns.payouts(outcomes))
+  prove turns.touches_only(old db, db, day, awards, dues)
+  prove if records.are_orderly(awards) {
+    every i, due in dues {
+      db.wallet(awards[i].member_id).balance
+        == (old db).wallet(awards[i].member_id).balance + due.gain()
+    }
+  }
+
+  prove db.wallets.has_same_origin((old db).wallets) and db.ledger.has_same_origin((old db).ledger)
+  prove if (old db).is_valid() { day == (old db).day and records.are_orderly(awards) }
+  prove if (old db).is_valid() and turns.credits_follow_record(old db, db) returns follows {
+    follows
+  }
 }
 
 // There's a line for each winner, who sent no more than they won, and bounced no more than that.
@@ -48,6 +63,8 @@ pub spec fn are_possible(lines: [Figures], awards: [Award]) -> Bool {
 
 // Each winner is judged by the figures that were typed under their own id.
 fn outcomes_for(lines: [Figures], awards: [Award]) -> List<Outcome> {
+  require awards.sum(award => i128(award.messages)) <= terms.max_messages
+  claim never panics
   claim if succeeds {
     result.size == lines.size <= awards.size and every i, line in lines {
       line.member_id == awards[i].member_id
@@ -61,6 +78,11 @@ fn outcomes_for(lines: [Figures], awards: [Award]) -> List<Outcome> {
   claim if succeeds and records.are_orderly(awards) { records.is_settled_fairly(awards, result) }
 
   first_loser = awards.find_where(award => award.messages == 0) else awards.size
+  prove first_loser <= terms.max_messages by {
+    sum_bounds(awards[..first_loser], it => it.messages, 1, 1_000_000)
+    prove awards[..first_loser].sum(it => it.messages) <= awards.sum(it => it.messages)
+  }
+
   results.settle(senders_from(lines, awards[..first_loser]))
 }
 
@@ -103,8 +125,9 @@ fn senders_from(lines: [Figures], winners: [Award]) -> List<Sender> {
   senders
 }
 
-// Lost deposits pass through the pot, so they all go in before any share comes out.
-fn pay_out(edit db: State, tx: Tx, day: Int, awards: [Award], outcomes: [Outcome]) {
+// Lost deposits pass through the pot, so they all go in before any share comes out. It's inline
+// so that progress.stet can prove that it never panics.
+inline fn pay_out(edit db: State, tx: Tx, day: Int, awards: [Award], outcomes: [Outcome]) {
   require outcomes.size <= awards.size
   require are_shares_covered(outcomes)
 

@@ -21,7 +21,8 @@ export mutation start(_: Staff, edit db: State, allowance: Volume, goal: Volume)
   open_next_round(edit db, allowance)
 }
 
-pub fn open_next_round(edit db: State, allowance: Volume) {
+// It's inline so that progress.stet can prove that entering results never panics.
+pub inline fn open_next_round(edit db: State, allowance: Volume) {
   db.day += 1
   db.rounds.insert(db.day, Round { allowance })
 }

@@ -9,6 +9,7 @@ import server/members { Member }
 import ../share/orders { Order }
 import ../share/standing { Standing }
 import ../share/terms { Amount, Bid, Volume }
+import ./access
 import ./account
 import ./bids
 import ./credits
@@ -19,12 +20,15 @@ import ./rounds
 import ./state { State }
 import ./statement
 
-// The viewer may know their own bid, and how many there are. Everything else about the bids may
-// differ, including whose they are.
+// The viewer may know their own bid, and how many are sealed. Everything else about the bids may
+// differ, including whose they are, which are standing, and why any ended.
 spec fn look_alike_to(viewer: User, one: State, other: State) -> Bool {
-  identical(one, State { ..other, bids: one.bids })
-    and one.bids.size() == other.bids.size()
-    and identical(one.bids.row(viewer.id), other.bids.row(viewer.id))
+  look_alike_but_for_count(viewer, one, other) and one.bids.size() == other.bids.size()
+}
+
+spec fn look_alike_but_for_count(viewer: User, one: State, other: State) -> Bool {
+  identical(one, State { ..other, bids: one.bids, standing: one.standing, endings: one.endings })
+    and access.has_same_rows(one, other, viewer.id)
 }
 
 // A refusal could give a secret away too, so those are compared as well.
@@ -134,7 +138,8 @@ fn make(edit db: State, edit tx: Tx, user: User, staff: Staff, now: Now, change:
 
 // The caller gets the same reply or refusal, and the states still look alike to them, so no
 // later call can tell them apart either. That second part leaves out closing, which is meant to
-// show the bids, and granting, whose own claim says what it does to the wallets.
+// show the bids, granting, whose own claim says what it does to the wallets, and results that are
+// accepted, which change the count of bids.
 pub fn sealed_bid_changes_no_mutation(
   edit one: State,
   edit other: State,
@@ -145,7 +150,6 @@ pub fn sealed_bid_changes_no_mutation(
   change: Change,
 ) -> ProofOnly<Bool> fails nothing {
   proved require look_alike_to(user, one, other) and one.is_valid()
-  proved require one.bids.size() > 0  // Otherwise there's nothing to hide.
   claim result
 
   var same_tx = copy tx
@@ -156,6 +160,24 @@ pub fn sealed_bid_changes_no_mutation(
   prove identical(first, second) by { cases change }
   proof_only(
     identical(first, second)
-      and (change is :close(_) | :grant(_, _) or look_alike_to(user, one, other))
+      and (change is :close(_) | :grant(_, _)
+        or (change is :enter(_, _) and first is :nothing)
+        or look_alike_to(user, one, other))
   )
+}
+
+// Carrying on is the one part of entering results that reads a standing bid. The count of bids is
+// all that it lets the viewer tell apart.
+pub fn carrying_on_shows_only_in_the_count(
+  edit one: State,
+  edit other: State,
+  viewer: User,
+  tx: Tx,
+) -> ProofOnly<Bool> fails nothing {
+  proved require look_alike_to(viewer, one, other) and one.is_bidding()
+  claim result
+
+  access.carry_on(edit one, tx)
+  access.carry_on(edit other, tx)
+  proof_only(look_alike_but_for_count(viewer, one, other))
 }

@@ -52,13 +52,24 @@ pub data Round { allowance: Volume, auction: Auction? = none, outcomes: List<Out
 pub fn Round.reports(self) -> Map<Text, Report> {
   spec awards = @auction?.awards else []
   spec outcomes = @outcomes else []
-  claim if records.has_fair_outcomes(self) and records.are_orderly(awards) {
+  claim never panics
+  claim every id, _ in result {
+    any award in awards { award.member_id == id }
+  }
+
+  claim if records.are_orderly(awards) {
     every i, award in awards { result.get(award.member_id) == outcomes.get(i)?.report }
   }
 
   var reports = Map<Text, Report>()
-  for i, award in @auction?.awards else [] {
-    if @outcomes?.get(i) is some(outcome) { reports[award.member_id] = outcome.report }
+  for at, award in @auction?.awards else [] {
+    invariant if records.are_orderly(awards) {
+      every i, it in awards {
+        reports.get(it.member_id) == if i < at { outcomes.get(i)?.report } else { none }
+      }
+    }
+
+    if @outcomes?.get(at) is some(outcome) { reports[award.member_id] = outcome.report }
   }
 
   reports
@@ -89,6 +100,9 @@ pub fn State.is_bidding(self) -> Bool { @rounds.get(@day) is some(round) and rou
 
 // There are none while the bidding is open.
 pub fn State.awards_being_sent(self) -> List<Award> { @rounds.get(@day)?.auction?.awards else [] }
+
+// What each winner sent on the day before the latest, by user id.
+pub fn State.last_reports(self) -> Map<Text, Report> { @rounds.get(@day - 1)?.reports() else Map() }
 
 pub fn State.wallet(self, member_id: Str) -> Wallet { @wallets.get(member_id) else Wallet {} }
 

@@ -95,7 +95,7 @@ expect_refused Private.new bids.guess
 cat >>src/bids.stet <<'END'
 export mutation guess(_user: User, edit db: State, edit tx: backend.Tx) -> Int {
   var carried = copy db
-  access.carry_on(edit carried, tx, Map(), 100)
+  access.carry_on(edit carried, tx)
   carried.bids.size()
 }
 END

@@ -103,7 +103,9 @@ pub view BidCard(day: Int, allowance: Int, position: Position) {
         if @is_too_dear {
           "You can't pledge even 100 messages at that price."
         } else if @messages > 0 {
-          <strong>"On day {day} it {if @is_sealed { "asks" } else { "would ask" }} for {@messages.with_commas()} messages."</strong>
+          <strong>
+            "On day {day} it {if @is_sealed { "asks" } else { "would ask" }} for {@messages.with_commas()} messages."
+          </strong>
         }
       </p>
     }
