@@ -1,7 +1,7 @@
 # Notes
 
 ## Open questions about the spec
-There are none.
+- **May the postmaster's copy of a winner's mail tell of their standing bid?** The ticket asks for a copy of each mail, and for the mail to say what will be left of a standing bid. But nothing that anyone else is sent, even a postmaster, may depend on a standing bid. That rule is kept, so her copy leaves out that one paragraph.
 
 ## Rules that must always hold
 Who may do what:
@@ -33,6 +33,10 @@ Standing bids:
 - No standing bid can keep a round from being closed, or its results from being entered.
 - Its member can stop it at any time. During bidding that withdraws the day's bid, and after the close the award stands.
 
+Mail at the close:
+- A mail only tells of room that its winner was awarded, with the figures in that day's record.
+- No trouble with mail keeps a round from being closed, or its results from being entered.
+
 Credits:
 - Nobody can pledge credits that they lack, even from two windows at once.
 - Credits only move between members and the common pot, so their total never changes.
@@ -58,6 +62,10 @@ The ramp:
 - Between the close and the results, a standing bid can be stopped but not changed. It pledges nothing then, and isn't a sealed bid.
 - A stop from a window that's behind still works if only what's left has changed. It's refused if the mailing, the price or the limit has, or if the bid is now an ordinary one. Withdrawing the day's bid stops a standing bid too.
 - A member is shown why their standing bid ended, and what was left, until a bid of theirs is next accepted. One that they stopped leaves no notice.
+- A copy has the subject of the winner's mail, and opens by saying whose it is. The two are sent separately, so a copy doesn't show that the winner's arrived.
+- A mail that had to wait goes by how things stand when it's sent. It leaves out a standing bid that has been stopped since the close. It's dropped if its reader has been disabled, and so is the copy of a disabled winner's.
+- Someone who is disabled at the close isn't mailed, even if they're enabled again that day.
+- A mail gives a name or a mailing on one line, with a space for any line break or control character.
 - A winner who sends nothing gets their deposit back, but no refund of the price and no share. If nobody sends, the allowance stays as it was.
 - Results can't say that a winner sent more than they won.
 - Withdrawing an invitation frees its name, and returns any credits that were granted with it. Its lines in the ledger keep that name.
