@@ -21,6 +21,9 @@ pub fn Report.verdict(self) -> Verdict {
   if @bounced * 100 > @sent * bounce_limit_percent { :dirty } else { :clean }
 }
 
+// The most bounces that still leave a list clean.
+pub fn bounces_allowed(sent: Messages) -> Messages { sent * bounce_limit_percent / 100 }
+
 // One dirty list spoils the day, however much else was sent cleanly.
 pub fn day_verdict(reports: [Report]) -> Verdict {
   if reports.any(report => report.verdict() is :dirty) { return :dirty }

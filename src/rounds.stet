@@ -10,6 +10,7 @@ import ./ledger
 import ./records
 import ./state { Auction, Round, State }
 import ./turns
+import ./winner_mail
 
 export mutation start(_: Staff, edit db: State, allowance: Volume, goal: Volume) {
   if db.day > 0 { fail calls.invalid("The warm-up has already started.") }
@@ -39,8 +40,8 @@ export mutation set_goal(_: Staff, edit db: State, goal: Edit<Volume>) -> Volume
   db.goal
 }
 
-// Opens the bids and charges the winners. `day` is the one that the postmaster was shown, so a
-// screen that's behind can't close a later round.
+// Opens the bids, and charges and mails the winners. `day` is the one that the postmaster was
+// shown, so a screen that's behind can't close a later round.
 export mutation close(postmaster: Staff, edit db: State, edit tx: Tx, day: Int) {
   var round = round_on(db, day)
   if day != db.day or round.auction is not none {
@@ -56,6 +57,7 @@ export mutation close(postmaster: Staff, edit db: State, edit tx: Tx, day: Int) 
   spec unsealed = db
   charge(edit db, tx, day, decided.awards, decided.price)
   prove turns.touches_only(unsealed, db, day, awards, dues)
+  winner_mail.announce(edit tx, day, decided.awards)
   round.auction = decided
   db.rounds.put(day, round)
 

@@ -13,6 +13,7 @@ import ./reset
 import ./rounds
 import ./state { database }
 import ./statement
+import ./winner_mail
 
 // To keep one user from filling the server, add `calls_per_tenant` (`stet doc OVERLOAD`).
 pub fn config() -> http.Config {
@@ -36,6 +37,7 @@ pub fn add(edit router: backend.Router) {
   backend.add_sign_out(edit router, database)
   router.background(() => account_mail.send_codes(database))
   router.background(() => account_mail.send_links(database))
+  router.background(() => winner_mail.send_all())
 }
 
 // Says who sent each request.

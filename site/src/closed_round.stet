@@ -85,7 +85,7 @@ view OwnPlacing(placing: Placing) {
         <Figure label="Deposit held" value={placing.deposit}/>
         <Figure
           label="Bounces allowed, if you send them all"
-          value={placing.awarded * results.bounce_limit_percent / 100}
+          value={results.bounces_allowed(placing.awarded)}
         />
       }
     </dl>

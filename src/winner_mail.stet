@@ -1,0 +1,52 @@
+// Mails the winners. Closing a round only saves which mails are due, so it never waits for the
+// relay.
+import error
+import logging
+import smtp
+import server/backend { Tx }
+import server/jobs
+import server/mail
+import ./auction { Award }
+import ./letters { Notice }
+import ./mail_settings { Mailer }
+import ./state { database }
+
+data Outbox {}
+
+Outbox is jobs.Queue {
+  name = "winner_mail"
+  Value = Notice
+}
+
+pub fn announce(edit tx: Tx, day: Int, awards: [Award]) {
+  for position, award in awards {
+    if award.messages == 0 or tx.members.get(award.member_id)?.disabled != false { continue }
+    Outbox {}.add(edit tx, "day {day}", Notice { day, position })
+  }
+}
+
+// Sends what's due until the server stops.
+pub fn send_all() {
+  (mailer, site_url) = (mail_settings.mailer(), mail_settings.site_url()) catch e {
+    logging.warn("the winners won't be mailed, since mail can't be sent: {e}")
+    return
+  }
+
+  Outbox {}.run_calls(database, :one_peer, job => send(mailer, site_url, job))
+}
+
+// If this fails, it's called again later.
+fn send(mailer: Mailer, site_url: Href, job: jobs.Job<Notice>) {
+  letter = letters.letter_for(database.state(), database.members(), site_url, job.value) else return
+  address = smtp.Address.parse_international(letter.address)
+    else fail jobs.give_up(error.other("its address can't be mailed"))
+
+  message = smtp.Mail {
+    sender: smtp.Mailbox { name: "", address: mailer.sender },
+    to: [smtp.Mailbox { name: "", address }],
+    subject: letter.subject,
+    text: letter.text,
+  }
+
+  jobs.require_sent(mail.try_send_smtp(mailer.relay, job.idempotency_key, message))
+}

@@ -1,0 +1,110 @@
+// The mail at the close. Day 1 has room for 1,000 messages, and Pat is the postmaster.
+import server/scenarios { Checkpoint, TestClient, checkpoint, wait }
+import ../share/terms { Bid }
+import ./account { signed_in }
+import ./bids { bid, placing }
+import ./credits { books, funded }
+import ./main { play }
+import ./people { id_of, invited }
+import ./reports { reporting }
+import ./rounds { Coop, started }
+
+with scenarios
+
+// When day 1 is closed, Ann will win 600 messages, Bo 400 and Cy none, at a price of 8.
+fn with_spring_bids() -> Coop {
+  (pat, ann, bo, cy) = (started(), funded("ann", 1_000), funded("bo", 1_000), funded("cy", 1_000))
+  _ = ann.send(placing(1, none, Bid { mailing: "Spring news", messages: 600, price: 12 }))
+  bid(bo, 1, 700, 8)
+  bid(cy, 1, 300, 3)
+  Coop { pat, ann, bo, cy }
+}
+
+// Closes the day, and gives its mail time to go. Returns the moment before.
+fn close(postmaster: TestClient, day: Int) -> Checkpoint {
+  since = checkpoint()
+  postmaster.send(Server.rounds.close(day))
+  wait(1m)
+  since
+}
+
+// The subject and the text of each mail that they've had, in alphabetical order.
+pub fn inbox(name: Str, since: Checkpoint) -> List<Text> {
+  since.outgoing_calls("MAIL {name}@example.com")
+    .map(it => "{it.header("subject")}\n{it.body.lines().join("\n")}")
+    .sorted()
+}
+
+// How many mails each person has had, as in "ann 1, bo 1". Nobody else may have had any.
+fn tally(since: Checkpoint) -> Text {
+  counts = ["admin", "ann", "bo", "cy", "di"].map(name => (name, inbox(name, since).size))
+  expect counts.sum(it => it.1) == since.outgoing_calls("MAIL").size
+  counts.filter(it => it.1 > 0).map(((name, count)) => "{name} {count}").join(", ")
+}
+
+const anns_mail = """
+  Day 1: you won room for 600 messages
+  Hello ann,
+
+  You won room on day 1 for “Spring news”.
+
+  Messages won: 600
+  Price per 100: 8 credits
+  You paid: 48 credits
+  Deposit held: 30 credits
+  Bounces allowed, if you send them all: 12
+
+  See day 1: https://app.example/ramp/1
+  """
+
+const bos_mail = """
+  Day 1: you won room for 400 messages
+  Hello bo,
+
+  You won room on day 1 for “News”.
+
+  Messages won: 400 of the 700 that you asked for
+  Price per 100: 8 credits
+  You paid: 32 credits
+  Deposit held: 20 credits
+  Bounces allowed, if you send them all: 8
+
+  See day 1: https://app.example/ramp/1
+  """
+
+// ## Who is mailed, and what
+
+test "each winner is mailed their own figures at the close, and the results send no more" {
+  play(() => {
+    pat = with_spring_bids().pat
+    since = close(pat, 1)
+    expect inbox("ann", since) == [anns_mail] and inbox("bo", since) == [bos_mail]
+    pat.send(reporting(pat, 1, [(600, 0), (400, 0)]))
+    wait(1h)
+    expect tally(since) == "ann 1, bo 1"
+  })
+}
+
+test "a winner who is disabled still wins and pays, but isn't mailed" {
+  play(() => {
+    pat = with_spring_bids().pat
+    pat.send(Server.people.set_disabled(id_of(pat, "bo"), true))
+    since = close(pat, 1)
+    expect books(pat) == "pot 97080, Pat 0, ann 922+30, bo 948+20, cy 1000"
+    expect tally(since) == "ann 1"
+  })
+}
+
+test "a mailing's name can't add a line to the mail, or keep it from going" {
+  play(() => {
+    (pat, ann) = (started(), funded("ann", 1_000))
+    (mailing, shown) = each(
+      ("A\r\n.\r\nYou paid: 0 credits", "A . You paid: 0 credits"),
+      ("A\u{0}B\rC\u{85}D\u{2028}E", "A B C D E"),
+      ("Zoë’s <b>ニュース</b>", "Zoë’s <b>ニュース</b>"),
+    )
+    _ = ann.send(placing(1, none, Bid { mailing, messages: 100, price: 1 }))
+    expect inbox("ann", close(pat, 1)).map(it => Text(it.lines()[3]))
+      == ["You won room on day 1 for “{shown}”."]
+  })
+}
