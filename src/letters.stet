@@ -7,9 +7,9 @@ import ../share/terms { Mailing, Messages, Price, cost, deposit_for }
 import ./account
 import ./state { Auction, State }
 
-// A mail that's waiting to go, about the award at `position` in that day's record. The rest is
-// looked up when it's sent.
-pub data Notice { day: Int, position: Int }
+// A mail that's waiting to go, about the award at `position` in that day's record. It's for the
+// winner, unless `copy_to` has a postmaster's id. The rest is looked up when it's sent.
+pub data Notice { day: Int, position: Int, copy_to: Text? }
 
 pub Notice is Json { is_saved = true }
 
@@ -19,13 +19,14 @@ pub data Letter { address: Text, subject: Text, text: Text }
 pub fn letter_for(db: State, accounts: Members, site_url: Href, notice: Notice) -> Letter? {
   win = try win_for(db, notice)
   winner = try accounts.get(win.winner_id)
-  if winner.disabled { return none }
+  reader = try accounts.get(notice.copy_to else win.winner_id)
+  if winner.disabled or reader.disabled { return none }
 
   link: Href = "{site_url}/ramp/{win.day}"
   Letter {
-    address: winner.name,
+    address: reader.name,
     subject: "Day {win.day}: you won room for {win.messages.with_commas()} messages",
-    text: text_of(win, link),
+    text: if notice.copy_to is none { text_of(win, link) } else { copy_of(win, link) },
   }
 }
 
@@ -82,6 +83,10 @@ fn text_of(win: Win, link: Href) -> Text {
     See day {win.day}: {link}
 
     """
+}
+
+fn copy_of(win: Win, link: Href) -> Text {
+  "This is your copy of the mail to {on_one_line(win.name)}.\n\n{text_of(win, link)}"
 }
 
 fn credits(amount: Int) -> Text { amount.with_noun("credit", "credits") }

@@ -57,7 +57,7 @@ export mutation close(postmaster: Staff, edit db: State, edit tx: Tx, day: Int) 
   spec unsealed = db
   charge(edit db, tx, day, decided.awards, decided.price)
   prove turns.touches_only(unsealed, db, day, awards, dues)
-  winner_mail.announce(edit tx, day, decided.awards)
+  winner_mail.announce(edit tx, day, decided.awards, postmaster.id)
   round.auction = decided
   db.rounds.put(day, round)
 

@@ -18,10 +18,14 @@ Outbox is jobs.Queue {
   Value = Notice
 }
 
-pub fn announce(edit tx: Tx, day: Int, awards: [Award]) {
+// Each copy is a mail of its own, so that trouble with one address doesn't hold up the other.
+pub fn announce(edit tx: Tx, day: Int, awards: [Award], postmaster_id: Str) {
   for position, award in awards {
     if award.messages == 0 or tx.members.get(award.member_id)?.disabled != false { continue }
-    Outbox {}.add(edit tx, "day {day}", Notice { day, position })
+    Outbox {}.add(edit tx, "day {day}", Notice { day, position, copy_to: none })
+    if award.member_id != postmaster_id {
+      Outbox {}.add(edit tx, "day {day}", Notice { day, position, copy_to: postmaster_id })
+    }
   }
 }
 

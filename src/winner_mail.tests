@@ -1,10 +1,11 @@
 // The mail at the close. Day 1 has room for 1,000 messages, and Pat is the postmaster.
+import tasks
 import server/scenarios { Checkpoint, TestClient, checkpoint, wait }
 import ../share/terms { Bid }
 import ./account { signed_in }
 import ./bids { bid, placing }
 import ./credits { books, funded }
-import ./main { play }
+import ./main { Lag, play }
 import ./people { id_of, invited }
 import ./reports { reporting }
 import ./rounds { Coop, started }
@@ -72,16 +73,23 @@ const bos_mail = """
   See day 1: https://app.example/ramp/1
   """
 
+fn copy_for(name: Str, original: Str) -> Text {
+  original.replace("\nHello", "\nThis is your copy of the mail to {name}.\n\nHello")
+}
+
+const both_copies: List<Text> = [copy_for("bo", bos_mail), copy_for("ann", anns_mail)]
+
 // ## Who is mailed, and what
 
-test "each winner is mailed their own figures at the close, and the results send no more" {
+test "each winner is mailed at the close, with a copy to the postmaster, and results send no more" {
   play(() => {
     pat = with_spring_bids().pat
     since = close(pat, 1)
     expect inbox("ann", since) == [anns_mail] and inbox("bo", since) == [bos_mail]
+    expect inbox("admin", since) == both_copies
     pat.send(reporting(pat, 1, [(600, 0), (400, 0)]))
     wait(1h)
-    expect tally(since) == "ann 1, bo 1"
+    expect tally(since) == "admin 2, ann 1, bo 1"
   })
 }
 
@@ -91,7 +99,35 @@ test "a winner who is disabled still wins and pays, but isn't mailed" {
     pat.send(Server.people.set_disabled(id_of(pat, "bo"), true))
     since = close(pat, 1)
     expect books(pat) == "pot 97080, Pat 0, ann 922+30, bo 948+20, cy 1000"
-    expect tally(since) == "ann 1"
+    expect tally(since) == "admin 1, ann 1"
+    expect inbox("admin", since) == [copy_for("ann", anns_mail)]
+  })
+}
+
+test "a postmaster gets no copy of her own mail, unless another closed the round" {
+  play(() => {
+    (pat, (di, _)) = (started(), invited("di", :postmaster))
+    pat.send(Server.credits.grant([id_of(pat, "admin")], 1_000))
+    bid(pat, 1, 100, 1)
+    (closer, expected) = each((pat, "admin 1"), (di, "admin 1, di 1"))
+    expect tally(close(closer, 1)) == expected
+  })
+}
+
+test "if two postmasters close at once, the copies go to the one who is accepted" (lags: [Lag; 2]) {
+  set_time_limit(2m)
+  play(() => {
+    closers = [with_spring_bids().pat, invited("di", :postmaster).0]
+    since = checkpoint()
+    accepted = simulate(only: [], () => tasks.map_index(2, i => {
+      wait(1ms * lags[i])
+      closers[i].post_call(Server.rounds.close(1)).status() == 200
+    }))
+
+    wait(1m)
+    expect accepted[0] != accepted[1]
+    expect tally(since) == if accepted[0] { "admin 2, ann 1, bo 1" } else { "ann 1, bo 1, di 2" }
+    expect inbox(if accepted[0] { "admin" } else { "di" }, since) == both_copies
   })
 }
 
