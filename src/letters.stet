@@ -5,7 +5,7 @@ import server/members { Members }
 import ../share/results
 import ../share/terms { Mailing, Messages, Price, cost, deposit_for }
 import ./account
-import ./state { Auction, State }
+import ./state { Round, State }
 
 // A mail that's waiting to go, about the award at `position` in that day's record. It's for the
 // winner, unless `copy_to` has a postmaster's id. The rest is looked up when it's sent.
@@ -45,10 +45,13 @@ data Win {
 
 fn win_for(db: State, notice: Notice) -> Win? {
   // `get` would copy all of the day's awards for each mail.
-  try db.rounds.read(notice.day, round => win_in(try round.auction, db, notice))
+  try db.rounds.read(notice.day, round => win_in(round, db, notice))
 }
 
-fn win_in(auction: Auction, db: State, notice: Notice) -> Win? {
+fn win_in(round: Round, db: State, notice: Notice) -> Win? {
+  if round.outcomes is not none { return none }  // The room can no longer be used.
+
+  auction = try round.auction
   award = try auction.awards.get(notice.position)
   if award.messages == 0 { return none }
 

@@ -10,6 +10,7 @@ import ./records
 import ./rounds
 import ./state { State }
 import ./turns
+import ./winner_mail
 
 // What the postmaster types for one winner.
 pub data Figures { key member_id: Text, sent: Messages, bounced: Messages }
@@ -26,6 +27,7 @@ export mutation enter(_: Staff, edit db: State, edit tx: Tx, day: Int, lines: Li
   pay_out(edit db, tx, day, auction.awards, outcomes)
   round.outcomes = outcomes
   db.rounds.put(day, round)
+  winner_mail.drop_unsent(edit tx, day)
 
   reports = outcomes.map(outcome => outcome.report)
   rounds.open_next_round(edit db, results.next_allowance(round.allowance, db.goal, reports))

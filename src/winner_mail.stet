@@ -7,7 +7,7 @@ import server/backend { Tx }
 import server/jobs
 import server/mail
 import ./auction { Award }
-import ./letters { Notice }
+import ./letters { Letter, Notice }
 import ./mail_settings { Mailer }
 import ./state { database }
 
@@ -18,16 +18,21 @@ Outbox is jobs.Queue {
   Value = Notice
 }
 
+// A day's mails have one owner in the queue, so that they can be dropped together.
+fn owner_for(day: Int) -> Text { "day {day}" }
+
 // Each copy is a mail of its own, so that trouble with one address doesn't hold up the other.
 pub fn announce(edit tx: Tx, day: Int, awards: [Award], postmaster_id: Str) {
   for position, award in awards {
     if award.messages == 0 or tx.members.get(award.member_id)?.disabled != false { continue }
-    Outbox {}.add(edit tx, "day {day}", Notice { day, position, copy_to: none })
+    Outbox {}.add(edit tx, owner_for(day), Notice { day, position, copy_to: none })
     if award.member_id != postmaster_id {
-      Outbox {}.add(edit tx, "day {day}", Notice { day, position, copy_to: postmaster_id })
+      Outbox {}.add(edit tx, owner_for(day), Notice { day, position, copy_to: postmaster_id })
     }
   }
 }
+
+pub fn drop_unsent(edit tx: Tx, day: Int) { Outbox {}.remove_for(edit tx, owner_for(day)) }
 
 // Sends what's due until the server stops.
 pub fn send_all() {
@@ -36,12 +41,18 @@ pub fn send_all() {
     return
   }
 
-  Outbox {}.run_calls(database, :one_peer, job => send(mailer, site_url, job))
+  until_dropped = jobs.Options { give_up: :not_ever }
+  Outbox {}.run_calls(
+    database,
+    :one_peer,
+    job => send(mailer, site_url, job),
+    options: until_dropped,
+  )
 }
 
 // If this fails, it's called again later.
 fn send(mailer: Mailer, site_url: Href, job: jobs.Job<Notice>) {
-  letter = letters.letter_for(database.state(), database.members(), site_url, job.value) else return
+  letter = letter_now(site_url, job.value) else return
   address = smtp.Address.parse_international(letter.address)
     else fail jobs.give_up(error.other("its address can't be mailed"))
 
@@ -52,5 +63,17 @@ fn send(mailer: Mailer, site_url: Href, job: jobs.Job<Notice>) {
     text: letter.text,
   }
 
-  jobs.require_sent(mail.try_send_smtp(mailer.relay, job.idempotency_key, message))
+  // A slow relay may still be taking the mail when the results are entered.
+  jobs.require_sent(
+    mail.try_send_smtp_if(
+      mailer.relay,
+      job.idempotency_key,
+      message,
+      () => letter_now(site_url, job.value) == letter,
+    )
+  )
+}
+
+fn letter_now(site_url: Href, notice: Notice) -> Letter? {
+  letters.letter_for(database.state(), database.members(), site_url, notice)
 }

@@ -1,6 +1,6 @@
 // The mail at the close. Day 1 has room for 1,000 messages, and Pat is the postmaster.
 import tasks
-import server/scenarios { Checkpoint, TestClient, checkpoint, wait }
+import server/scenarios { Checkpoint, TestClient, checkpoint, kill, set_peer, start, wait }
 import ../share/terms { Bid }
 import ./account { signed_in }
 import ./bids { bid, placing }
@@ -19,6 +19,14 @@ fn with_spring_bids() -> Coop {
   bid(bo, 1, 700, 8)
   bid(cy, 1, 300, 3)
   Coop { pat, ann, bo, cy }
+}
+
+// The postmaster has the only bid, for 100 messages.
+fn with_pats_bid() -> TestClient {
+  pat = started()
+  pat.send(Server.credits.grant([id_of(pat, "admin")], 1_000))
+  bid(pat, 1, 100, 1)
+  pat
 }
 
 // Closes the day, and gives its mail time to go. Returns the moment before.
@@ -106,9 +114,7 @@ test "a winner who is disabled still wins and pays, but isn't mailed" {
 
 test "a postmaster gets no copy of her own mail, unless another closed the round" {
   play(() => {
-    (pat, (di, _)) = (started(), invited("di", :postmaster))
-    pat.send(Server.credits.grant([id_of(pat, "admin")], 1_000))
-    bid(pat, 1, 100, 1)
+    (pat, (di, _)) = (with_pats_bid(), invited("di", :postmaster))
     (closer, expected) = each((pat, "admin 1"), (di, "admin 1, di 1"))
     expect tally(close(closer, 1)) == expected
   })
@@ -142,5 +148,103 @@ test "a mailing's name can't add a line to the mail, or keep it from going" {
     _ = ann.send(placing(1, none, Bid { mailing, messages: 100, price: 1 }))
     expect inbox("ann", close(pat, 1)).map(it => Text(it.lines()[3]))
       == ["You won room on day 1 for “{shown}”."]
+  })
+}
+
+// ## Trouble with mail
+
+test "closing doesn't wait for the relay, and the mail goes when it's back, even after a restart" {
+  set_time_limit(2m)
+  play(() => {
+    pat = with_spring_bids().pat
+    set_peer("smtp", each(:down, :stall, :status(451), :status(550)))
+    before = Clock.now()
+    pat.send(Server.rounds.close(1))
+    expect Clock.now() - before < 1s
+
+    wait(1m)
+    kill()
+    start([])
+    wait(each(1m, 100h))
+    since = checkpoint()
+    set_peer("smtp", :ok)
+    wait(1h)
+    expect tally(since) == "admin 2, ann 1, bo 1"
+    expect inbox("ann", since) == [anns_mail] and inbox("admin", since) == both_copies
+  })
+}
+
+test "what hasn't gone when the results are entered never goes, though the next day's mail does" {
+  play(() => {
+    Coop { pat, cy, .. } = with_spring_bids()
+    set_peer("smtp", :down)
+    since = close(pat, 1)
+    pat.send(reporting(pat, 1, [(600, 0), (400, 0)]))
+    bid(cy, 2, 300, 3)
+    _ = close(pat, 2)
+    set_peer("smtp", :ok)
+    wait(24h)
+    expect tally(since) == "admin 1, cy 1"
+    expect since.places_reached("Day 1").is_empty()
+  })
+}
+
+// The scene plays the relay. A mail has only gone once a line with just a dot has ended it.
+test "a mail that a slow relay has begun to take is broken off if the results are entered" {
+  play(() => {
+    start(["SMTP=127.0.0.1:2525"])
+    scenarios.listen_at("relay", 2525)
+    pat = with_pats_bid()
+    pat.send(Server.rounds.close(1))
+    for line in ["220 ready", "250 hello", "250 sender", "250 recipient"] {
+      expect not scenarios.write("relay", "{line}\r\n", 1s).is_empty()
+    }
+
+    are_results_in = each(false, true)
+    if are_results_in { pat.send(reporting(pat, 1, [(100, 0)])) }
+    heard = scenarios.write("relay", "354 go on\r\n", 1s).map(it => it.body).join("")
+    expect heard.ends_with("\r\n.\r\n") != are_results_in
+  })
+}
+
+test "mail that's waiting is dropped for someone who is disabled meanwhile" {
+  play(() => {
+    (pat, (di, _)) = (with_spring_bids().pat, invited("di", :postmaster))
+    set_peer("smtp", :down)
+    since = close(di, 1)
+    (leaver, expected) = each(("bo", "ann 1, di 1"), ("di", "ann 1, bo 1"))
+    pat.send(Server.people.set_disabled(id_of(pat, leaver), true))
+    set_peer("smtp", :ok)
+    wait(1h)
+    expect tally(since) == expected
+  })
+}
+
+test "whatever fails, each mail goes at least once, and a repeat has the same id" {
+  set_time_limit(5m)
+  play(() => {
+    same_call = with_spring_bids().pat.with_header("idempotency-key", "close")
+    since = checkpoint()
+    simulate(() => {
+      _ = same_call.post_call(Server.rounds.close(1))
+      wait(1s)
+    })
+
+    same_call.send(Server.rounds.close(1))
+    wait(1h)
+    expect Set.of(inbox("ann", since)) == Set.of([Text(anns_mail)])
+    expect Set.of(inbox("bo", since)) == Set.of([Text(bos_mail)])
+    expect Set.of(inbox("admin", since)) == Set.of(both_copies)
+    expect Set.of(since.outgoing_calls("MAIL").map(it => it.header("message-id"))).size == 4
+  })
+}
+
+test "with no mail settings it's printed, and with a wrong one the rounds go on without it" {
+  play(() => {
+    sender = each("", "nobody")
+    start(["SMTP=", "SITE_URL=", "MAIL_FROM={sender}"])
+    pat = with_pats_bid()
+    expect close(pat, 1).was_logged("Day 1: you won room for 100 messages") == sender.is_empty()
+    pat.send(reporting(pat, 1, [(100, 0)]))
   })
 }
