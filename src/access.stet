@@ -26,6 +26,12 @@ pub fn own<T: Copy + Owned>(user: User, sealed: Private<T>) -> T {
   sealed.read(private_rows.read_as(user.id)) else panic("a bid is saved under its owner's id")
 }
 
+// Opens a member's standing bid for a mail to their own address.
+pub fn standing_for_mail(db: State, reader_id: Str) -> Standing? {
+  sealed = try db.standing.get(reader_id)
+  copy sealed.read(private_rows.read_as(reader_id))?.terms
+}
+
 // `==` compares owners too, so what this makes can't be used to test a guess at anyone else's bid.
 pub fn seal<T>(user: User, take row: T) -> Private<T> {
   claim result.owner == user.id

@@ -4,11 +4,13 @@ import unicode
 import server/members { Members }
 import ../share/results
 import ../share/terms { Mailing, Messages, Price, cost, deposit_for }
+import ./access
 import ./account
 import ./state { Round, State }
 
 // A mail that's waiting to go, about the award at `position` in that day's record. It's for the
-// winner, unless `copy_to` has a postmaster's id. The rest is looked up when it's sent.
+// winner, unless `copy_to` has a postmaster's id. The rest is looked up when it's sent, so
+// nothing of a standing bid is saved outside its envelope.
 pub data Notice { day: Int, position: Int, copy_to: Text? }
 
 pub Notice is Json { is_saved = true }
@@ -26,7 +28,7 @@ pub fn letter_for(db: State, accounts: Members, site_url: Href, notice: Notice) 
   Letter {
     address: reader.name,
     subject: "Day {win.day}: you won room for {win.messages.with_commas()} messages",
-    text: if notice.copy_to is none { text_of(win, link) } else { copy_of(win, link) },
+    text: text_of(win, link, is_copy: notice.copy_to is not none),
   }
 }
 
@@ -41,6 +43,7 @@ data Win {
   paid: Int,
   deposit: Int,
   bounces: Int,
+  left: Int?,  // of their standing bid, once they've sent them all
 }
 
 fn win_for(db: State, notice: Notice) -> Win? {
@@ -55,6 +58,8 @@ fn win_in(round: Round, db: State, notice: Notice) -> Win? {
   award = try auction.awards.get(notice.position)
   if award.messages == 0 { return none }
 
+  // A postmaster mustn't learn whether a bid is standing, even from her copy.
+  standing = if notice.copy_to is none { access.standing_for_mail(db, award.member_id) } else { none }
   Win {
     day: notice.day,
     winner_id: award.member_id,
@@ -66,30 +71,30 @@ fn win_in(round: Round, db: State, notice: Notice) -> Win? {
     paid: cost(award.messages, auction.price),
     deposit: deposit_for(award.messages),
     bounces: results.bounces_allowed(award.messages),
+    left: standing.map(it => max(0, it.left - award.messages)),
   }
 }
 
-fn text_of(win: Win, link: Href) -> Text {
-  asked: Text =
-    if win.asked > win.messages { " of the {win.asked.with_commas()} that you asked for" } else { "" }
-  """
-    Hello {on_one_line(win.name)},
+fn text_of(win: Win, link: Href, is_copy: Bool = false) -> Text {
+  (name, mailing) = (on_one_line(win.name), on_one_line(win.mailing))
+  var text = ""
+  if is_copy {
+    text.add("This is your copy of the mail to {name}. Copies never tell of a standing bid.\n\n")
+  }
 
-    You won room on day {win.day} for “{on_one_line(win.mailing)}”.
+  text.add("Hello {name},\n\nYou won room on day {win.day} for “{mailing}”.\n\n")
+  text.add("Messages won: {win.messages.with_commas()}")
+  if win.asked > win.messages { text.add(" of the {win.asked.with_commas()} that you asked for") }
+  text.add("\nPrice per 100: {credits(win.price)}\n")
+  text.add("You paid: {credits(win.paid)}\n")
+  text.add("Deposit held: {credits(win.deposit)}\n")
+  text.add("Bounces allowed, if you send them all: {win.bounces.with_commas()}\n\n")
+  if win.left is some(left) {
+    rest = if left == 0 { "nothing" } else { left.with_noun("message", "messages") }
+    text.add("Once you've sent them all, {rest} will be left of your standing bid.\n\n")
+  }
 
-    Messages won: {win.messages.with_commas()}{asked}
-    Price per 100: {credits(win.price)}
-    You paid: {credits(win.paid)}
-    Deposit held: {credits(win.deposit)}
-    Bounces allowed, if you send them all: {win.bounces.with_commas()}
-
-    See day {win.day}: {link}
-
-    """
-}
-
-fn copy_of(win: Win, link: Href) -> Text {
-  "This is your copy of the mail to {on_one_line(win.name)}.\n\n{text_of(win, link)}"
+  text + "See day {win.day}: {link}\n"
 }
 
 fn credits(amount: Int) -> Text { amount.with_noun("credit", "credits") }

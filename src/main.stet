@@ -21,11 +21,13 @@ import ./routes
 import ./secrecy  // so that a release proves it
 import ./state { database }
 import ./turns
+import ./winner_mail
 
 // Nothing else can look inside a sealed bid.
 claim never uses private_rows.read_as except [
   access.carry_on,
   access.own,
+  access.standing_for_mail,
   access.unseal_bids,
   state.State.invariants,
   state.State.rules,
@@ -36,6 +38,7 @@ claim never uses access.unseal_bids except [rounds.close]
 claim never uses rounds.close except [rounds.add_routes]
 claim never uses access.carry_on except [reports.enter]
 claim never uses reports.enter except [reports.add_routes]
+claim never uses access.standing_for_mail except [winner_mail.send]
 
 // Nor can anything test a guess at one. `==` could, given a second envelope in the bidder's name.
 // But `seal` only makes one in the caller's, `carry_on` only from their own standing bid, and

@@ -63,7 +63,8 @@ fn send(mailer: Mailer, site_url: Href, job: jobs.Job<Notice>) {
     text: letter.text,
   }
 
-  // A slow relay may still be taking the mail when the results are entered.
+  // A slow relay may still be taking the mail when the results are entered. The key lets a mailbox
+  // hide a repeat, which can only differ by leaving out a standing bid that its member has stopped.
   jobs.require_sent(
     mail.try_send_smtp_if(
       mailer.relay,

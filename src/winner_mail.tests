@@ -9,6 +9,7 @@ import ./main { Lag, play }
 import ./people { id_of, invited }
 import ./reports { reporting }
 import ./rounds { Coop, started }
+import ./standing_bids { stand, stopping }
 
 with scenarios
 
@@ -82,7 +83,8 @@ const bos_mail = """
   """
 
 fn copy_for(name: Str, original: Str) -> Text {
-  original.replace("\nHello", "\nThis is your copy of the mail to {name}.\n\nHello")
+  opening = "This is your copy of the mail to {name}. Copies never tell of a standing bid."
+  original.replace("\nHello", "\n{opening}\n\nHello")
 }
 
 const both_copies: List<Text> = [copy_for("bo", bos_mail), copy_for("ann", anns_mail)]
@@ -148,6 +150,82 @@ test "a mailing's name can't add a line to the mail, or keep it from going" {
     _ = ann.send(placing(1, none, Bid { mailing, messages: 100, price: 1 }))
     expect inbox("ann", close(pat, 1)).map(it => Text(it.lines()[3]))
       == ["You won room on day 1 for “{shown}”."]
+  })
+}
+
+// ## Standing bids
+
+test "a standing bid's mail says what will be left of it, or that nothing will" {
+  play(() => {
+    pat = started()
+    pat.send(Server.credits.grant([id_of(pat, "admin")], 1_000))
+    stand(pat, 1, 2_350, 10)
+    expect inbox("admin", close(pat, 1)) == [
+      """
+        Day 1: you won room for 1,000 messages
+        Hello Pat,
+
+        You won room on day 1 for “News”.
+
+        Messages won: 1,000
+        Price per 100: 1 credit
+        You paid: 10 credits
+        Deposit held: 50 credits
+        Bounces allowed, if you send them all: 20
+
+        Once you've sent them all, 1,350 messages will be left of your standing bid.
+
+        See day 1: https://app.example/ramp/1
+        """,
+    ]
+
+    pat.send(reporting(pat, 1, [(1_000, 0)]))
+    expect inbox("admin", close(pat, 2)) == [
+      """
+        Day 2: you won room for 1,400 messages
+        Hello Pat,
+
+        You won room on day 2 for “News”.
+
+        Messages won: 1,400
+        Price per 100: 1 credit
+        You paid: 14 credits
+        Deposit held: 70 credits
+        Bounces allowed, if you send them all: 28
+
+        Once you've sent them all, nothing will be left of your standing bid.
+
+        See day 2: https://app.example/ramp/2
+        """,
+    ]
+  })
+}
+
+// As `with_spring_bids`, but Bo's 700 at 8 is the day's bid of a standing one.
+fn with_bo_standing(left: Int) -> Coop {
+  coop = with_spring_bids()
+  stand(coop.bo, 1, left, 8, limit: 700)
+  coop
+}
+
+test "the postmaster's copy is the same whether or not a bid is standing" {
+  play(() => {
+    (left, rest) = each((2_350, "1,950 messages"), (601, "201 messages"))
+    since = close(with_bo_standing(left).pat, 1)
+    expect inbox("admin", since) == both_copies and inbox("ann", since) == [anns_mail]
+    expect since.places_reached("{rest} will be left") == [:mail("bo@example.com")]
+  })
+}
+
+test "mail that's waiting leaves out a standing bid that's stopped meanwhile" {
+  play(() => {
+    Coop { pat, bo, .. } = with_bo_standing(2_350)
+    set_peer("smtp", :down)
+    since = close(pat, 1)
+    bo.send(stopping(bo))
+    set_peer("smtp", :ok)
+    wait(1h)
+    expect inbox("bo", since) == [bos_mail] and inbox("admin", since) == both_copies
   })
 }
 

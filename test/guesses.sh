@@ -110,3 +110,12 @@ export mutation guess(staff: backend.Staff, edit db: State, edit tx: backend.Tx)
 }
 END
 expect_refused enter bids.guess
+
+# A winner's mail would show what's left of theirs.
+cat >>src/bids.stet <<'END'
+export mutation guess(_user: User, edit db: State, edit tx: backend.Tx, position: Int) -> Text? {
+  notice = letters.Notice { day: db.day, position, copy_to: none }
+  letters.letter_for(db, tx.members, "/", notice)?.text
+}
+END
+expect_refused standing_for_mail letters.letter_for
