@@ -1,10 +1,10 @@
 // test/old_data/ was saved by a release that allowed shared names and oversized bids. Day 1 has
 // room for 1,000, and two members named Ann have 1,000 credits each. The second has the only bid.
 import calls { Seen }
-import server/scenarios { TestClient, anonymous, checkpoint }
+import server/scenarios { TestClient, anonymous, checkpoint, wait }
 import ../share/terms { Bid }
 import ./account { mailed_code, signed_in }
-import ./bids { placing }
+import ./bids { bid, placing }
 import ./credits { books }
 import ./days
 import ./main { play_on }
@@ -12,6 +12,7 @@ import ./names { everyone, invite }
 import ./reports { reporting }
 import ./reset
 import ./rounds
+import ./winner_mail { copy_for, inbox }
 
 with scenarios
 
@@ -72,4 +73,47 @@ test "a bid that an earlier release saved is an ordinary one" {
     pat.send(reporting(pat, 1, [(1_000, 0)]))
     expect pat.send(Server.bids.count()) == 0 and ann.send(Server.bids.mine()).ending is none
   })
+}
+
+// ## A round that was closed before winners were mailed
+
+// The last release without that mail saved these. Ann has won 600 on day 1, Bo 400 and Cy none.
+const closed_0: [u8] = embed "../test/old_data/closed/state.0"
+const closed_1: [u8] = embed "../test/old_data/closed/state.1"
+const closed_end: [u8] = embed "../test/old_data/closed/state.end"
+
+const cys_mail = """
+  Day 2: you won room for 300 messages
+  Hello cy,
+
+  You won room on day 2 for “News”.
+
+  Messages won: 300
+  Price per 100: 1 credit
+  You paid: 3 credits
+  Deposit held: 15 credits
+  Bounces allowed, if you send them all: 6
+
+  See day 2: https://app.example/ramp/2
+  """
+
+test "a round that an earlier release closed sends nothing, and the next one does" {
+  play_on(
+    [("data/state.0", closed_0), ("data/state.1", closed_1), ("data/state.end", closed_end)],
+    () => {
+      wait(1h)
+      expect scenarios.Checkpoint {}.outgoing_calls("MAIL").is_empty()
+      (pat, cy) = (with_new_password("admin"), with_new_password("cy"))
+      expect books(pat) == "pot 97080, Pat 0, ann 922+30, bo 948+20, cy 1000"
+
+      since = checkpoint()
+      pat.send(reporting(pat, 1, [(600, 0), (400, 0)]))
+      bid(cy, 2, 300, 3)
+      pat.send(Server.rounds.close(2))
+      wait(1h)
+      expect since.outgoing_calls("MAIL").size == 2
+      expect inbox("cy", since) == [cys_mail]
+        and inbox("admin", since) == [copy_for("cy", cys_mail)]
+    },
+  )
 }

@@ -82,7 +82,7 @@ const bos_mail = """
   See day 1: https://app.example/ramp/1
   """
 
-fn copy_for(name: Str, original: Str) -> Text {
+pub fn copy_for(name: Str, original: Str) -> Text {
   opening = "This is your copy of the mail to {name}. Copies never tell of a standing bid."
   original.replace("\nHello", "\n{opening}\n\nHello")
 }
