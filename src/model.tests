@@ -43,6 +43,7 @@ pub data Model {
   price: Int = 0,
   records: List<Text> = [],  // one for each day that's over
   ledger: List<Text> = [],
+  mails: List<Text> = [],  // each one's reader and winner, and then its figures in order
 }
 
 pub fn Model.is_bidding(self) -> Bool { @placings.is_empty() }
@@ -108,6 +109,7 @@ pub fn Model.apply(edit self, step: Step) -> Bool {
     :close(day) => {
       if day != @day or @offers.is_empty() { return false }
       @close()
+      @mail_winners()
     }
     :enter(day, lines) => {
       if day != @day or not @are_possible(lines) { return false }
@@ -175,6 +177,24 @@ fn Model.close(edit self) {
   for Placing { offer, won, .. } in copy @placings {
     @record(offer.member, :payment, won * @price, balance: -won * @price, day: @day)
     @record(offer.member, :hold, won * 5, balance: -won * 5, deposit: won * 5, day: @day)
+  }
+}
+
+// The first account is the postmaster's. Her copies say nothing of a standing bid.
+fn Model.mail_winners(edit self) {
+  for Placing { offer, won, .. } in @placings {
+    Account { name, is_disabled, .. } = @accounts[offer.member]
+    if won == 0 or is_disabled { continue }
+
+    var figures = "{name} {@day} {won * 100}"
+    if offer.blocks > won { figures.add(" {offer.blocks * 100}") }
+    figures.add(" {@price} {won * @price} {won * 5} {won * 2}")
+    if offer.member != 0 { @mails.push("to {@accounts[0].name}: {figures}") }
+    if offer.plan is some(plan) {
+      figures.add(if plan.left > won * 100 { " {plan.left - won * 100}" } else { " nothing" })
+    }
+
+    @mails.push("to {name}: {figures}")
   }
 }
 

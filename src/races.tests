@@ -8,10 +8,10 @@ import ./seasons { begin, drawn_figures, drawn_step, model_shows }
 
 with scenarios
 
-// The model after each order of the steps that gives these answers. Its ledger is left out, since
-// that would keep every order apart.
+// The model after each order of the steps that gives these answers. Its ledger and its mail are
+// left out, since they would keep every order apart.
 fn explanations(model: Model, answers: [(Step, Bool)]) -> List<Model> {
-  if answers.is_empty() { return [Model { ..model, ledger: [] }] }
+  if answers.is_empty() { return [Model { ..model, ledger: [], mails: [] }] }
   var found = List<Model>()
   for i, (step, was_accepted) in answers {
     var next = copy model, rest: List<(Step, Bool)> = answers

@@ -2,7 +2,7 @@
 import calls { Edit, Seen }
 import random
 import extra/data_table { Query }
-import server/scenarios { TestClient, kill, start, wait }
+import server/scenarios { Checkpoint, TestClient, checkpoint, kill, start, wait }
 import ../share/orders { Order }
 import ../share/terms { Bid }
 import ./account { signed_in }
@@ -16,6 +16,7 @@ import ./reports { Figures }
 import ./rounds
 import ./standing_bids { standing_order }
 import ./statement
+import ./winner_mail { inbox }
 
 with scenarios
 
@@ -144,6 +145,21 @@ fn whole_ledger(member: TestClient) -> List<Text> {
   }
 }
 
+// Everyone's mail, as the model has it.
+fn whole_mail(model: Model, since: Checkpoint) -> List<Text> {
+  var mails = List<Text>()
+  for member, Account { name, .. } in model.accounts {
+    for mail in inbox(if member == 0 { "admin" } else { name }, since) {
+      text = Text(mail.cut_text("Hello ").1 else panic("it greets its winner")).replace(",", "")
+      words = text.words().list()
+      figures = words.filter(it => it.to_int() is not none or it == "nothing")
+      mails.push("to {name}: {words[0]} {figures.join(" ")}")
+    }
+  }
+
+  mails
+}
+
 // ## Drawing steps
 
 // Prices are few, so that bids tie, and amounts are often just at a limit or just past it.
@@ -191,17 +207,21 @@ pub fn drawn_figures(edit rng: random.Rng, model: Model) -> List<Sending> {
   lines
 }
 
-test "over many days, the server accepts, refuses and shows just what the model does" (seed: u32) {
+test "over many days, the server accepts, refuses, shows and mails just what the model does" (
+  seed: u32,
+) {
   set_time_limit(5m)
   play(() => {
     var rng = random.new(seed)
     var (cast, model) = begin(["ann", "bo", "cy", "di"], 100 + 100 * rng.below(12), 2_000)
     for member in 0..cast.ids.size { cast.take_step(edit model, :grant(member, 1_000)) }
+    since = checkpoint()
     for _ in 0..12 {
       for _ in 0..8 { cast.take_step(edit model, drawn_step(edit rng, model)) }
       cast.take_step(edit model, :close(model.day))
       if model.is_bidding() { continue }
 
+      wait(1s)  // The mail goes out.
       for _ in 0..2 { cast.take_step(edit model, drawn_step(edit rng, model)) }
       if rng.below(6) == 0 {
         kill()
@@ -220,5 +240,6 @@ test "over many days, the server accepts, refuses and shows just what the model 
     pat = cast.clients[0]
     for i, record in model.records { expect described(pat.send(Server.days.one(i + 1))) == record }
     expect whole_ledger(pat).sorted() == model.ledger.sorted()
+    expect whole_mail(model, since).sorted() == model.mails.sorted()
   })
 }
