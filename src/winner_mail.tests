@@ -1,8 +1,9 @@
 // The mail at the close. Day 1 has room for 1,000 messages, and Pat is the postmaster.
 import tasks
+import test_tabs { css, open_tab }
 import server/scenarios { Checkpoint, TestClient, checkpoint, kill, set_peer, start, wait }
 import ../share/terms { Bid }
-import ./account { signed_in }
+import ./account { sign_in_by_form, signed_in }
 import ./bids { bid, placing }
 import ./credits { books, funded }
 import ./main { Lag, play }
@@ -150,6 +151,32 @@ test "a mailing's name can't add a line to the mail, or keep it from going" {
     _ = ann.send(placing(1, none, Bid { mailing, messages: 100, price: 1 }))
     expect inbox("ann", close(pat, 1)).map(it => Text(it.lines()[3]))
       == ["You won room on day 1 for “{shown}”."]
+  })
+}
+
+// ## The page
+
+test "the dialog and the house rules say that winners are mailed" with test_tabs {
+  play(() => {
+    tab = with_spring_bids().pat.open_tab("/")
+    tab.click("Close the round")
+    expect tab.is_visible(
+      "The winners will be charged and mailed, and everyone will see every bid. This can't be undone."
+    )
+    tab.click("Open the bids")
+    tab.visit("/rules")
+    expect tab.screen().contains("Each winner is mailed at the close")
+  })
+}
+
+test "a mail's link leads to the same figures, even for a winner who has to sign in"
+    with test_tabs {
+  play(() => {
+    since = close(with_spring_bids().pat, 1)
+    tab = open_tab(inbox("ann", since)[0].cut_text("https://app.example").1 else panic("no link"))
+    sign_in_by_form(tab, "ann", "a-password")
+    expect tab.is_visible("You won room for 600 messages")
+    expect tab.texts(css(".own dd")) == ["48", "30", "12"]
   })
 }
 

@@ -54,7 +54,7 @@ view CloseButton(day: Int, ...button) {
     on.click={
       // Another postmaster may move on to the next day while this one is being asked.
       asked_day = day
-      detail = "The winners are charged and everyone sees every bid. This can't be undone."
+      detail = "The winners will be charged and mailed, and everyone will see every bid. This can't be undone."
       if await dialog.confirm("Close day {asked_day}?", detail: detail, accept: "Open the bids") {
         await Server.rounds.close(asked_day)
       }

@@ -29,6 +29,9 @@ view RulesScreen() at "/rules" in Shell {
         <p>
           "Every winner pays the pot the same price, which is that of the highest bid that didn't wholly fit. If they all fit, it's {least_price} credit per 100."
         </p>
+        <p>
+          "Each winner is mailed at the close, and the postmaster who closed the round gets a copy. Only your own mail says what will be left of your standing bid."
+        </p>
       </div>
       <div class="card stack">
         <h2><Icon name={icons.shield_check}/>"3. Send a clean list"</h2>
