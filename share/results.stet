@@ -22,7 +22,11 @@ pub fn Report.verdict(self) -> Verdict {
 }
 
 // The most bounces that still leave a list clean.
-pub fn bounces_allowed(sent: Messages) -> Messages { sent * bounce_limit_percent / 100 }
+pub fn bounces_allowed(sent: Messages) -> Messages {
+  claim result * 50 <= sent < (result + 1) * 50
+
+  sent * bounce_limit_percent / 100
+}
 
 // One dirty list spoils the day, however much else was sent cleanly.
 pub fn day_verdict(reports: [Report]) -> Verdict {

@@ -2,10 +2,11 @@
 import json { Json }
 import unicode
 import server/members { Members }
-import ../share/results
+import ../share/results { Report }
 import ../share/terms { Mailing, Messages, Price, cost, deposit_for }
 import ./access
 import ./account
+import ./auction { Award }
 import ./state { Round, State }
 
 // A mail that's waiting to go, about the award at `position` in that day's record. It's for the
@@ -19,6 +20,16 @@ pub data Letter { address: Text, subject: Text, text: Text }
 
 // Returns none if the mail shouldn't go.
 pub fn letter_for(db: State, accounts: Members, site_url: Href, notice: Notice) -> Letter? {
+  claim (result is not none)
+    == (award_for(db, notice) is some(award)
+      and accounts.get(award.member_id)?.disabled == false
+      and accounts.get(notice.copy_to else award.member_id)?.disabled == false)
+
+  claim if result is some(letter) {
+    win_for(db, notice) is some(win)
+      and letter.address == accounts.get(notice.copy_to else win.winner_id)?.name
+  }
+
   win = try win_for(db, notice)
   winner = try accounts.get(win.winner_id)
   reader = try accounts.get(notice.copy_to else win.winner_id)
@@ -46,7 +57,35 @@ data Win {
   left: Int?,  // of their standing bid, once they've sent them all
 }
 
+// The award that a notice is about, if it won room that can still be used.
+spec fn award_for(db: State, notice: Notice) -> Award? {
+  round = try db.rounds.row(notice.day)
+  award = try round.auction?.awards.get(notice.position)
+  if award.messages > 0 and round.outcomes is none { award } else { none }
+}
+
 fn win_for(db: State, notice: Notice) -> Win? {
+  claim (result is none) == (award_for(db, notice) is none)
+  claim if result is some(win) and award_for(db, notice) is some(award) {
+    win.day == notice.day
+      and win.winner_id == award.member_id
+      and win.name == (db.names.row(award.member_id) else "")
+      and win.mailing == award.bid.mailing
+      and win.messages == award.messages
+      and win.asked == award.bid.messages
+      and win.price == db.rounds.row(notice.day)?.auction?.price
+      and win.paid == cost(award.messages, win.price)
+      and win.deposit == deposit_for(award.messages)
+  }
+
+  // A winner who keeps to the bounces that they're told of keeps their deposit, and one more would
+  // lose it.
+  claim if result is some(win) {
+    every report: Report {
+      report.sent != win.messages or (report.verdict() is :clean) == (report.bounced <= win.bounces)
+    }
+  }
+
   // `get` would copy all of the day's awards for each mail.
   try db.rounds.read(notice.day, round => win_in(round, db, notice))
 }
@@ -59,7 +98,12 @@ fn win_in(round: Round, db: State, notice: Notice) -> Win? {
   if award.messages == 0 { return none }
 
   // A postmaster mustn't learn whether a bid is standing, even from her copy.
-  standing = if notice.copy_to is none { access.standing_for_mail(db, award.member_id) } else { none }
+  standing = if notice.copy_to is none {
+    access.standing_for_mail(db, award.member_id)
+  } else {
+    none
+  }
+
   Win {
     day: notice.day,
     winner_id: award.member_id,
@@ -84,7 +128,10 @@ fn text_of(win: Win, link: Href, is_copy: Bool = false) -> Text {
 
   text.add("Hello {name},\n\nYou won room on day {win.day} for “{mailing}”.\n\n")
   text.add("Messages won: {win.messages.with_commas()}")
-  if win.asked > win.messages { text.add(" of the {win.asked.with_commas()} that you asked for") }
+  if win.asked > win.messages {
+    text.add(" of the {win.asked.with_commas()} that you asked for")
+  }
+
   text.add("\nPrice per 100: {credits(win.price)}\n")
   text.add("You paid: {credits(win.paid)}\n")
   text.add("Deposit held: {credits(win.deposit)}\n")
@@ -102,6 +149,9 @@ fn credits(amount: Int) -> Text { amount.with_noun("credit", "credits") }
 // A line break in what someone typed could pass for one of the figures.
 fn on_one_line(typed: Str) -> Text {
   var line = ""
-  for c in typed.chars { line.push_char(if unicode.category(c) is :control { ' ' } else { c }) }
+  for c in typed.chars {
+    line.push_char(if unicode.category(c) is :control { ' ' } else { c })
+  }
+
   unicode.words(line).join(" ")
 }

@@ -7,12 +7,18 @@ import ./rounds
 import ./state { State }
 
 // The panics that are let off are the store's own, for a table that's damaged or has 2^32 rows.
+// Those after the first three are its checks on the table that holds the waiting mail.
 pub fn a_round_with_bids_closes(postmaster: Staff, edit db: State, edit tx: Tx) {
   proved require db.is_valid() and db.bids.size() > 0
   claim never panics except [
     store.panic_too_many_rows,
     store.panic_key_has_wrong_type,
     store.panic_missing_row,
+    store.stop_on_bad_row,
+    store.panic_no_open_store,
+    snap.check_all_applied,
+    snap.Leaf.check_counts,
+    bytes.slipped,
   ]
   claim succeeds and db.awards_being_sent().size == (old db).bids.size()
 
@@ -32,6 +38,12 @@ pub fn possible_figures_settle_the_day(
     store.panic_too_many_rows,
     store.panic_key_has_wrong_type,
     store.panic_missing_row,
+    store.stop_on_bad_row,
+    store.panic_no_open_store,
+    snap.check_all_applied,
+    snap.Leaf.check_counts,
+    bytes.slipped,
+    store.panic_row_was_not_removed,
   ]
   claim succeeds and db.day == (old db).day + 1 and db.is_bidding()
   claim db.rounds.get((old db).day)?.outcomes is some(saved)

@@ -5,7 +5,7 @@ import calls { Edit, Seen }
 import error
 import extra/data_table { Query, ServerPage }
 import server/backend { Now, Staff, Tx, User }
-import server/members { Member }
+import server/members { Member, Members }
 import ../share/orders { Order }
 import ../share/standing { Standing }
 import ../share/terms { Amount, Bid, Volume }
@@ -14,6 +14,7 @@ import ./account
 import ./bids
 import ./credits
 import ./days
+import ./letters { Notice }
 import ./ramp
 import ./reports { Figures }
 import ./rounds
@@ -157,6 +158,10 @@ pub fn sealed_bid_changes_no_mutation(
 
   // allow(lost-edit): nothing here is saved
   second = reply_to(edit other, edit same_tx, user, staff, now, change)
+
+  // Closing, which also queues the winners' mail, is only proved if it's taken by itself.
+  prove change is :close(_) or identical(first, second) by { cases change }
+  prove (first is :nothing) == (second is :nothing) by { cases change }
   prove identical(first, second) by { cases change }
   proof_only(
     identical(first, second)
@@ -180,4 +185,26 @@ pub fn carrying_on_shows_only_in_the_count(
   access.carry_on(edit one, tx)
   access.carry_on(edit other, tx)
   proof_only(look_alike_but_for_count(viewer, one, other))
+}
+
+// ## Mail
+
+// A postmaster's copy is the same whatever anyone else's standing bid is, and so is the viewer's
+// own mail. Which mails are due can't depend on one, since `announce` is only given the awards.
+pub fn standing_bid_changes_no_mail(
+  one: State,
+  other: State,
+  viewer: User,
+  accounts: Members,
+  site_url: Href,
+  notice: Notice,
+) -> ProofOnly<Bool> fails nothing {
+  proved require look_alike_but_for_count(viewer, one, other)
+  proved require notice.copy_to is not none
+    or one.rounds.row(notice.day)?.auction?.awards.get(notice.position)?.member_id == viewer.id
+  claim result
+
+  first = letters.letter_for(one, accounts, site_url, notice)
+  second = letters.letter_for(other, accounts, site_url, notice)
+  proof_only(identical(first, second))
 }
