@@ -350,6 +350,12 @@ test "with no mail settings it's printed, and with a wrong one the rounds go on 
     start(["SMTP=", "SITE_URL=", "MAIL_FROM={sender}"])
     pat = with_pats_bid()
     expect close(pat, 1).was_logged("Day 1: you won room for 100 messages") == sender.is_empty()
+    expect is_mail_waiting() != sender.is_empty()
     pat.send(reporting(pat, 1, [(100, 0)]))
+    expect not is_mail_waiting()
   })
+}
+
+fn is_mail_waiting() -> Bool {
+  scenarios.stored_rows().any(row => row.value.contains("position"))
 }
