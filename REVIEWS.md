@@ -1,5 +1,27 @@
 # Reviews
 
+## 2027-01-09, a second review, of 73e159f
+I looked where the first review didn't, and found one bug, in the navigation. I found none in the credits, the awards, the sealing of bids or the accounts. The code hasn't changed since the first review, so its bug is still open too.
+
+### Bug: the Auction tab does nothing
+- **Input.** Sign in, as a member or a postmaster. Click Ramp, Credits or Rules in the navigation bar, and then click Auction.
+- **The right answer.** The Auction page opens, as each other tab opens its own. It's the only screen where anyone can bid, stop a standing bid or close a round.
+- **What it did.** It stayed on the same screen, with no message, every time. The browser's console has "this link has data that doesn't fit in its address, such as an empty part of its path". The tab has no address on any screen, the Tab key skips it, and it's dead in a phone's bottom bar too. The app's name in the header does lead to the page, so nobody is locked out.
+- **Where I saw it.** In Chromium, on the servers from `stet build` and `stet release`. In a scene, `started().open_tab("/ramp").click("Auction")` panics with the same words.
+
+### For the owner to decide
+I saw both on the built server. README.md and NOTES.md don't clearly rule out either.
+1. **A disabled postmaster's invitations still work.** Pat invites a spare address of her own as a postmaster, and Ines disables Pat. Pat then opens the link, signs in as a postmaster and disables Ines. The invitation is listed under People, but with nothing to say who sent it. Should disabling someone end the invitations that they sent?
+2. **Inviting an address again can change the name on its ledger lines.** Ines invites Dee and grants her 5,000. Before Dee accepts, Ines invites the same address as Eve. The line that said Dee got 5,000 now says that Eve did, and nothing shows the change. That suits mending a typo, but the ledger is said never to be rewritten.
+
+### What I tried
+- **The page, in Chromium:** every screen's links, double clicks, Back after signing out, and numbers such as "1.000" and "1,5" in English and German. Also half-typed results through a reload, Back and a restart, a leaver's credits being returned while a dialog asks about them, 156 people, and a phone's width. A name of 100 letters with no space overflows the gauge's legend and the results form, which I don't count as a bug.
+- **The bid form, in scenes:** switching kinds and then reloading, stopping or withdrawing while typing, a close while typing, and a standing bid edited in one window while another changes or stops it.
+- **Accounts:** odd addresses, links that were replaced or whose account was disabled, old sessions after enabling or a new password, and an ADMIN_EMAIL that's already a member's.
+- **Live updates:** a postmaster's waiting request doesn't end early or show a change when someone changes a bid or stops a standing one.
+- **Upgrading:** four 12-day seasons saved by the first version (aba494d), with shared names and oversized bids, opened unchanged and carried on. A tab left open across the upgrade could still bid.
+- **Not tried:** backups and the Dockerfile, since this copy of Stet lacks the tool that `stet deploy docker` needs.
+
 ## 2027-01-09, of c4dc61c
 I found one small bug, in the bid form. I found none in the credits, the awards, the sealing of bids or the winners' mail.
 
