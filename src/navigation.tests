@@ -1,9 +1,11 @@
 // The navigation bar, and the other links between the screens.
 import test_tabs { BrowserTab, css }
 import server/scenarios
+import ./bids { bid }
 import ./credits { funded }
 import ./main { play }
-import ./rounds { started }
+import ./reports { reporting, with_two_senders }
+import ./rounds { Coop, started }
 
 with scenarios, test_tabs
 
@@ -42,5 +44,38 @@ test "the Auction tab works in a phone's bottom bar" {
     expect tab.bounding_box("Auction").y > 700.0
     tab.tap("Auction")
     expect shows_bid_form(tab)
+  })
+}
+
+// Each tab's label, its screen's address and that screen's heading.
+const tabs: List<(Text, Text, Text)> = [
+  ("Auction", "/", "Day 2"),
+  ("Ramp", "/ramp", "The ramp"),
+  ("Credits", "/credits", "Credits"),
+  ("Rules", "/rules", "House rules"),
+  ("People", "/people", "People"),
+]
+
+// A link whose address can't be made is drawn without one, and only complains when it's clicked.
+test "on every screen, each link has an address, and each tab opens its own screen" {
+  set_time_limit(2m)
+  play(() => {
+    Coop { pat, cy, .. } = with_two_senders()
+    pat.send(reporting(pat, 1, [(600, 0), (400, 0)]))
+    bid(cy, 2, 100, 1)
+    if each(false, true) { pat.send(Server.rounds.close(2)) }
+
+    tab = pat.open_tab("/")
+    for screen in tabs.map(it => it.1) + ["/account", "/ramp/1", "/ramp/2", "/ramp/2/results"] {
+      tab.visit(screen)
+      expect tab.texts(css("a:not([href])")) == []
+    }
+
+    expect tab.texts(css(".shell > header nav a")) == tabs.map(it => it.0)
+    for (label, address, heading) in tabs {
+      tab.click(css(".shell > header nav a", text: label))
+      expect tab.address() == address and tab.has_text(css("h1"), heading)
+      expect tab.texts(css(".shell > header [aria-current]")) == [label]
+    }
   })
 }
