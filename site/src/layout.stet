@@ -34,12 +34,12 @@ pub view Shell(children: view()) in Layout {
     <header>
       <a class="brand" href="/"><Icon name={icons.flame}/>"Warm-Up Auction"</a>
       <nav>
-        <NavLink section=""><Icon name={icons.gauge}/>"Auction"</NavLink>
-        <NavLink section="ramp"><Icon name={icons.trending_up}/>"Ramp"</NavLink>
-        <NavLink section="credits"><Icon name={icons.coins}/>"Credits"</NavLink>
-        <NavLink section="rules"><Icon name={icons.book_open}/>"Rules"</NavLink>
+        <NavLink to="/"><Icon name={icons.gauge}/>"Auction"</NavLink>
+        <NavLink to="/ramp"><Icon name={icons.trending_up}/>"Ramp"</NavLink>
+        <NavLink to="/credits"><Icon name={icons.coins}/>"Credits"</NavLink>
+        <NavLink to="/rules"><Icon name={icons.book_open}/>"Rules"</NavLink>
         if @me.is_postmaster {
-          <NavLink section="people"><Icon name={icons.users}/>"People"</NavLink>
+          <NavLink to="/people"><Icon name={icons.users}/>"People"</NavLink>
         }
       </nav>
       <div class="row">
@@ -59,11 +59,11 @@ pub view Shell(children: view()) in Layout {
   <tooltips.Tooltips/>
 }
 
-// `section` is the first segment of the addresses for which the link is marked as current.
-view NavLink(section: Str, children: view()) {
-  live is_current = (router.segments().first() else "") == section
+// The link is also marked as current on the screens whose addresses are under its own.
+view NavLink(to: Href, children: view()) {
+  live is_current = "{to}" == "/{router.segments().first() else ""}"
 
-  <a href="/{section}" aria-current={if @is_current { "page" }}>
+  <a href={to} aria-current={if @is_current { "page" }}>
     children()
   </a>
 }
