@@ -1,6 +1,7 @@
 // An invitation only stands while its sender is a postmaster who isn't disabled. Pat and Ines are
 // postmasters.
 import calls
+import test_tabs { css }
 import extra/data_table { Query }
 import server/scenarios { TestClient, anonymous, checkpoint }
 import ./account { mailed_code, signed_in }
@@ -78,5 +79,18 @@ test "an invitation's sender is whoever last invited that address" {
     (cy, di) = (link_for(ines, "Cy"), link_for(pat, "Di"))
     ines.send(Server.people.set_disabled(id_of(ines, "admin"), true))
     expect accepts(cy) and not accepts(di)
+  })
+}
+
+test "People shows the sender of each open invitation, and of no other" with test_tabs {
+  play(() => {
+    (pat, (ines, _)) = (signed_in("admin"), invited("ines", :postmaster))
+    (_, _, _) = (link_for(pat, "Spare", :postmaster), link_for(pat, "Cy"), link_for(pat, "Di"))
+    expect accepts(link_for(pat, "Bo"))
+    _ = link_for(ines, "Di")
+    tab = ines.open_tab("/people")
+    expect tab.texts(css("td:nth-child(1)")) == ["Pat", "ines", "Spare", "Cy", "Di", "Bo"]
+    expect tab.texts(css("th:nth-child(4)")) == ["Invited by"]
+    expect tab.texts(css("td:nth-child(4)")) == ["", "", "Pat", "Pat", "ines", ""]
   })
 }

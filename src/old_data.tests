@@ -7,8 +7,10 @@ import ./account { mailed_code, signed_in }
 import ./bids { bid, placing }
 import ./credits { books }
 import ./days
+import ./invitations { accepts, link_for }
 import ./main { play_on }
 import ./names { everyone, invite }
+import ./people { id_of }
 import ./reports { reporting }
 import ./reset
 import ./rounds
@@ -116,4 +118,40 @@ test "a round that an earlier release closed sends nothing, and the next one doe
         and inbox("admin", since) == [copy_for("cy", cys_mail)]
     },
   )
+}
+
+// ## An invitation from before senders were saved
+
+// Pat and Ines are postmasters. Pat has invited Cy, whose link has this code, and granted her 500.
+const invited_0: [u8] = embed "../test/old_data/invited/state.0"
+const invited_1: [u8] = embed "../test/old_data/invited/state.1"
+const invited_end: [u8] = embed "../test/old_data/invited/state.end"
+const cys_code = "d6199d74cd017905508be472af42e72n"
+
+// Hands the scene Ines.
+fn play_on_old_invitation(scene: fn(TestClient)) {
+  play_on(
+    [("data/state.0", invited_0), ("data/state.1", invited_1), ("data/state.end", invited_end)],
+    () => { scene(with_new_password("ines")) },
+  )
+}
+
+fn open_invitations(postmaster: TestClient) -> List<Text> {
+  postmaster.send(Server.people.list())
+    .filter(it => it.is_invited)
+    .map(it => "{it.name} by {it.invited_by else "nobody"}")
+}
+
+test "an invitation that an earlier release saved has no sender, and stands" {
+  play_on_old_invitation(ines => {
+    ines.send(Server.people.set_disabled(id_of(ines, "admin"), true))
+    expect open_invitations(ines) == ["Cy by nobody"] and accepts(cys_code)
+  })
+}
+
+test "it has a sender once its address is invited again" {
+  play_on_old_invitation(ines => {
+    _ = link_for(ines, "Cy")
+    expect open_invitations(ines) == ["Cy by ines"]
+  })
 }

@@ -49,6 +49,7 @@ pub data Person {
   email: Text,
   role: Role,
   is_invited: Bool,
+  invited_by: Text?,  // the name of an open invitation's sender
   is_disabled: Bool,
   may_change: Bool,
 }
@@ -56,12 +57,14 @@ pub data Person {
 pub Person is fields.Fields
 
 export query list(staff: Staff) -> List<Person> {
-  database.members().list().items.map(member => Person {
+  (accounts, db) = (database.members().list().items, database.state())
+  accounts.map(member => Person {
     id: member.id,
-    name: account.name_of(database.state(), member.id),
+    name: account.name_of(db, member.id),
     email: member.name,
     role: roles.with_rank(member.role),
     is_invited: member.invited,
+    invited_by: db.senders.get(member.id).map(id => account.name_of(db, id)),
     is_disabled: member.disabled,
     may_change: member.id != staff.id,
   })
@@ -83,6 +86,7 @@ Invitation is backend.Change {
     members.set_role(edit tx, member.id, @role.rank(), members.as_staff(staff), database)
     was = db.names.get(member.id)
     db.names.put(member.id, @name)
+    db.senders.put(member.id, staff.id)
 
     // Failing undoes all of the above, so no mail goes out and an earlier link still works.
     if names.has_taken_anothers(db, tx.members, member.id, was) {
@@ -98,6 +102,7 @@ Invitation is backend.Change {
 // name. That stays saved, as the ledger may mention them. They've never signed in, so have no bid.
 export mutation withdraw(staff: Staff, edit db: State, edit tx: Tx, id: Text) {
   members.withdraw_invitation(edit tx, id, members.as_staff(staff), database)
+  db.senders.remove(id)
   credits.return_balance(edit db, tx, id)
 }
 

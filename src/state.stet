@@ -94,6 +94,10 @@ pub type State {
 
   // Why each member's standing bid ended by itself, by user id, until they next bid.
   pub endings: store.Table<Text, Private<Ending>> = store.Table(),
+
+  // Who last sent each open invitation, by the invited person's user id. One that an earlier
+  // release saved has no row.
+  pub senders: store.Table<Text, Text> = store.Table(),
 }
 
 pub fn State.is_bidding(self) -> Bool { @rounds.get(@day) is some(round) and round.auction is none }
@@ -135,7 +139,7 @@ pub State is saved_state.Stored {
       store.panic_too_many_rows,
     ]
 
-    State { names, wallets, pot: _, ledger, goal, day, rounds, bids, standing, endings } = after
+    State { names, wallets, pot: _, ledger, goal, day, rounds, bids, standing, endings, senders: _ } = after
     is_postmaster = tx.role >= Role.postmaster.rank()
 
     only_own_name = names.all_changes(before.names, (member_id, _, _) => member_id == tx.user_id)

@@ -31,6 +31,7 @@ view PeopleTable(everyone: List<Person>) {
     data_table.column("name", "Name", cell_class: "wrap"),
     data_table.column("email", "Email"),
     data_table.column("role", "Role"),
+    data_table.column("invited_by", "Invited by", cell_class: "wrap"),
     data_table.actions_column("Changes"),
   ]
   live table = data_table.table(everyone, person => person.id, @columns, is_paged: false)
