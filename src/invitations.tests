@@ -1,13 +1,15 @@
 // An invitation only stands while its sender is a postmaster who isn't disabled. Pat and Ines are
 // postmasters.
 import calls
+import random
+import tasks
 import test_tabs { css }
 import extra/data_table { Query }
-import server/scenarios { TestClient, anonymous, checkpoint }
+import server/scenarios { TestClient, anonymous, checkpoint, kill, start, wait }
 import ./account { mailed_code, signed_in }
 import ./bids { bid }
 import ./credits { books, funded }
-import ./main { play }
+import ./main { Lag, play }
 import ./names { everyone }
 import ./people { id_of, invited }
 import ./reset
@@ -92,5 +94,108 @@ test "People shows the sender of each open invitation, and of no other" with tes
     expect tab.texts(css("td:nth-child(1)")) == ["Pat", "ines", "Spare", "Cy", "Di", "Bo"]
     expect tab.texts(css("th:nth-child(4)")) == ["Invited by"]
     expect tab.texts(css("td:nth-child(4)")) == ["", "", "Pat", "Pat", "ines", ""]
+  })
+}
+
+test "nobody joins by a link that's sent or used while its sender is being removed" (
+  lags: [Lag; 3],
+) {
+  set_time_limit(2m)
+  play(() => {
+    (pat, (ines, _)) = (signed_in("admin"), invited("ines", :postmaster))
+    (spare, since) = (link_for(pat, "Spare", :postmaster), checkpoint())
+    removing = each(Removal.disabling, Removal.demoting).call(id_of(ines, "admin"))
+    simulate(only: [], () => {
+      worked = tasks.map_index(3, i => {
+        wait(1ms * lags[i])
+        match i {
+          0 => ines.post_call(removing).status() == 200
+          1 => accepts(spare)
+          else =>
+            pat.post_call(Server.people.invite("Cy", "cy@example.com", :member)).status() < 500
+        }
+      })
+
+      wait(1m)
+      expect worked[0] and worked[2]
+      expect everyone(ines) == if worked[1] { "Pat, ines, Spare" } else { "Pat, ines" }
+      expect since.outgoing_calls("MAIL cy@").is_empty() or not accepts(mailed_code("cy", since))
+    })
+  })
+}
+
+// ## Drawn comings and goings
+
+// Someone under People. Until they accept, `sender` is who invited them and `link` is their code.
+data Listed {
+  role: Role,
+  sender: Text? = none,
+  link: Text? = none,
+  is_disabled: Bool = false,
+  balance: Int = 0,
+}
+
+fn Listed.may_invite(self) -> Bool {
+  @sender is none and @role is :postmaster and not @is_disabled
+}
+
+test "whoever is removed or restored, an invitation stands just while its sender has" (seed: u32) {
+  set_time_limit(5m)
+  play(() => {
+    // Pat is left alone, so that there's always a postmaster. The others go by name.
+    var rng = random.new(seed), listed = Map<Text, Listed>(), links = List<(Text, Text)>()
+    for name in ["ines", "jo"] {
+      _ = invited(name, :postmaster)
+      listed[name] = Listed { role: :postmaster }
+    }
+
+    pat = signed_in("admin")
+    for _ in 0..30 {
+      (name, role) = (["ines", "jo", "kit", "lu", "mo"][rng.below(5)], Role.all[rng.below(2)])
+      senders = listed.keys().filter(it => listed[it].may_invite()) + ["Pat"]
+      person = copy listed.get(name)
+      if person is none or (person is some(it) and it.link is not none and rng.below(3) == 0) {
+        sender = senders[rng.below(senders.size)]
+        link = link_for(if sender == "Pat" { copy pat } else { signed_in(sender) }, name, role)
+        links.push((name, copy link))
+        listed[name] = Listed { role, sender, link, balance: person?.balance else 0 }
+      } else if edit listed.get(name) is some(it) {
+        id = id_of(pat, name)
+        match rng.below(4) {
+          0 => {
+            pat.send(Server.people.set_role(id, role))
+            it.role = role
+          }
+          1 if not it.is_disabled => {
+            pat.send(Server.credits.grant([id], 7))
+            it.balance += 7
+          }
+          2 if it.link is some(link) => {
+            expect accepts(link)
+            it = Listed { ..it, sender: none, link: none }
+          }
+          else => {
+            pat.send(Server.people.set_disabled(id, not it.is_disabled))
+            it = Listed { ..it, is_disabled: not it.is_disabled, link: none }
+          }
+        }
+      }
+
+      standing = listed.keys().filter(it => listed[it].may_invite()) + ["Pat"]
+      listed.retain((_, it) => standing.has(it.sender else "Pat"))
+      if rng.below(15) == 0 {
+        kill()
+        start([])
+      }
+
+      expect pat.send(Server.people.list())[1..]
+          .map(it => (it.name, it.role, it.invited_by))
+          .sorted_by(it => it.0[..])
+        == listed.map((who, it) => (who, it.role, it.sender)).sorted_by(it => it.0[..])
+      expect pat.send(Server.credits.holdings()).pot
+        == 100_000 - listed.values().sum(it => it.balance)
+    }
+
+    for (name, link) in links { expect accepts(link) == (listed.get(name)?.link == link) }
   })
 }

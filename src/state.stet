@@ -139,7 +139,8 @@ pub State is saved_state.Stored {
       store.panic_too_many_rows,
     ]
 
-    State { names, wallets, pot: _, ledger, goal, day, rounds, bids, standing, endings, senders: _ } = after
+    State { names, wallets, pot: _, ledger, goal, day, rounds, bids, standing, endings, senders } =
+      after
     is_postmaster = tx.role >= Role.postmaster.rank()
 
     only_own_name = names.all_changes(before.names, (member_id, _, _) => member_id == tx.user_id)
@@ -175,6 +176,12 @@ pub State is saved_state.Stored {
     kept_referee =
       tx.keeps_rule("only a postmaster runs the rounds", leaves_rounds or is_postmaster)
     proved require kept_referee
+
+    // A proof can't follow what a change does to the accounts, so this is only checked. It leaves
+    // out changes to the rounds, which no unproved rule may refuse.
+    are_backed = not leaves_rounds
+      or senders.all().to_list().all(((id, sender_id)) => is_backed(tx.members, id, sender_id))
+    tx.guard_rule("an invitation is only open while its sender is a postmaster", are_backed)
 
     only_own_bid = bids.all_changes(
       before.bids,
@@ -369,6 +376,14 @@ pub State is saved_state.Stored {
         and are_bids_timely
     }
   }
+}
+
+// Whether this invitation is still open, and its sender could send it today.
+fn is_backed(accounts: members.Members, invited_id: Str, sender_id: Str) -> Bool {
+  sender = accounts.get(sender_id) else return false
+  accounts.get(invited_id)?.invited == true
+    and not sender.disabled
+    and sender.role >= Role.postmaster.rank()
 }
 
 // This looks inside anyone's bid, so it's private to the invariants.

@@ -1,6 +1,7 @@
 // These tests break each rule on purpose. The mutations never do, so nothing else would notice if
 // a rule were weakened or removed.
 
+import server/password_reset
 import ./ledger
 
 // Bidding is open for day 2. Ann has 100 credits, and has pledged 60 of them.
@@ -72,6 +73,28 @@ test "nobody is given someone else's name" {
   for (id, name) in changes { after.names.put(id, name) }
   saved_state.run_rules(before, after, edit tx)
   expect (tx.broken_rule?.text() == rule) == is_refused
+}
+
+test "an invitation is only open while its sender is a postmaster" {
+  rule = "an invitation is only open while its sender is a postmaster"
+  var db = State {}, tx = saved_state.fake_tx("ines", Moment.epoch(), Role.postmaster.rank())
+  by_app = members.allowed_by_app()
+  pat = members.add_account(edit tx, "pat@example.com", members.no_password(), database)
+  members.set_role(edit tx, pat.id, Role.postmaster.rank(), by_app, database)
+  cy = password_reset.invite(edit tx, "cy@example.com", by_app, database)
+  db.senders.put(cy.id, pat.id)
+
+  slip = each("none", "disabled", "demoted", "sender gone", "invitation gone")
+  match slip {
+    "disabled" => members.disable(edit tx, pat.id, by_app, database)
+    "demoted" => members.set_role(edit tx, pat.id, Role.member.rank(), by_app, database)
+    "sender gone" => members.remove_account(edit tx, pat.id, by_app, database)
+    "invitation gone" => members.withdraw_invitation(edit tx, cy.id, by_app, database)
+    else => {}
+  }
+
+  saved_state.run_rules(db, db, edit tx)
+  expect (tx.broken_rule?.text() == rule) == (slip != "none")
 }
 
 test "the total of all credits stays fixed" {
