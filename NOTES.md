@@ -9,6 +9,7 @@ Who may do what:
 - A member sees the allowance, every closed round, the ramp, everyone's credits and the ledger. They place, change and withdraw their own bid, ordinary or standing, and can give their own credits back to the pot.
 - Only a postmaster starts the ramp, changes its goal, closes a round, enters its results, grants credits from the pot, and invites or disables people.
 - A postmaster may bid on the same terms as any member, since every grant and result is public.
+- Nobody joins by an invitation whose sender has since been disabled or made a member.
 
 Names:
 - No invitation gives two people the same name, even from two windows at once. Everyone under People counts, whether active, invited or disabled.
@@ -70,3 +71,4 @@ The ramp:
 - Results can't say that a winner sent more than they won.
 - Withdrawing an invitation frees its name, and returns any credits that were granted with it. Its lines in the ledger keep that name.
 - Inviting the same address again may keep its name, even one that it shares. If it's refused for its name, no mail goes out and the earlier link still works.
+- Removing a postmaster also withdraws her invitations that have expired, or whose person has been disabled. Changing an invited person's role doesn't change who sent their invitation, and nor does an invitation that's refused.

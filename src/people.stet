@@ -98,29 +98,43 @@ Invitation is backend.Change {
   }
 }
 
-// Removes someone who hasn't accepted, which ends their link and frees their address and their
-// name. That stays saved, as the ledger may mention them. They've never signed in, so have no bid.
 export mutation withdraw(staff: Staff, edit db: State, edit tx: Tx, id: Text) {
-  members.withdraw_invitation(edit tx, id, members.as_staff(staff), database)
-  db.senders.remove(id)
-  credits.return_balance(edit db, tx, id)
+  withdraw_each(staff, edit db, edit tx, [id])
 }
 
-export mutation set_role(staff: Staff, edit _db: State, edit tx: Tx, id: Text, role: Role) {
+export mutation set_role(staff: Staff, edit db: State, edit tx: Tx, id: Text, role: Role) {
   members.set_role(edit tx, id, role.rank(), members.as_staff(staff), database)
+  if role is :member { withdraw_each(staff, edit db, edit tx, invited_by(db, id)) }
 }
 
 // For someone who has left. They're signed out and can't sign in, and their rows stay.
 export mutation set_disabled(
   staff: Staff,
-  edit _db: State,
+  edit db: State,
   edit tx: Tx,
   id: Text,
   is_disabled: Bool,
 ) {
   if is_disabled {
     members.disable(edit tx, id, members.as_staff(staff), database)
+    withdraw_each(staff, edit db, edit tx, invited_by(db, id))
   } else {
     members.enable(edit tx, id, members.as_staff(staff), database)
   }
+}
+
+// The ids of those who have an open invitation from this sender.
+fn invited_by(db: State, sender_id: Str) -> List<Text> {
+  db.senders.keys_in(:all).filter(id => db.senders.get(id) == sender_id)
+}
+
+// Removes people who haven't accepted, which ends their links and frees their addresses and their
+// names. Those stay saved, as the ledger may mention them. They've never signed in, so have no bid.
+fn withdraw_each(staff: Staff, edit db: State, edit tx: Tx, ids: [Text]) {
+  for id in ids {
+    members.withdraw_invitation(edit tx, id, members.as_staff(staff), database)
+    db.senders.remove(id)
+  }
+
+  for id in ids { credits.return_balance(edit db, tx, id) }
 }
