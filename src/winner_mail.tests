@@ -32,7 +32,7 @@ fn with_pats_bid() -> TestClient {
 }
 
 // Closes the day, and gives its mail time to go. Returns the moment before.
-fn close(postmaster: TestClient, day: Int) -> Checkpoint {
+pub fn close(postmaster: TestClient, day: Int) -> Checkpoint {
   since = checkpoint()
   postmaster.send(Server.rounds.close(day))
   wait(1m)

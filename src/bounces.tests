@@ -1,0 +1,75 @@
+// The bounces that a winner is told they're allowed. Ann's standing bid at 10 is the only one.
+import test_tabs { BrowserTab, css }
+import server/scenarios { TestClient, checkpoint, wait }
+import ./credits { books, funded }
+import ./main { play }
+import ./reports { reporting }
+import ./rounds { started }
+import ./standing_bids { stand }
+import ./winner_mail { close, inbox }
+
+with scenarios, test_tabs
+
+const rule = "A list is dirty if over 2% of what's actually sent bounces."
+
+// What the one mail in this inbox says of bounces.
+fn told_by(mails: [Text]) -> List<Text> {
+  expect mails.size == 1
+  mails[0].lines().filter(it => it.lower_ascii().contains("bounces")).map(it => Text(it))
+}
+
+// The same for a winner's page, in the form that the mail has.
+fn told_on(tab: BrowserTab) -> List<Text> {
+  figures = tab.texts(css(".own dd"))
+  var told = List<Text>()
+  for i, label in tab.texts(css(".own dt")) {
+    if label.starts_with("Bounces") { told.push("{label}: {figures[i]}") }
+  }
+
+  told + tab.texts(css(".own + p"))
+}
+
+test "a winner with less left than they won is told the bounces for that too" {
+  play(() => {
+    (pat, ann) = (started(), funded("ann", 1_000))
+    stand(ann, 1, 2_350, 10)
+    first: List<Text> = ["Bounces allowed, if you send them all: 20", rule]
+    expect told_by(inbox("ann", close(pat, 1))) == first and told_on(ann.open_tab("/")) == first
+
+    pat.send(reporting(pat, 1, [(1_000, 0)]))
+    since = close(pat, 2)
+    second: List<Text> = [
+      "Bounces allowed, if you send them all: 28",
+      "Bounces allowed, if you send the 1,350 that you have left: 27",
+      rule,
+    ]
+    expect told_by(inbox("ann", since)) == second and told_on(ann.open_tab("/")) == second
+    expect told_by(inbox("admin", since)) == [second[0], rule]
+    expect since.places_reached("1,350") == [:mail("ann@example.com")]
+    expect not pat.open_tab("/").screen().contains("1,350")
+
+    expect books(ann) == "pot 99024, Pat 0, ann 906+70"
+    (bounced, after) = each((27, "pot 99024, Pat 0, ann 976"), (28, "pot 99094, Pat 0, ann 906"))
+    pat.send(reporting(pat, 2, [(1_350, bounced)]))
+    expect books(ann) == after
+  })
+}
+
+test "the second figure may be 0, and there's none if what's left fills the room" {
+  play(() => {
+    (pat, ann) = (started(), funded("ann", 1_000))
+    (left, told): (Int, List<Text>) = each(
+      (
+        49,
+        [
+          "Bounces allowed, if you send them all: 2",
+          "Bounces allowed, if you send the 49 that you have left: 0",
+          rule,
+        ],
+      ),
+      (600, ["Bounces allowed, if you send them all: 12", rule]),
+    )
+    stand(ann, 1, left, 10)
+    expect told_by(inbox("ann", close(pat, 1))) == told and told_on(ann.open_tab("/")) == told
+  })
+}
