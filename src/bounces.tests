@@ -1,7 +1,9 @@
-// The bounces that a winner is told they're allowed. Ann's standing bid at 10 is the only one.
+// The bounces that a winner is told they're allowed. Ann has a standing bid at 10.
 import test_tabs { BrowserTab, css }
-import server/scenarios { TestClient, checkpoint, wait }
+import server/scenarios
+import ./bids { bid }
 import ./credits { books, funded }
+import ./days
 import ./main { play }
 import ./reports { reporting }
 import ./rounds { started }
@@ -71,5 +73,30 @@ test "the second figure may be 0, and there's none if what's left fills the room
     )
     stand(ann, 1, left, 10)
     expect told_by(inbox("ann", close(pat, 1))) == told and told_on(ann.open_tab("/")) == told
+  })
+}
+
+type Left = Int where 1 <= it <= 1_200
+
+// The results are the judge. A rival's higher bid may cut her short.
+test "the lowest figure that a winner is told is the most that keeps their deposit" (
+  left: Left,
+  has_rival: Bool,
+  is_one_over: Bool,
+) {
+  set_time_limit(3m)
+  play(() => {
+    (pat, ann) = (started(), funded("ann", 1_000))
+    stand(ann, 1, left, 10)
+    if has_rival { bid(funded("bo", 1_000), 1, 300, 11) }
+
+    told = told_by(inbox("ann", close(pat, 1)))
+    expect told_on(ann.open_tab("/")) == told
+    lowest = told.filter_map(it => it.cut_last(' ').1?.to_int()).min() else panic("there's one")
+    mine = pat.send(Server.days.one(1)).placings.last() else panic("she has bid")
+    hers = (min(left, mine.awarded), if is_one_over { lowest + 1 } else { lowest })
+    pat.send(reporting(pat, 1, if has_rival { [(300, 0), hers] } else { [hers] }))
+    expect pat.send(Server.days.one(1)).placings.last()?.outcome?.refund
+      == if is_one_over { 0 } else { mine.deposit }
   })
 }

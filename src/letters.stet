@@ -2,6 +2,7 @@
 import json { Json }
 import unicode
 import server/members { Members }
+import server/private_rows
 import ../share/results { Report }
 import ../share/terms { Mailing, Messages, Price, cost, deposit_for }
 import ./access
@@ -64,6 +65,12 @@ spec fn award_for(db: State, notice: Notice) -> Award? {
   if award.messages > 0 and round.outcomes is none { award } else { none }
 }
 
+// A winner's room, or what's left of their standing bid if that's less.
+spec fn to_send(db: State, win: Win) -> Int {
+  sealed = db.standing.row(win.winner_id) else return win.messages
+  min(win.messages, sealed.read(private_rows.read_as(win.winner_id))?.terms.left else win.messages)
+}
+
 fn win_for(db: State, notice: Notice) -> Win? {
   claim (result is none) == (award_for(db, notice) is none)
   claim if result is some(win) and award_for(db, notice) is some(award) {
@@ -83,6 +90,14 @@ fn win_for(db: State, notice: Notice) -> Win? {
   claim if result is some(win) {
     every report: Report {
       report.sent != win.messages or (report.verdict() is :clean) == (report.bounced <= win.bounces)
+    }
+  }
+
+  // So does one who sends all that they have to send, which may not fill their room.
+  claim if result is some(win) and notice.copy_to is none {
+    every report: Report {
+      report.sent != to_send(db, win)
+        or (report.verdict() is :clean) == (report.bounced <= win.bounces)
     }
   }
 
