@@ -36,6 +36,7 @@ Standing bids:
 
 Mail at the close:
 - A mail only tells of room that its winner was awarded, with the figures in that day's record.
+- The bounces that a winner is told they're allowed for a number of messages, by mail or on a page, are the most that leave that many clean.
 - No trouble with mail keeps a round from being closed, or its results from being entered.
 
 Credits:
@@ -66,6 +67,7 @@ The ramp:
 - A copy has the subject of the winner's mail, and opens by saying whose it is. The two are sent separately, so a copy doesn't show that the winner's arrived.
 - A mail that had to wait goes by how things stand when it's sent. It leaves out a standing bid that has been stopped since the close. It's dropped if its reader has been disabled, and so is the copy of a disabled winner's.
 - Someone who is disabled at the close isn't mailed, even if they're enabled again that day.
+- The bounces for what's left of a standing bid are on the Auction page, and not on the day's own page, to which a mail links. They go if the standing bid is stopped.
 - A mail gives a name or a mailing on one line, with a space for any line break or control character.
 - A winner who sends nothing gets their deposit back, but no refund of the price and no share. If nobody sends, the allowance stays as it was.
 - Results can't say that a winner sent more than they won.

@@ -76,6 +76,20 @@ test "the second figure may be 0, and there's none if what's left fills the room
   })
 }
 
+test "the page that a mail links to gives the 2% rule, and a stop takes the second figure away" {
+  play(() => {
+    (pat, ann) = (started(), funded("ann", 1_000))
+    stand(ann, 1, 49, 10)
+    _ = close(pat, 1)
+    tab = ann.open_tab("/ramp/1")
+    told: List<Text> = ["Bounces allowed, if you send them all: 2", rule]
+    expect told_on(tab) == told
+    tab.click("Auction")
+    tab.click("Stop bidding")
+    expect told_on(tab) == told
+  })
+}
+
 type Left = Int where 1 <= it <= 1_200
 
 // The results are the judge. A rival's higher bid may cut her short.

@@ -3,6 +3,8 @@ import json { Json }
 import unicode
 import server/members { Members }
 import server/private_rows
+import ../share/bounces
+import ../share/bounces { Limit }
 import ../share/results { Report }
 import ../share/terms { Mailing, Messages, Price, cost, deposit_for }
 import ./access
@@ -54,7 +56,7 @@ data Win {
   price: Price,
   paid: Int,
   deposit: Int,
-  bounces: Int,
+  limits: List<Limit>,
   left: Int?,  // of their standing bid, once they've sent them all
 }
 
@@ -88,16 +90,17 @@ fn win_for(db: State, notice: Notice) -> Win? {
   // A winner who keeps to the bounces that they're told of keeps their deposit, and one more would
   // lose it.
   claim if result is some(win) {
-    every report: Report {
-      report.sent != win.messages or (report.verdict() is :clean) == (report.bounced <= win.bounces)
+    win.limits.first() is some(limit) and every report: Report {
+      report.sent != win.messages
+        or (report.verdict() is :clean) == (report.bounced <= limit.bounces)
     }
   }
 
   // So does one who sends all that they have to send, which may not fill their room.
   claim if result is some(win) and notice.copy_to is none {
-    every report: Report {
+    win.limits.last() is some(limit) and every report: Report {
       report.sent != to_send(db, win)
-        or (report.verdict() is :clean) == (report.bounced <= win.bounces)
+        or (report.verdict() is :clean) == (report.bounced <= limit.bounces)
     }
   }
 
@@ -129,7 +132,7 @@ fn win_in(round: Round, db: State, notice: Notice) -> Win? {
     price: auction.price,
     paid: cost(award.messages, auction.price),
     deposit: deposit_for(award.messages),
-    bounces: results.bounces_allowed(award.messages),
+    limits: bounces.limits_for(award.messages, standing?.left),
     left: standing.map(it => max(0, it.left - award.messages)),
   }
 }
@@ -150,7 +153,8 @@ fn text_of(win: Win, link: Href, is_copy: Bool = false) -> Text {
   text.add("\nPrice per 100: {credits(win.price)}\n")
   text.add("You paid: {credits(win.paid)}\n")
   text.add("Deposit held: {credits(win.deposit)}\n")
-  text.add("Bounces allowed, if you send them all: {win.bounces.with_commas()}\n\n")
+  for limit in win.limits { text.add("{limit.label}: {limit.bounces.with_commas()}\n") }
+  text.add("{bounces.rule}\n\n")
   if win.left is some(left) {
     rest = if left == 0 { "nothing" } else { left.with_noun("message", "messages") }
     text.add("Once you've sent them all, {rest} will be left of your standing bid.\n\n")

@@ -189,7 +189,12 @@ fn Model.mail_winners(edit self) {
     var figures = "{name} {@day} {won * 100}"
     if offer.blocks > won { figures.add(" {offer.blocks * 100}") }
     figures.add(" {@price} {won * @price} {won * 5} {won * 2}")
-    if offer.member != 0 { @mails.push("to {@accounts[0].name}: {figures}") }
+    if offer.member != 0 { @mails.push("to {@accounts[0].name}: {figures} 2%") }
+    if offer.plan is some(plan) and plan.left < won * 100 {
+      figures.add(" {plan.left} {plan.left / 50}")
+    }
+
+    figures.add(" 2%")
     if offer.plan is some(plan) {
       figures.add(if plan.left > won * 100 { " {plan.left - won * 100}" } else { " nothing" })
     }

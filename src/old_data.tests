@@ -95,6 +95,7 @@ const cys_mail = """
   You paid: 3 credits
   Deposit held: 15 credits
   Bounces allowed, if you send them all: 6
+  A list is dirty if over 2% of what's actually sent bounces.
 
   See day 2: https://app.example/ramp/2
   """

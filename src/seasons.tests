@@ -152,7 +152,7 @@ fn whole_mail(model: Model, since: Checkpoint) -> List<Text> {
     for mail in inbox(if member == 0 { "admin" } else { name }, since) {
       text = Text(mail.cut_text("Hello ").1 else panic("it greets its winner")).replace(",", "")
       words = text.words().list()
-      figures = words.filter(it => it.to_int() is not none or it == "nothing")
+      figures = words.filter(it => it.to_int() is not none or it == "nothing" or it.ends_with("%"))
       mails.push("to {name}: {words[0]} {figures.join(" ")}")
     }
   }

@@ -64,6 +64,7 @@ const anns_mail = """
   You paid: 48 credits
   Deposit held: 30 credits
   Bounces allowed, if you send them all: 12
+  A list is dirty if over 2% of what's actually sent bounces.
 
   See day 1: https://app.example/ramp/1
   """
@@ -79,6 +80,7 @@ const bos_mail = """
   You paid: 32 credits
   Deposit held: 20 credits
   Bounces allowed, if you send them all: 8
+  A list is dirty if over 2% of what's actually sent bounces.
 
   See day 1: https://app.example/ramp/1
   """
@@ -199,6 +201,7 @@ test "a standing bid's mail says what will be left of it, or that nothing will" 
         You paid: 10 credits
         Deposit held: 50 credits
         Bounces allowed, if you send them all: 20
+        A list is dirty if over 2% of what's actually sent bounces.
 
         Once you've sent them all, 1,350 messages will be left of your standing bid.
 
@@ -219,6 +222,8 @@ test "a standing bid's mail says what will be left of it, or that nothing will" 
         You paid: 14 credits
         Deposit held: 70 credits
         Bounces allowed, if you send them all: 28
+        Bounces allowed, if you send the 1,350 that you have left: 27
+        A list is dirty if over 2% of what's actually sent bounces.
 
         Once you've sent them all, nothing will be left of your standing bid.
 

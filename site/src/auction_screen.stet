@@ -40,7 +40,7 @@ view AuctionScreen() at "/" in Shell {
         }
         <OpenRound day={day} position={@position} bid_count={@bid_count}/>
       } else {
-        <ClosedRound day={day} my_id={@me.id}/>
+        <ClosedRound day={day} my_id={@me.id} my_left={@position.standing?.left}/>
       }
       <section><h2>"How far the server has come"</h2><RampChart ramp={@so_far}/></section>
     } else {

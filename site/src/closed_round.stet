@@ -1,11 +1,13 @@
 // A round whose bids have been opened.
-import ../../share/results
+import ../../share/bounces
+import ../../share/terms { Messages }
 import ../../src/days { Day, Placing }
 import ./gauge { Band, Gauge, Swatch }
 import ./layout { Figure }
 import ./placings_table { PlacingsTable }
 
-pub view ClosedRound(day: Day, my_id: Str) {
+// `my_left` is what's left to send of the viewer's standing bid.
+pub view ClosedRound(day: Day, my_id: Str, my_left: Messages? = none) {
   live winners = day.placings.filter(placing => placing.awarded > 0)
   live bands =
     @winners.map(winner => Band { label: winner.name, messages: winner.awarded, rank: winner.rank })
@@ -24,7 +26,7 @@ pub view ClosedRound(day: Day, my_id: Str) {
     </div>
     <div class="card stack">
       if day.placings.first_where(placing => placing.member_id == my_id) is some(mine) {
-        <OwnPlacing placing={mine}/>
+        <OwnPlacing placing={mine} left={my_left}/>
       } else {
         <NoBid day={day}/>
       }
@@ -55,7 +57,7 @@ view NoBid(day: Day) {
   }
 }
 
-view OwnPlacing(placing: Placing) {
+view OwnPlacing(placing: Placing, left: Messages?) {
   live bid = placing.bid
 
   <hgroup>
@@ -83,12 +85,12 @@ view OwnPlacing(placing: Placing) {
         }
       } else {
         <Figure label="Deposit held" value={placing.deposit}/>
-        <Figure
-          label="Bounces allowed, if you send them all"
-          value={results.bounces_allowed(placing.awarded)}
-        />
+        for limit in bounces.limits_for(placing.awarded, left) key limit.messages {
+          <Figure label={limit.label} value={limit.bounces}/>
+        }
       }
     </dl>
+    if placing.outcome is none { <p class="muted">{bounces.rule}</p> }
   }
 }
 
