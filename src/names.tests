@@ -1,9 +1,11 @@
-// No invitation gives two people the same name.
+// No invitation gives two people the same name, or changes one that's in the ledger.
 import random
 import tasks
 import test_tabs
 import server/scenarios { TestClient, anonymous, checkpoint, start, wait }
 import ./account { mailed_code, signed_in }
+import ./credits { books }
+import ./invitations { accepts, ledger_of, link_for }
 import ./main { Lag, play }
 import ./people { id_of, invited }
 import ./reset
@@ -155,5 +157,52 @@ test "whoever comes and goes, a name is refused just if someone else has it" (se
       expect pat.send(Server.people.list()).map(it => it.name).sorted()
         == listed.values().map(it => it.name).sorted()
     }
+  })
+}
+
+// ## Names in the ledger
+
+pub fn named_as(name: Str) -> Text {
+  "The ledger already names them as {name}. Withdraw the invitation, and invite them afresh."
+}
+
+test "a name can be mended until the ledger has it, and after that takes a fresh invitation" {
+  play(() => {
+    pat = signed_in("admin")
+    expect invite(pat, "Dea", "dee@example.com") == "invited"
+    wait(1m)
+    first = link_for(pat, "Dee")
+    pat.send(Server.credits.grant([id_of(pat, "dee")], 5_000))
+
+    since = checkpoint()
+    for name in ["Eve", "DEE", "Dee ", "Pat"] {
+      expect invite(pat, name, "dee@example.com") == named_as("Dee")
+    }
+
+    wait(1m)
+    expect since.outgoing_calls("MAIL").is_empty() and ledger_of(pat) == ["Dee grant 5000"]
+    if each(false, true) {
+      expect accepts(first)
+      return
+    }
+
+    expect link_for(pat, "Dee") != first
+    pat.send(Server.people.withdraw(id_of(pat, "dee")))
+    expect invite(pat, "Eve", "dee@example.com") == "invited"
+    expect books(pat) == "pot 100000, Pat 0, Eve 0"
+    expect ledger_of(pat) == ["Dee reclaim 5000", "Dee grant 5000"]
+  })
+}
+
+test "the form says what the ledger names them" with test_tabs {
+  play(() => {
+    pat = signed_in("admin")
+    _ = link_for(pat, "Dee")
+    pat.send(Server.credits.grant([id_of(pat, "dee")], 1))
+    tab = pat.open_tab("/people")
+    tab.type("Their name", "Eve")
+    tab.type("Their email", "DEE@example.com")
+    tab.click("Invite")
+    expect tab.is_visible(named_as("Dee")) and tab.value("Their name") == "Eve"
   })
 }
