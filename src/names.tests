@@ -206,3 +206,28 @@ test "the form says what the ledger names them" with test_tabs {
     expect tab.is_visible(named_as("Dee")) and tab.value("Their name") == "Eve"
   })
 }
+
+test "whatever is done to people, each line of the ledger shows what it first showed" (seed: u32) {
+  set_time_limit(2m)
+  play(() => {
+    pat = signed_in("admin")
+    var rng = random.new(seed), shown = List<Text>()
+    for _ in 0..40 {
+      email = "guest{rng.below(2)}@example.com"
+      person = pat.send(Server.people.list()).first_where(it => it.email == email)
+      id = person?.id else "nobody"
+      name = ["Dee", "DEE", "Eve", "Flo"][rng.below(4)]
+      reply = match rng.below(9) {
+        0 | 1 => pat.post_call(Server.credits.grant([id], 5))
+        2 | 3 => pat.post_call(Server.people.set_disabled(id, person?.is_disabled == false))
+        4 => pat.post_call(Server.credits.reclaim(id))
+        5 => pat.post_call(Server.people.withdraw(id))
+        else => pat.post_call(Server.people.invite(name, email, :member))
+      }
+
+      lines = ledger_of(pat)
+      expect reply.status() < 500 and lines.reversed()[..shown.size] == shown
+      shown = lines.reversed()
+    }
+  })
+}

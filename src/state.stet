@@ -110,6 +110,12 @@ pub fn State.last_reports(self) -> Map<Text, Report> { @rounds.get(@day - 1)?.re
 
 pub fn State.wallet(self, member_id: Str) -> Wallet { @wallets.get(member_id) else Wallet {} }
 
+pub fn State.is_in_ledger(self, member_id: Str) -> Bool {
+  claim result == any number: Int { @ledger.row(number)?.member_id == member_id }
+
+  @ledger.keys_in(:all).any(number => @ledger.get(number)?.member_id == member_id)
+}
+
 pub State is store.Tables
 
 pub const database = saved_state.Database<State>.new()
@@ -169,6 +175,14 @@ pub State is saved_state.Stored {
     is_only_added_to = ledger.all_old_rows(before.ledger, _ => false)
     kept_ledger = tx.keeps_rule("the ledger is never rewritten", is_only_added_to)
     proved require kept_ledger
+
+    // A line holds its member's id, and is shown with their name.
+    are_still_named = names.all_changes(before.names, (member_id, was, now) => {
+      was is none or was == now or not before.is_in_ledger(member_id)
+    })
+
+    kept_named = tx.keeps_rule("a name that's in the ledger never changes", are_still_named)
+    proved require kept_named
 
     leaves_rounds = goal == before.goal
       and day == before.day

@@ -143,6 +143,19 @@ test "every movement is in the ledger, which is never rewritten" {
   expect redated == "the ledger is never rewritten"
 }
 
+test "a name that's in the ledger never changes" {
+  rule = "a name that's in the ledger never changes"
+  var before = sample_state()
+  for id in ["ann", "bo", "cy"] { before.names.put(id, id) }
+  move(edit before, "bo", :grant, 5)
+  move(edit before, "bo", :gift, 5)
+  id = each("ann", "bo")
+  expect rule_broken_from(before, "pat", db => db.names.put(id, id.upper_ascii())) == rule
+  expect rule_broken_from(before, "pat", db => db.names.remove(id)) == rule
+  expect rule_broken_from(before, "pat", db => db.names.put(id, id)) is none
+  expect rule_broken_from(before, "pat", db => db.names.put("cy", "Cy")) is none
+}
+
 test "a deposit isn't put up with no line, or with the wrong one" {
   has_wrong_line = each(false, true)
   misrecorded = broken_rule("pat", db => {
