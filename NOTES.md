@@ -45,6 +45,7 @@ Credits:
 - Outside a round, a current member's credits only go to the pot if they give them.
 - A leaver's credits can't be taken back while any bid is sealed, so that a refusal doesn't say who has bid.
 - Every movement is in the ledger, which is never rewritten.
+- A line in the ledger always shows the name that it first showed.
 - A member's deposit is that of their award in the day being sent, and 0 at any other time.
 - A clean sender gets their whole deposit back. A dirty sender loses theirs, and gets no share of anyone's.
 - The day's clean senders share a lost deposit equally. What doesn't divide evenly goes to the pot, and so does all of it if nobody sent cleanly.
@@ -72,5 +73,6 @@ The ramp:
 - A winner who sends nothing gets their deposit back, but no refund of the price and no share. If nobody sends, the allowance stays as it was.
 - Results can't say that a winner sent more than they won.
 - Withdrawing an invitation frees its name, and returns any credits that were granted with it. Its lines in the ledger keep that name.
+- The name that the ledger has for an invited person has to be typed exactly, spaces included, even if their credits have since been taken back. That refusal comes before the one for a name that's taken.
 - Inviting the same address again may keep its name, even one that it shares. If it's refused for its name, no mail goes out and the earlier link still works.
 - Removing a postmaster also withdraws her invitations that have expired, or whose person has been disabled. Changing an invited person's role doesn't change who sent their invitation, and nor does an invitation that's refused.

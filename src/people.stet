@@ -89,6 +89,13 @@ Invitation is backend.Change {
     db.senders.put(member.id, staff.id)
 
     // Failing undoes all of the above, so no mail goes out and an earlier link still works.
+    if was is some(old_name) and old_name != @name and db.is_in_ledger(member.id) {
+      fail calls.invalid(
+        "The ledger already names them as {old_name}. Withdraw the invitation, and invite them afresh.",
+        field: "name",
+      )
+    }
+
     if names.has_taken_anothers(db, tx.members, member.id, was) {
       fail calls.invalid(
         "Someone already has that name. Add something to tell them apart.",
