@@ -5,7 +5,11 @@ import ./terms { Messages }
 pub const rule = "A list is dirty if over {bounce_limit_percent}% of what's actually sent bounces."
 
 // The bounces that are allowed to a winner who sends `messages`.
-pub type Limit { pub readonly label: Text, pub readonly messages: Messages, pub readonly bounces: Messages }
+pub type Limit {
+  pub readonly label: Text,
+  pub readonly messages: Messages,
+  pub readonly bounces: Messages,
+}
   // They're the most that leave that many clean.
   claim every report: Report {
     report.sent != @messages or (report.verdict() is :dirty) == (report.bounced > @bounces)
@@ -25,5 +29,9 @@ pub fn limits_for(won: Messages, left: Messages?) -> List<Limit> {
 }
 
 fn limit_for(messages: Messages, which: Str) -> Limit {
-  Limit { label: "Bounces allowed, if you send {which}", messages, bounces: bounces_allowed(messages) }
+  Limit {
+    label: "Bounces allowed, if you send {which}",
+    messages,
+    bounces: bounces_allowed(messages),
+  }
 }

@@ -193,8 +193,8 @@ pub State is saved_state.Stored {
 
     // A proof can't follow what a change does to the accounts, so this is only checked. It leaves
     // out changes to the rounds, which no unproved rule may refuse.
-    are_backed = not leaves_rounds
-      or senders.all().to_list().all(((id, sender_id)) => is_backed(tx.members, id, sender_id))
+    are_backed =
+      not leaves_rounds or senders.keys_in(:all).all(id => after.is_backed(tx.members, id))
     tx.guard_rule("an invitation is only open while its sender is a postmaster", are_backed)
 
     only_own_bid = bids.all_changes(
@@ -393,7 +393,8 @@ pub State is saved_state.Stored {
 }
 
 // Whether this invitation is still open, and its sender could send it today.
-fn is_backed(accounts: members.Members, invited_id: Str, sender_id: Str) -> Bool {
+fn State.is_backed(self, accounts: members.Members, invited_id: Str) -> Bool {
+  sender_id = @senders.get(invited_id) else return false
   sender = accounts.get(sender_id) else return false
   accounts.get(invited_id)?.invited == true
     and not sender.disabled

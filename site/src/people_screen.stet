@@ -88,7 +88,9 @@ view InviteForm() {
         for role in Role.all key role { <option value={role}>{role.name}</option> }
       </select>
     </label>
-    <p class="muted">"A postmaster can demote or disable any other, including you. That withdraws their open invitations."</p>
+    <p class="muted">
+      "A postmaster can demote or disable any other, including you. That withdraws their open invitations."
+    </p>
     <button class="primary">"Invite"</button>
   </form>
 }
