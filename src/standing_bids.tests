@@ -39,7 +39,7 @@ pub fn stopping(member: TestClient) -> calls.ExportCall<()> {
 }
 
 // Describes a member's own bid, as in "asks 1000, pledges 150; 2350 left".
-fn position(member: TestClient) -> Text {
+pub fn position(member: TestClient) -> Text {
   mine = member.send(Server.bids.mine())
   var parts = List<Text>()
   if mine.bid is some(bid) { parts.push("asks {bid.messages}, pledges {bid.pledge()}") }
@@ -49,7 +49,7 @@ fn position(member: TestClient) -> Text {
 }
 
 // Closes the day, and says who won what.
-fn close(pat: TestClient, day: Int) -> Text {
+pub fn close(pat: TestClient, day: Int) -> Text {
   pat.send(Server.rounds.close(day))
   pat.send(Server.days.one(day)).placings
     .map(it => "{it.name} {it.awarded} for {it.paid}")
@@ -357,7 +357,7 @@ test "if its member is only disabled once a day has opened, that day's bid stand
 
 // ## Through the page
 
-const keep_bidding = "Keep bidding until it's sent"
+pub const keep_bidding = "Keep bidding until it's sent"
 
 fn terms_shown(tab: BrowserTab) -> List<Text> { tab.texts(css(".standing dd")) }
 
