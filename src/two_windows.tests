@@ -1,11 +1,14 @@
 // Ann edits her bid in one window, while another saves a different one. All her bids are at 12.
 import test_tabs { BrowserTab, css }
 import server/scenarios { wait }
+import ../share/orders
+import ../share/orders { Order }
+import ../share/terms { Bid }
 import ./bids { bid }
 import ./credits { funded }
 import ./main { play }
 import ./rounds { started }
-import ./standing_bids { close, keep_bidding, position, stand }
+import ./standing_bids { close, keep_bidding, position, saving, stand, standing_order }
 
 with scenarios, test_tabs
 
@@ -48,5 +51,59 @@ test "“Keep mine” keeps a standing bid that another window has made ordinary
     second.click("Change bid")
     save_choosing(first, "Keep mine")
     expect position(ann) == "asks 1000, pledges 170; 3000 left"
+  })
+}
+
+// ## Every pair of sizes
+
+data Sized { is_standing: Bool, number: Int }
+
+fn Sized.field(self) -> Str {
+  if @is_standing { "Left to send" } else { "Messages" }
+}
+
+fn Sized.order(self) -> Order {
+  orders.behind(
+    Bid { mailing: "News", messages: @number, price: 12 },
+    if @is_standing { standing_order(@number, 12).as_standing() } else { none },
+  )
+}
+
+fn Sized.position(self) -> Text {
+  asked = "asks {@number}, pledges {@number / 100 * 17}"
+  if @is_standing { "{asked}; {@number} left" } else { asked }
+}
+
+test "whichever kinds of bid meet, the one that's chosen is shown, and then saved" {
+  set_time_limit(3m)
+  play(() => {
+    (_, ann) = (started(), funded("ann", 1_000))
+    was = Sized { is_standing: each(false, true), number: 600 }
+    mine = Sized { is_standing: each(false, true), number: 300 }
+    theirs = Sized { is_standing: each(false, true), number: 800 }
+    _ = ann.send(saving(ann, 1, was.order()))
+    tab = ann.open_tab("/")
+    if mine.is_standing != was.is_standing { tab.click(keep_bidding) }
+    tab.type(mine.field(), "{mine.number}")
+
+    // The other window's change may only be heard of once this one's has been refused.
+    is_late = each(false, true)
+    if is_late {
+      tab.set_network(:late_request(2s))
+      tab.click("Change bid")
+    }
+
+    _ = ann.send(saving(ann, 1, theirs.order()))
+    wait(20s)
+    tab.set_network(:ok)
+    tab.click("Change bid")
+    expect position(ann) == theirs.position()
+
+    (choice, chosen) = each(("Keep mine", mine), ("Use theirs", theirs))
+    tab.click(choice)
+    expect tab.is_checked(keep_bidding) == chosen.is_standing
+    expect tab.value(chosen.field()) == "{chosen.number}"
+    tab.click("Change bid")
+    expect position(ann) == chosen.position() and tab.is_visible("Sealed")
   })
 }
