@@ -63,6 +63,7 @@ The ramp:
 - A standing bid's bid for the day is only worked out when its member saves it or a day opens, so a grant doesn't raise it until then.
 - Saving a standing bid keeps its place in a tie only if neither its terms nor the day's bid changes. Switching between ordinary and standing seals a bid anew, even if the day's bid is the same.
 - Between the close and the results, a standing bid can be stopped but not changed. It pledges nothing then, and isn't a sealed bid.
+- If two windows change a bid, "Keep mine" and "Use theirs" each take its kind together with its size, so an ordinary bid is never mixed with a standing one.
 - A stop from a window that's behind still works if only what's left has changed. It's refused if the mailing, the price or the limit has, or if the bid is now an ordinary one. Withdrawing the day's bid stops a standing bid too.
 - A member is shown why their standing bid ended, and what was left, until a bid of theirs is next accepted. One that they stopped leaves no notice.
 - A copy has the subject of the winner's mail, and opens by saying whose it is. The two are sent separately, so a copy doesn't show that the winner's arrived.

@@ -4,9 +4,36 @@ import ./terms { Bid, Mailing, Price, Volume }
 
 pub data Plan { left: Remaining, daily_limit: Volume? }
 
-// A standing bid has a `plan` in place of `messages`. An ordinary one has just the fields of a Bid,
-// so a page from before there were standing bids can still place one.
-pub data Order { mailing: Mailing, messages: Volume?, price: Price, plan: Plan? = none }
+// The kind of bid and its size are one part, so that when two windows' changes meet, the form keeps
+// all of one or all of the other.
+pub type Kind = ordinary(messages: Volume) | standing(plan: Plan)
+
+pub data Order { mailing: Mailing, kind: Kind, price: Price }
+
+// An Order is sent in the shape that pages from earlier releases use.
+pub data SentOrder { mailing: Mailing, messages: Volume?, price: Price, plan: Plan? = none }
+
+pub Order is StandIn {
+  is_lossless = true
+  rejection = "must have either messages or a plan"
+
+  fn stand_in(self) -> SentOrder {
+    match @kind {
+      :ordinary(messages) => SentOrder { mailing: @mailing, messages, price: @price }
+      :standing(plan) => SentOrder { mailing: @mailing, messages: none, price: @price, plan }
+    }
+  }
+
+  fn from_stand_in(take sent: SentOrder) -> Order? {
+    kind: Kind = match (sent.messages, sent.plan) {
+      (some(messages), none) => :ordinary(messages)
+      (none, some(plan)) => :standing(plan)
+      else => return none
+    }
+
+    Order { mailing: sent.mailing, kind, price: sent.price }
+  }
+}
 
 // The order that a member's bid for the day came from.
 pub fn behind(bid: Bid, standing: Standing?) -> Order {
@@ -14,16 +41,17 @@ pub fn behind(bid: Bid, standing: Standing?) -> Order {
   claim if standing is none { result.as_ordinary() == bid }
 
   Standing { mailing, left, price, daily_limit } = standing
-    else return Order { mailing: bid.mailing, messages: bid.messages, price: bid.price }
+    else return Order { mailing: bid.mailing, kind: :ordinary(bid.messages), price: bid.price }
 
-  Order { mailing, messages: none, price, plan: Plan { left, daily_limit } }
+  Order { mailing, kind: :standing(Plan { left, daily_limit }), price }
 }
 
 pub fn Order.as_ordinary(self) -> Bid? {
-  Bid { mailing: @mailing, messages: try @messages, price: @price }
+  :ordinary(messages) = @kind else return none
+  Bid { mailing: @mailing, messages, price: @price }
 }
 
 pub fn Order.as_standing(self) -> Standing? {
-  Plan { left, daily_limit } = try @plan
+  :standing(Plan { left, daily_limit }) = @kind else return none
   Standing { mailing: @mailing, left, price: @price, daily_limit }
 }

@@ -163,7 +163,7 @@ test "a bid that was replaced is still secret once the day is closed and settled
 // On day 1, all three of these ask for 1,000 at 10.
 fn anns_order(kind: Int) -> orders.Order {
   match kind {
-    0 => orders.Order { mailing: "News", messages: 1_000, price: 10 }
+    0 => orders.Order { mailing: "News", kind: :ordinary(1_000), price: 10 }
     1 => standing_order(2_350, 10)
     else => standing_order(9_000, 10, limit: 1_200)
   }

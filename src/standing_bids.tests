@@ -2,7 +2,7 @@
 import calls { Edit, Seen }
 import tasks
 import test_tabs { BrowserTab, css }
-import server/scenarios { TestClient, becomes_true, kill, start, wait }
+import server/scenarios { Reply, TestClient, becomes_true, kill, start, wait }
 import ../share/orders
 import ../share/orders { Order, Plan }
 import ./account { signed_in }
@@ -17,7 +17,7 @@ import ./rounds { started }
 with scenarios
 
 pub fn standing_order(left: Int, price: Int, limit: Int? = none) -> Order {
-  Order { mailing: "News", messages: none, price, plan: Plan { left, daily_limit: limit } }
+  Order { mailing: "News", kind: :standing(Plan { left, daily_limit: limit }), price }
 }
 
 // The call that saves this order from a window that's up to date.
@@ -95,11 +95,28 @@ test "one that can't pledge 100 messages is refused, and the earlier bid stays" 
   })
 }
 
-test "an order with no size is refused" {
+// Saves a first bid whose size is this JSON, as any release's page would send it.
+fn post_order(member: TestClient, size: Str) -> Reply {
+  order = `{"mailing": "News", "price": 10` + size + "}"
+  member.post("/_calls/bids/place", `{"day": 1, "change": {"now": ` + order + "}}")
+}
+
+test "an order is sent as it always was, and is refused if it has no size or both" {
   play(() => {
     (_, ann) = (started(), funded("ann", 100))
-    expect ann.send(saving(ann, 1, Order { mailing: "News", messages: none, price: 1 })) fails e
+    expect ann.send(Server.bids.place(1, Edit<Order?>.of(none, none))) fails e
       and e.message == "Fill in your bid."
+
+    (messages, plan) = (`, "messages": 300`, `, "plan": {"left": 500}`)
+    for size in ["", messages + plan] {
+      reply = post_order(ann, size)
+      expect reply.status() == 400 and reply.contains("must have either messages or a plan")
+      expect position(ann) == ""
+    }
+
+    (size, saved) =
+      each((messages, "asks 300, pledges 45"), (plan, "asks 500, pledges 75; 500 left"))
+    expect post_order(ann, size).status() == 200 and position(ann) == saved
   })
 }
 
@@ -107,7 +124,7 @@ test "a switch either way seals a bid anew, even if the day's bid is the same" {
   play(() => {
     (pat, ann, bo) = (started(), funded("ann", 1_000), funded("bo", 1_000))
     (ordinary, standing) =
-      (Order { mailing: "News", messages: 1_000, price: 8 }, standing_order(1_000, 8))
+      (Order { mailing: "News", kind: :ordinary(1_000), price: 8 }, standing_order(1_000, 8))
     (first, second, shown) = each(
       (copy ordinary, copy standing, "asks 1000, pledges 130; 1000 left"),
       (copy standing, copy ordinary, "asks 1000, pledges 130"),
@@ -137,7 +154,7 @@ test "a window that shows an ordinary bid can't replace a standing one" {
   play(() => {
     (_, ann) = (started(), funded("ann", 1_000))
     bid(ann, 1, 1_000, 10)
-    late = saving(ann, 1, Order { mailing: "News", messages: 500, price: 10 })
+    late = saving(ann, 1, Order { mailing: "News", kind: :ordinary(500), price: 10 })
     stand(ann, 1, 2_350, 10)
     expect ann.send(late) fails e and e.code == "changed_elsewhere"
     expect position(ann) == "asks 1000, pledges 150; 2350 left"
@@ -163,7 +180,7 @@ test "a late stop doesn't take away a bid that's been given other terms, or made
     late = stopping(ann)
     (order, why) = each(
       (standing_order(2_350, 11), "has changed since you saw it"),
-      (Order { mailing: "News", messages: 1_000, price: 10 }, "is an ordinary one now"),
+      (Order { mailing: "News", kind: :ordinary(1_000), price: 10 }, "is an ordinary one now"),
     )
     _ = ann.send(saving(ann, 1, order))
     expect ann.send(late) fails e and e.message.contains(why)
@@ -439,6 +456,33 @@ test "the form checks the number by the kind of bid that's chosen" with test_tab
     tab.click(keep_bidding)
     tab.click("Seal bid")
     expect position(ann) == "asks 300, pledges 45; 250 left"
+  })
+}
+
+test "a first bid's typing lasts through a reload, and a daily limit through a switch"
+    with test_tabs {
+  play(() => {
+    (_, ann) = (started(), funded("ann", 1_000))
+    tab = ann.open_tab("/")
+    tab.type("Mailing", "News")
+    tab.type("Messages", "300")
+    tab.type("Credits per 100", "10")
+    wait(3s)
+    tab.reload()
+    tab.click("Seal bid")
+    expect position(ann) == "asks 300, pledges 45"
+
+    // The form is blank again once the bid is withdrawn.
+    tab.click("Withdraw")
+    tab.type("Mailing", "News")
+    tab.type("Messages", "400")
+    tab.type("Credits per 100", "10")
+    expect tab.texts(css(".tally dd")) == ["40", "20", "60 of your 1,000 credits"]
+    tab.click(keep_bidding)
+    tab.type("Daily limit (optional)", "200")
+    for _ in 0..2 { tab.click(keep_bidding) }
+    tab.click("Seal bid")
+    expect position(ann) == "asks 200, pledges 30; 400 left"
   })
 }
 

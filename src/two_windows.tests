@@ -78,19 +78,21 @@ test "whichever kinds of bid meet, the one that's chosen is shown, and then save
   set_time_limit(3m)
   play(() => {
     (_, ann) = (started(), funded("ann", 1_000))
-    was = Sized { is_standing: each(false, true), number: 600 }
+    was = each(none, some(false), some(true)).map(is_standing => Sized { is_standing, number: 600 })
     mine = Sized { is_standing: each(false, true), number: 300 }
     theirs = Sized { is_standing: each(false, true), number: 800 }
-    _ = ann.send(saving(ann, 1, was.order()))
+    if was is some(it) { _ = ann.send(saving(ann, 1, it.order())) }
     tab = ann.open_tab("/")
-    if mine.is_standing != was.is_standing { tab.click(keep_bidding) }
+    tab.type("Mailing", "News")
+    tab.type("Credits per 100", "12")
+    if mine.is_standing != tab.is_checked(keep_bidding) { tab.click(keep_bidding) }
     tab.type(mine.field(), "{mine.number}")
 
     // The other window's change may only be heard of once this one's has been refused.
     is_late = each(false, true)
     if is_late {
       tab.set_network(:late_request(2s))
-      tab.click("Change bid")
+      tab.click(if was is none { "Seal bid" } else { "Change bid" })
     }
 
     _ = ann.send(saving(ann, 1, theirs.order()))

@@ -5,7 +5,7 @@ import editing { Draft }
 import icons { Icon }
 import widgets/toasts
 import ../../share/orders
-import ../../share/orders { Plan }
+import ../../share/orders { Kind, Plan }
 import ../../share/standing { Standing }
 import ../../share/terms { Bid, cost, deposit_for }
 import ../../src/bids { Position }
@@ -13,18 +13,19 @@ import ./layout { Field, Figure }
 
 pub view BidCard(day: Int, allowance: Int, position: Position) {
   var draft = Draft.of(position.bid.map(bid => orders.behind(bid, position.standing)))
-  live is_too_large = (@draft.messages.value() else 0) > allowance
-  live is_standing = @draft.plan.is_on()
+  live is_too_large = (@draft.kind.ordinary.value() else 0) > allowance
+  live is_standing = @draft.kind.standing.is_on()
 
   // What saving the form would seal for the day. It doesn't wait for the mailing's name.
   live messages: terms.Messages = if @is_standing {
-    days_messages(@draft.plan.value(), @draft.price.value(), allowance, position.balance) else 0
+    days_messages(@draft.kind.standing.value(), @draft.price.value(), allowance, position.balance)
+      else 0
   } else {
-    @draft.messages.value() else 0
+    @draft.kind.ordinary.value() else 0
   }
 
   live is_too_dear =
-    @messages == 0 and @draft.plan.value() is not none and @draft.price.value() is not none
+    @messages == 0 and @draft.kind.standing.value() is not none and @draft.price.value() is not none
 
   live is_sealed = position.bid is some(bid)
     and @draft.value() == orders.behind(bid, position.standing)
@@ -32,13 +33,22 @@ pub view BidCard(day: Int, allowance: Int, position: Position) {
 
   // The number that's been typed moves to the field that's now shown.
   fn switch_kind() {
-    if @draft.plan.is_on() {
-      editing.enter(edit @draft.plan.left, copy @draft.messages.text())
-      @draft.messages.switch(false)
+    typed = copy @draft.kind
+    if @is_standing {
+      choose_ordinary(edit @draft.kind, typed.standing.left.text())
     } else {
-      @draft.messages.switch(true)
-      editing.enter(edit @draft.messages, copy @draft.plan.left.text())
+      choose_standing(edit @draft.kind, typed.ordinary.text())
     }
+
+    editing.enter(edit @draft.kind.standing.daily_limit, typed.standing.daily_limit.text())
+  }
+
+  // A blank form has no kind, until a number of messages is typed. With a handler on that field
+  // instead, a reload would no longer put its typing back.
+  task begin_ordinary {
+    run while @draft.kind.text().is_empty() and not @draft.kind.ordinary.text().is_empty()
+
+    choose_ordinary(edit @draft.kind, copy @draft.kind.ordinary.text())
   }
 
   <form
@@ -65,7 +75,13 @@ pub view BidCard(day: Int, allowance: Int, position: Position) {
     <Field label="Mailing" value={edit @draft.mailing} placeholder="Spring newsletter" required/>
     <div class="pair">
       if @is_standing {
-        <Field label="Left to send" type="number" min="1" value={edit @draft.plan.left} required/>
+        <Field
+          label="Left to send"
+          type="number"
+          min="1"
+          value={edit @draft.kind.standing.left}
+          required
+        />
       } else {
         <Field
           label="Messages"
@@ -73,7 +89,7 @@ pub view BidCard(day: Int, allowance: Int, position: Position) {
           min="100"
           step="100"
           aria-describedby="bid-limit"
-          value={edit @draft.messages}
+          value={edit @draft.kind.ordinary}
           required
         />
       }
@@ -85,7 +101,12 @@ pub view BidCard(day: Int, allowance: Int, position: Position) {
       </p>
     }
     <label>
-      <input type="checkbox" checked={edit @draft.plan} on.change={switch_kind()}/>
+      <input
+        type="checkbox"
+        checked={@is_standing}
+        form-part={edit @draft.kind}
+        on.change={switch_kind()}
+      />
       "Keep bidding until it's sent"
     </label>
     if @is_standing {
@@ -94,7 +115,7 @@ pub view BidCard(day: Int, allowance: Int, position: Position) {
         type="number"
         min="100"
         step="100"
-        value={edit @draft.plan.daily_limit}
+        value={edit @draft.kind.standing.daily_limit}
       />
       <p class="muted">
         "Others aren't shown that it's standing, but they may infer it. Each day's bid is in the public count, and repeats a price that the last close showed."
@@ -119,6 +140,17 @@ pub view BidCard(day: Int, allowance: Int, position: Position) {
       }
     </footer>
   </form>
+}
+
+// Choosing a kind takes a whole value, which what was typed then replaces.
+fn choose_ordinary(edit kind: Draft<Kind>, messages: Str) {
+  kind.set(:ordinary(terms.block_size))
+  editing.enter(edit kind.ordinary, messages)
+}
+
+fn choose_standing(edit kind: Draft<Kind>, left: Str) {
+  kind.set(:standing(Plan { left: 1, daily_limit: none }))
+  editing.enter(edit kind.standing.left, left)
 }
 
 fn days_messages(plan: Plan?, price: terms.Price?, allowance: Int, balance: Int) -> terms.Volume? {
