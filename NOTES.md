@@ -1,7 +1,7 @@
 # Notes
 
 ## Open questions about the spec
-- **May the postmaster's copy of a winner's mail tell of their standing bid?** The ticket asks for a copy of each mail, and for the mail to say what will be left of a standing bid. But nothing that anyone else is sent, even a postmaster, may depend on a standing bid. That rule is kept, so her copy leaves out that one paragraph.
+None.
 
 ## Rules that must always hold
 Who may do what:
@@ -30,7 +30,7 @@ Bids and awards:
 
 Standing bids:
 - A standing bid only bids on its member's own terms, and never once it has ended or been stopped. That's at their price, and for no more than what's left (rounded up to 100), its daily limit, the day's allowance or what their balance can pledge.
-- Apart from the count of bids and the bids that a close opens, nothing that anyone else is sent, even a postmaster, depends on a standing bid.
+- Apart from the count of bids and the bids that a close opens, nothing that anyone else is sent, even a postmaster, depends on a standing bid. So a postmaster's copy of a winner's mail never tells of one.
 - No standing bid can keep a round from being closed, or its results from being entered.
 - Its member can stop it at any time. During bidding that withdraws the day's bid, and after the close the award stands.
 
@@ -59,6 +59,7 @@ The ramp:
 - A member has one bid in a round. A round with no bids can't be closed.
 - A bid that asks for too much room, and pledges too much as well, is refused for the room. A refused change leaves the earlier bid, and its place in a tie.
 - A bid for more than the allowance that an earlier release saved stands, and is priced like any bid that doesn't wholly fit. Its member can withdraw it, save it again as it is, or change it to one that fits.
+- A losing bid may raise what a standing bid pays, up to its own price.
 - A bid stands even if its member is disabled. A standing bid only ends for that if they're disabled when the results are entered.
 - A standing bid's bid for the day is only worked out when its member saves it or a day opens, so a grant doesn't raise it until then.
 - Saving a standing bid keeps its place in a tie only if neither its terms nor the day's bid changes. Switching between ordinary and standing seals a bid anew, even if the day's bid is the same.

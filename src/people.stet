@@ -143,5 +143,6 @@ fn withdraw_each(staff: Staff, edit db: State, edit tx: Tx, ids: [Text]) {
     db.senders.remove(id)
   }
 
+  // The credits move once every account has gone, so that the rules can be proved.
   for id in ids { credits.return_balance(edit db, tx, id) }
 }

@@ -95,7 +95,7 @@ pub type Change =
   | give_back(Amount)
   | grant(member_ids: List<Text>, amount: Amount)
   | reclaim(member_id: Text)
-  | return_balance(member_id: Text)  // what `people.withdraw` does to the State
+  | return_balance(member_id: Text)  // what withdrawing an invitation does to the credits
   | start(allowance: Volume, goal: Volume)
   | set_goal(Edit<Volume>)
   | close(day: Int)
