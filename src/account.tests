@@ -80,3 +80,18 @@ test "nobody joins without the code that was mailed to their address" with scena
     expect anonymous().send(Server.account.sign_in("bo@example.com", "a-password")) fails _
   })
 }
+
+test "a visitor is told to ask for an invitation, and a direct call to join is refused"
+    with scenarios, test_tabs {
+  play(() => {
+    (tab, since) = (open_tab("/"), checkpoint())
+    expect tab.is_visible("New here? Ask the postmaster to invite you.")
+    expect not tab.screen().contains("Create an account")
+
+    reply = post_join("Zed", each(none, some("123456")))
+    expect reply.status() == 403 and reply.contains("You need an invitation to join.")
+    scenarios.wait(1h)
+    expect since.outgoing_calls("MAIL").is_empty()
+    expect anonymous().send(Server.account.sign_in("zed@example.com", "a-password")) fails _
+  })
+}

@@ -1,6 +1,7 @@
 import tasks
 import test_tabs { BrowserTab, css }
 import server/scenarios { TestClient, anonymous, becomes_true, wait }
+import ./account { sign_in_by_form }
 import ./credits { books, funded }
 import ./main { Lag, play }
 import ./people { id_of }
@@ -218,5 +219,24 @@ test "a bid is sealed once, whatever the network does" with test_tabs {
     expect tab.is_visible("Sealed")
       and tab.is_visible("1 sealed bid")
       and tab.count(css(".form-error")) == 0
+  })
+}
+
+test "typing outlasts a session that ends, and is sealed after signing in again" with test_tabs {
+  play(() => {
+    (pat, tab) = (started(), funded("ann", 1_000).open_tab("/"))
+    tab.type("Mailing", "News")
+    tab.type("Messages", "300")
+    tab.type("Credits per 100", "10")
+    pat.send(Server.people.set_disabled(id_of(pat, "ann"), true))
+    expect becomes_true(60s, () => tab.is_visible("Your session has ended."))
+
+    pat.send(Server.people.set_disabled(id_of(pat, "ann"), false))
+    sign_in_by_form(tab, "ann", "a-password")
+    expect ["Mailing", "Messages", "Credits per 100"].map(it => tab.value(it))
+      == ["News", "300", "10"]
+    tab.click("Seal bid")
+    expect tab.is_visible("Sealed") and tab.is_visible("45 of your 1,000 credits")
+    expect account.signed_in("ann").send(Server.bids.mine()).bid?.pledge() == 45
   })
 }

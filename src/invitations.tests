@@ -42,6 +42,12 @@ pub fn ledger_of(member: TestClient) -> List<Text> {
     .map(it => "{it.member} {it.movement.name} {it.amount}")
 }
 
+pub fn open_invitations(postmaster: TestClient) -> List<Text> {
+  postmaster.send(Server.people.list())
+    .filter(it => it.is_invited)
+    .map(it => "{it.name} by {it.invited_by else "nobody"}")
+}
+
 type Removal = disabling | demoting
 
 fn Removal.call(self, id: Str, is_undone: Bool = false) -> calls.ExportCall<()> {
@@ -81,6 +87,54 @@ test "an invitation's sender is whoever last invited that address" {
     (cy, di) = (link_for(ines, "Cy"), link_for(pat, "Di"))
     ines.send(Server.people.set_disabled(id_of(ines, "admin"), true))
     expect accepts(cy) and not accepts(di)
+  })
+}
+
+test "a member's address can't be invited again, even in other capitals" {
+  play(() => {
+    (pat, ann) = (started(), funded("ann", 1_000))
+    expect pat.send(Server.people.invite("Annie", "ANN@example.com", :postmaster)) fails e
+      and e.message == "That name or email address already has an account."
+    me = ann.send(Server.account.me())
+    expect me.name == "ann" and not me.is_postmaster and everyone(pat) == "Pat, ann"
+  })
+}
+
+test "an invitation that has expired is still listed, and is withdrawn with its sender" {
+  play(() => {
+    (pat, _, _) = (started(), funded("ann", 1_000), invited("ines", :postmaster))
+    cy = link_for(pat, "Cy")
+    pat.send(Server.credits.grant([id_of(pat, "cy")], 500))
+    wait(24h * 8)
+    ines = signed_in("ines")
+    expect not accepts(cy) and open_invitations(ines) == ["Cy by Pat"]
+
+    ines.send(Server.people.set_disabled(id_of(ines, "admin"), true))
+    expect everyone(ines) == "Pat, ann, ines" and books(ines) == "pot 99000, ann 1000, ines 0"
+    expect ledger_of(ines) == ["Cy reclaim 500", "Cy grant 500", "ann grant 1000"]
+  })
+}
+
+test "a link for a forgotten password accepts an invitation too, and ends with it" {
+  play(() => {
+    (pat, (ines, _)) = (started(), invited("ines", :postmaster))
+    first = link_for(pat, "Cy")
+    wait(15m)
+    since = checkpoint()
+    anonymous().send(Server.reset.send_link("cy@example.com"))
+    second = mailed_code("cy", since)
+    disabling = Server.people.set_disabled(id_of(ines, "admin"), true)
+
+    if each(false, true) {
+      expect accepts(second) and open_invitations(ines).is_empty()
+      expect ines.send(Server.people.list()).all(it => it.invited_by is none)
+      ines.send(disabling)
+      expect everyone(ines) == "Pat, ines, Cy"
+      expect signed_in("cy").send(Server.account.me()).name == "Cy"
+    } else {
+      ines.send(disabling)
+      expect not accepts(first) and not accepts(second) and everyone(ines) == "Pat, ines"
+    }
   })
 }
 

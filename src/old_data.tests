@@ -7,7 +7,7 @@ import ./account { mailed_code, signed_in }
 import ./bids { bid, placing }
 import ./credits { books }
 import ./days
-import ./invitations { accepts, link_for }
+import ./invitations { accepts, link_for, open_invitations }
 import ./main { play_on }
 import ./names { everyone, invite }
 import ./people { id_of }
@@ -135,12 +135,6 @@ fn play_on_old_invitation(scene: fn(TestClient)) {
     [("data/state.0", invited_0), ("data/state.1", invited_1), ("data/state.end", invited_end)],
     () => { scene(with_new_password("ines")) },
   )
-}
-
-fn open_invitations(postmaster: TestClient) -> List<Text> {
-  postmaster.send(Server.people.list())
-    .filter(it => it.is_invited)
-    .map(it => "{it.name} by {it.invited_by else "nobody"}")
 }
 
 test "an invitation that an earlier release saved has no sender, and stands" {

@@ -3,10 +3,10 @@ import server/scenarios { TestClient, kill, start, wait }
 import ./account { signed_in }
 import ./bids { bid, bidding }
 import ./credits { books, funded }
-import ./days
+import ./days { rows }
 import ./main { play }
 import ./people { id_of }
-import ./rounds { Coop, with_three_bids }
+import ./rounds { Coop, started, with_three_bids }
 
 with scenarios
 
@@ -165,5 +165,30 @@ test "missing or impossible figures are explained, and nothing is saved" with te
     tab.click("Save and open day 2")
     expect tab.is_visible("That's more than they sent.") and tab.count(css(".stats")) == 0
     expect open_round(pat) == "day 1: sending for 1000"
+  })
+}
+
+test "the results screen says when it can't be used, and takes a day with no mail" with test_tabs {
+  play(() => {
+    (pat, ann) = (started(), funded("ann", 1_000))
+    bid(ann, 1, 600, 12)
+    office = pat.open_tab("/ramp/1/results")
+    expect office.is_visible("This round hasn't been closed yet.")
+    pat.send(Server.rounds.close(1))
+    tab = ann.open_tab("/ramp/1/results")
+    expect tab.is_visible("Only a postmaster can enter results.")
+
+    office.reload()
+    office.type("Sent by ann", "0")
+    office.type("Bounced for ann", "0")
+    office.click("Save and open day 2")
+    expect office.screen().contains("Day 1 had no mail, and the allowance stays at 1,000.")
+    office.visit("/ramp/1/results")
+    expect office.screen().contains("These results have already been entered.")
+
+    tab.visit("/ramp/1")
+    expect rows(tab, "placings")
+      == ["ann News | 12 | 600 | 600 | 6 | 30 | 0 of 0 | Not sent 30 back"]
+    expect books(ann) == "pot 99006, Pat 0, ann 994"
   })
 }

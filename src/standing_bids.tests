@@ -529,6 +529,38 @@ test "a member is shown why it ended and what was left, at either stage" with te
   })
 }
 
+test "a member who gives back too much is shown that it ended for lack of credits" with test_tabs {
+  play(() => {
+    (pat, ann, price) = (started(), funded("ann", 1_000), each(60, 10))
+    stand(ann, 1, 2_350, price)
+    expect close(pat, 1) == "ann 1000 for 10"
+    ann.send(Server.credits.give_back(940))
+    _ = settle(pat, 1, [(1_000, 0)])
+    expect books(ann) == "pot 99950, Pat 0, ann 50"
+    expect ann.open_tab("/").is_visible(
+      if price == 60 {
+        "Your standing bid for “News” ended because you lacked the credits to pledge 100 messages, with 1,350 messages left."
+      } else {
+        "On day 2 it asks for 300 messages."
+      }
+    )
+  })
+}
+
+test "a member who was disabled at the results is shown that it ended for that" with test_tabs {
+  play(() => {
+    (pat, _) = with_ann_sending()
+    pat.send(Server.people.set_disabled(id_of(pat, "ann"), true))
+    _ = settle(pat, 1, [(1_000, 0)])
+    pat.send(Server.people.set_disabled(id_of(pat, "ann"), false))
+    expect signed_in("ann")
+      .open_tab("/")
+      .is_visible(
+        "Your standing bid for “News” ended because your account was disabled, with 1,350 messages left."
+      )
+  })
+}
+
 test "the house rules explain standing bids" with test_tabs {
   play(() => {
     tab = funded("ann", 1).open_tab("/rules")

@@ -10,7 +10,7 @@ import ./main { Lag, play }
 import ./people { id_of, invited }
 import ./reports { reporting }
 import ./rounds { Coop, started }
-import ./standing_bids { stand, stopping }
+import ./standing_bids { position, stand, stopping }
 
 with scenarios
 
@@ -327,6 +327,23 @@ test "mail that's waiting is dropped for someone who is disabled meanwhile" {
     set_peer("smtp", :ok)
     wait(1h)
     expect tally(since) == expected
+  })
+}
+
+test "someone who was only disabled for the close is never mailed, but their bid carries on" {
+  play(() => {
+    pat = started()
+    stand(funded("ann", 1_000), 1, 2_350, 10)
+    pat.send(Server.people.set_disabled(id_of(pat, "ann"), true))
+    set_peer("smtp", :down, optional: true)  // No mail is due, so nothing calls the relay.
+    since = close(pat, 1)
+    pat.send(Server.people.set_disabled(id_of(pat, "ann"), false))
+    set_peer("smtp", :ok)
+    wait(24h)
+    expect tally(since) == ""
+
+    pat.send(reporting(pat, 1, [(1_000, 0)]))
+    expect position(signed_in("ann")) == "asks 1400, pledges 210; 1350 left"
   })
 }
 
