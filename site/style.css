@@ -85,4 +85,3 @@ main.flow > section { border-top: 1px solid var(--border); padding-top: 1.25rem 
 .sign-in-again[open] { display: grid; gap: 1rem }
 .sign-in-again > .row { order: -1 }
 .sign-in-again::backdrop { background: var(--background) }
-fieldset[name=code] { display: contents }

@@ -35,7 +35,6 @@ pub fn add(edit router: backend.Router) {
   rounds.add_routes(edit router)
   statement.add_routes(edit router)
   backend.add_sign_out(edit router, database)
-  router.background(() => account_mail.send_codes(database))
   router.background(() => account_mail.send_links(database))
   router.background(() => winner_mail.send_all())
 }
