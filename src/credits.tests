@@ -2,11 +2,11 @@ import test_tabs { css }
 import server/scenarios { TestClient, becomes_true }
 import ./account { joined, signed_in }
 import ./bids { bid }
+import ./helpers/forcing { move }
 import ./main { play }
 import ./people { id_of, invited }
 import ./reports { with_two_senders }
 import ./rounds { started }
-import ./state { move }
 
 with scenarios
 

@@ -1,27 +1,17 @@
 // These tests break the rules about standing bids on purpose.
 import server/saved_state
 import ../share/standing { Ending, Standing }
-import ../share/terms { Bid }
-import ./records { force_close, force_settle, while_bidding }
+import ./helpers/forcing {
+  force_bid, force_close, force_settle, move, rule_broken_from, while_bidding, while_sending,
+}
 import ./roles { Role }
-import ./state { database, move, rule_broken_from }
+import ./state { database }
 
 // It calls for Ann's bid in `while_bidding`, which is 600 at 12.
 const anns_terms = Standing { mailing: "News", left: 2_000, price: 12, daily_limit: 600 }
 
 fn force_standing(edit db: State, name: Str, terms: Standing, placed_at: Moment = Moment.epoch()) {
   db.standing.put(name, Private(name, StandingBid { terms, placed_at }))
-}
-
-fn force_bid(
-  edit db: State,
-  name: Str,
-  messages: Int,
-  price: Int,
-  placed_at: Moment = Moment.epoch(),
-) {
-  bid = Bid { mailing: "News", messages, price }
-  db.bids.put(name, Private(name, Envelope { bid, placed_at }))
 }
 
 fn with_standing_bid(is_closed: Bool) -> State {
@@ -49,8 +39,11 @@ test "a standing bid bids just what its terms call for" {
   before = with_standing_bid(false)
   (messages, price, delay) = each((700, 12, 0s), (500, 12, 0s), (600, 13, 0s), (600, 12, 1s))
   at = Moment.epoch() + delay
-  expect rule_broken_from(before, "ann", db => force_bid(edit db, "ann", messages, price, at))
-    == rule
+  expect rule_broken_from(
+    before,
+    "ann",
+    db => force_bid(edit db, "ann", messages: messages, price: price, placed_at: at),
+  ) == rule
   expect rule_broken_from(before, "ann", db => db.bids.remove("ann")) == rule
   expect rule_broken_from(before, "ann", db => {
     force_standing(edit db, "ann", Standing { ..anns_terms, left: 500 })
@@ -69,7 +62,7 @@ test "an ending is shown until its member next bids" {
   expect rule_broken_from(before, each("di", "pat"), db => db.endings.remove("di")) == rule
   expect rule_broken_from(before, "di", db => force_ending(edit db, "di", 0, :all_sent)) == rule
   bidding_again = rule_broken_from(before, "di", db => {
-    force_bid(edit db, "di", 100, 1)
+    force_bid(edit db, "di", messages: 100, price: 1)
     db.endings.remove("di")
   })
 
@@ -79,7 +72,7 @@ test "an ending is shown until its member next bids" {
 const carries_on = "each standing bid carries on or ends as the day's results call for"
 
 // Settles day 1 by the house rules, and leaves the standing bids to `make_edit`.
-fn settling_breaks(make_edit: fn(edit State)) -> Text? {
+fn carrying_on_breaks(make_edit: fn(edit State)) -> Text? {
   rule_broken_from(with_standing_bid(true), "pat", db => {
     force_settle(edit db)
     make_edit(edit db)
@@ -88,14 +81,14 @@ fn settling_breaks(make_edit: fn(edit State)) -> Text? {
 
 // Ann has no account here, so she counts as disabled. She sent 600.
 test "a standing bid that's due to end does so, for the right reason, and bids no more" {
-  expect settling_breaks(db => force_ending(edit db, "ann", 1_400, :disabled)) is none
-  expect settling_breaks(_ => {}) == carries_on
-  expect settling_breaks(db => db.standing.remove("ann")) == carries_on
-  expect settling_breaks(db => force_ending(edit db, "ann", 2_000, :disabled)) == carries_on
-  expect settling_breaks(db => force_ending(edit db, "ann", 1_400, :no_credits)) == carries_on
-  still_bidding = settling_breaks(db => {
+  expect carrying_on_breaks(db => force_ending(edit db, "ann", 1_400, :disabled)) is none
+  expect carrying_on_breaks(_ => {}) == carries_on
+  expect carrying_on_breaks(db => db.standing.remove("ann")) == carries_on
+  expect carrying_on_breaks(db => force_ending(edit db, "ann", 2_000, :disabled)) == carries_on
+  expect carrying_on_breaks(db => force_ending(edit db, "ann", 1_400, :no_credits)) == carries_on
+  still_bidding = carrying_on_breaks(db => {
     force_ending(edit db, "ann", 1_400, :disabled)
-    force_bid(edit db, "ann", 600, 12)
+    force_bid(edit db, "ann", messages: 600, price: 12)
   })
 
   expect still_bidding == carries_on
@@ -103,10 +96,10 @@ test "a standing bid that's due to end does so, for the right reason, and bids n
 
 test "opening a day does nothing for someone who has no standing bid" {
   is_bid = each(false, true)
-  meddling = settling_breaks(db => {
+  meddling = carrying_on_breaks(db => {
     force_ending(edit db, "ann", 1_400, :disabled)
     if is_bid {
-      force_bid(edit db, "cy", 100, 1)
+      force_bid(edit db, "cy", messages: 100, price: 1)
     } else {
       force_ending(edit db, "cy", 0, :all_sent)
     }
@@ -119,7 +112,7 @@ test "opening a day does nothing for someone who has no standing bid" {
 test "a standing bid that's due to carry on keeps its terms and its place in a tie" {
   var tx = saved_state.fake_tx("pat", Moment.epoch(), Role.postmaster.rank())
   eve = copy members.add_account(edit tx, "eve@example.com", members.no_password(), database).id
-  var before = records.while_sending()
+  var before = while_sending()
   move(edit before, eve, :grant, 1_000)
   force_standing(edit before, eve, anns_terms)
   (terms, delay) = each(
@@ -132,7 +125,7 @@ test "a standing bid that's due to carry on keeps its terms and its place in a t
   var after = copy before
   force_settle(edit after)
   force_standing(edit after, eve, terms, Moment.epoch() + delay)
-  force_bid(edit after, eve, 600, terms.price, Moment.epoch() + delay)
+  force_bid(edit after, eve, messages: 600, price: terms.price, placed_at: Moment.epoch() + delay)
   saved_state.run_rules(before, after, edit tx)
   expect tx.broken_rule?.text()
     == if terms == anns_terms and delay == 0s { none } else { some(carries_on) }

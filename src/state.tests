@@ -2,14 +2,14 @@
 // a rule were weakened or removed.
 
 import server/password_reset
-import ./ledger
+import ./helpers/forcing { force_bid, move, rule_broken_from }
 
 // Bidding is open for day 2. Ann has 100 credits, and has pledged 60 of them.
 fn sample_state() -> State {
   var sample = State { day: 2 }
   sample.rounds.put(1, Round { ..closed_round([600]), outcomes: [] })
   sample.rounds.put(2, Round { allowance: 1_000 })
-  force_bid(edit sample, "ann", 55)
+  force_bid(edit sample, "ann", messages: 100, price: 55)
   move(edit sample, "ann", :grant, 100)
   sample
 }
@@ -20,28 +20,8 @@ fn closed_round(sizes: [Int]) -> Round {
   Round { allowance: 1_000, auction: Auction { closed_at: at, price: 1, awards } }
 }
 
-// A bid for one block pledges its price and 5 more.
-fn force_bid(edit db: State, member_id: Str, price: Int, messages: Int = 100) {
-  bid = Bid { mailing: "News", messages, price }
-  db.bids.put(member_id, Private(member_id, Envelope { bid, placed_at: Moment.epoch() }))
-}
-
-pub fn move(edit db: State, member_id: Str, movement: Movement, amount: Credits, day: Int? = none) {
-  tx = saved_state.fake_tx("", Moment.epoch())
-  ledger.move(edit db, tx, member_id, movement, amount, day)
-}
-
-// Returns the name of the rule that stops this user's edit, if one does. Pat is the postmaster.
 fn broken_rule(user_id: Str, make_edit: fn(edit State)) -> Text? {
   rule_broken_from(sample_state(), user_id, make_edit)
-}
-
-pub fn rule_broken_from(before: State, user_id: Str, make_edit: fn(edit State)) -> Text? {
-  role: Role = if user_id == "pat" { :postmaster } else { :member }
-  var after = copy before, tx = saved_state.fake_tx(user_id, Moment.epoch(), role.rank())
-  make_edit(edit after)
-  saved_state.run_rules(before, after, edit tx)
-  tx.broken_rule.map(rule => Text(rule.text()))
 }
 
 test "only a postmaster can set someone else's name" {
@@ -179,7 +159,7 @@ test "the ledger's lines are numbered in turn" {
 test "there are only sealed bids while the bidding is open" {
   var early = State {}
   move(edit early, "ann", :grant, 100)
-  force_bid(edit early, "ann", 55)
+  force_bid(edit early, "ann", messages: 100, price: 55)
   expect rule_broken_from(early, "pat", db => move(edit db, "ann", :grant, 1))
     == "there are only sealed bids while the bidding is open"
 }
@@ -196,7 +176,8 @@ test "only its member changes a bid, while bidding is open" {
   rule = "only its member changes a bid, while bidding is open"
   expect broken_rule("ann", db => db.bids.remove("ann")) is none
   expect broken_rule(each("bo", "pat"), db => db.bids.remove("ann")) == rule
-  expect broken_rule(each("bo", "pat"), db => force_bid(edit db, "ann", 1)) == rule
+  expect broken_rule(each("bo", "pat"), db => force_bid(edit db, "ann", messages: 100, price: 1))
+    == rule
   expect broken_rule("pat", db => db.rounds.put(2, closed_round([]))) == rule
 }
 
@@ -205,20 +186,23 @@ test "a new or changed bid fits in its day's allowance" {
   var before = sample_state()
   move(edit before, "bo", :grant, 100)
   name = each("ann", "bo")
-  expect rule_broken_from(before, name, db => force_bid(edit db, name, 1, messages: 1_000)) is none
-  expect rule_broken_from(before, name, db => force_bid(edit db, name, 1, messages: 1_100)) == rule
+  expect rule_broken_from(before, name, db => force_bid(edit db, name, messages: 1_000, price: 1))
+    is none
+  expect rule_broken_from(before, name, db => force_bid(edit db, name, messages: 1_100, price: 1))
+    == rule
 
   // One that's already saved only breaks the rule if it's changed.
-  force_bid(edit before, name, 1, messages: 1_100)
+  force_bid(edit before, name, messages: 1_100, price: 1)
   expect rule_broken_from(before, name, db => move(edit db, name, :gift, 1)) is none
   expect rule_broken_from(before, name, db => db.bids.remove(name)) is none
-  expect rule_broken_from(before, name, db => force_bid(edit db, name, 2, messages: 1_100)) == rule
+  expect rule_broken_from(before, name, db => force_bid(edit db, name, messages: 1_100, price: 2))
+    == rule
 }
 
 test "nobody pledges credits that they lack" {
   rule = "nobody pledges credits that they lack"
-  expect broken_rule("ann", db => force_bid(edit db, "ann", 95)) is none
-  expect broken_rule("ann", db => force_bid(edit db, "ann", 96)) == rule
+  expect broken_rule("ann", db => force_bid(edit db, "ann", messages: 100, price: 95)) is none
+  expect broken_rule("ann", db => force_bid(edit db, "ann", messages: 100, price: 96)) == rule
   expect broken_rule("ann", db => move(edit db, "ann", :gift, 40)) is none
   expect broken_rule("ann", db => move(edit db, "ann", :gift, 41)) == rule
 }

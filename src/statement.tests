@@ -1,9 +1,9 @@
 // These set no time limit, so they fail if a search takes more steps than a test may.
 import server/backend { fake_user }
-import ./state { move }
+import ./helpers/forcing { move }
 
 // Each of these members has `count` lines in the ledger, for grants and gifts in turn.
-fn ledger_of(names: [Str], count: Int) -> State {
+fn state_with_lines(names: [Str], count: Int) -> State {
   var db = State {}
   for name in names {
     db.names.put(name, name)
@@ -22,7 +22,7 @@ fn count_found(db: State, search: Str) -> Int {
 fn numbers(count: Int) -> Text { List.filled_by(count, n => "{n}").join(" ") }
 
 test "a search for 250,000 different words is answered at once" {
-  expect count_found(ledger_of(["ann"], 1), numbers(250_000)) == 0
+  expect count_found(state_with_lines(["ann"], 1), numbers(250_000)) == 0
 }
 
 // Every run of letters in the text, once each.
@@ -40,7 +40,7 @@ fn pieces_of(text: Str) -> Text {
 // Each search is as large as a request allows, or has as many words as can all be in one line.
 test "a search's work doesn't multiply, whatever makes it or the ledger long" {
   longest_name = numbers(55).replace(" ", "")
-  db = ledger_of(["ann", longest_name], 50_000)
+  db = state_with_lines(["ann", longest_name], 50_000)
   (search, expected) = match each(0..6) {
     0 => (numbers(250_000), 0)
     1 => ("a".repeat(1_900_000), 0)
@@ -60,7 +60,7 @@ test "a search finds the lines that have all its words, whatever their case and 
 ) {
   words = ["ann", "ANNA", "zoe", "Zoë", "o", "pot", "granted", "back", "annpot", "\u{a0}"]
   search = picks.map(pick => words[pick]).join(" ")
-  db = ledger_of(["Ann", "Anna Zoë", "Zoe"], 3)
+  db = state_with_lines(["Ann", "Anna Zoë", "Zoe"], 3)
   every_line = lines(fake_user("ann"), db, Query {}).rows
   expected = every_line.filter(line => {
     Query { search }.search_words()

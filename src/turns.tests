@@ -1,8 +1,10 @@
 // These tests save a record that's fair in itself, but doesn't follow from what came before.
 import ../share/movements { Movement }
 import ../share/terms { Bid }
-import ./records { award, closing_breaks, fair_awards, force_close, force_settle, settling_breaks }
-import ./state { Round, move }
+import ./helpers/forcing {
+  award, closing_breaks, fair_awards, force_close, force_settle, move, settling_breaks,
+}
+import ./state { Round }
 
 test "the awards come from the bids that stood" {
   [anns, bos, cys] = fair_awards() else panic("there are three")
