@@ -4,11 +4,11 @@ import server/scenarios { TestClient, anonymous }
 import server/two_worlds
 import ../share/orders
 import ../share/terms { Bid }
-import ./account { joined, signed_in }
 import ./bids { bid, bidding, placing }
 import ./credits { funded }
+import ./helpers/accounts { id_of, joined, signed_in }
 import ./main { play }
-import ./people { id_of, invited }
+import ./people
 import ./reports { Figures, reporting }
 import ./rounds { started }
 import ./standing_bids { saving, standing_order, stopping }
@@ -50,7 +50,8 @@ test "only a postmaster can tell what a member's email address is" with scenario
     _ = admin.send(Server.rounds.set_goal(Edit.of(10_000, 2_000)))
     admin.send(Server.rounds.close(1))
     admin.send(reporting(admin, 1, [(500, 0)]))
-    (_, di_id) = invited("di")
+    _ = joined("di")
+    di_id = id_of(admin, "di")
     admin.send(Server.people.set_disabled(di_id, true))
     admin.send(Server.credits.reclaim(di_id))
   })
@@ -75,7 +76,8 @@ fn bid_secretly(edit worlds: two_worlds.Worlds, ann: TestClient, outsiders: [Tes
 // Has each rival make every call that moves credits or bids, some of them aimed at Ann. Di has left
 // with no bid.
 fn probe(pat: TestClient, bo: TestClient) {
-  (ann_id, (_, di_id)) = (id_of(pat, "ann"), invited("di"))
+  _ = joined("di")
+  (ann_id, di_id) = (id_of(pat, "ann"), id_of(pat, "di"))
   pat.send(Server.credits.grant([di_id, id_of(pat, "admin")], 500))
   pat.send(Server.people.set_disabled(di_id, true))
   for rival in [bo, pat] {
@@ -264,7 +266,8 @@ fn play_while_bidding(scene: fn()) {
 fn set_up_users(name: Str) -> Customer {
   (member, signed_out, postmaster) = (funded(name, 5_000), joined("old-{name}"), signed_in("admin"))
   expect signed_out.post("/_calls/sign_out", "").status() == 204
-  (leaver, leaver_id) = invited("left-{name}", :postmaster)
+  leaver = joined("left-{name}", :postmaster)
+  leaver_id = id_of(postmaster, "left-{name}")
 
   bid = Bid { mailing: "{name} news", messages: 100, price: 7 }
   _ = member.send(placing(1, none, bid))

@@ -1,13 +1,13 @@
 import tasks
 import test_tabs { BrowserTab, css }
 import server/scenarios { TestClient, anonymous, becomes_true, wait }
-import ./account { sign_in_by_form }
 import ./credits { books, funded }
+import ./days
+import ./helpers/accounts { id_of, sign_in_by_form, signed_in }
 import ./main { Lag, play }
-import ./people { id_of }
+import ./people
 import ./reports { reporting }
 import ./rounds { started }
-import ./days
 
 with scenarios
 
@@ -237,6 +237,6 @@ test "typing outlasts a session that ends, and is sealed after signing in again"
       == ["News", "300", "10"]
     tab.click("Seal bid")
     expect tab.is_visible("Sealed") and tab.is_visible("45 of your 1,000 credits")
-    expect account.signed_in("ann").send(Server.bids.mine()).bid?.pledge() == 45
+    expect signed_in("ann").send(Server.bids.mine()).bid?.pledge() == 45
   })
 }

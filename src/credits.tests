@@ -1,10 +1,10 @@
 import test_tabs { css }
 import server/scenarios { TestClient, becomes_true }
-import ./account { joined, signed_in }
 import ./bids { bid }
+import ./helpers/accounts { id_of, invite, joined, signed_in }
 import ./helpers/forcing { move }
 import ./main { play }
-import ./people { id_of, invited }
+import ./people
 import ./reports { with_two_senders }
 import ./rounds { started }
 
@@ -12,8 +12,8 @@ with scenarios
 
 // Returns a new member, whom the postmaster has granted some credits.
 pub fn funded(name: Str, amount: Amount) -> TestClient {
-  (member, id) = invited(name)
-  signed_in("admin").send(Server.credits.grant([id], amount))
+  (member, pat) = (joined(name), signed_in("admin"))
+  pat.send(Server.credits.grant([id_of(pat, name)], amount))
   member
 }
 
@@ -39,7 +39,8 @@ test "every credit starts in the common pot" with test_tabs {
 
 test "a grant reaches each member once, or nobody if the pot is too small" {
   play(() => {
-    (pat, (ann, ann_id), (_, bo_id)) = (signed_in("admin"), invited("ann"), invited("bo"))
+    (pat, ann, _) = (signed_in("admin"), joined("ann"), joined("bo"))
+    (ann_id, bo_id) = (id_of(pat, "ann"), id_of(pat, "bo"))
     pat.send(Server.credits.grant([ann_id, bo_id, ann_id], 30_000))
     expect pat.send(Server.credits.grant([ann_id, bo_id], 20_001)) fails e
       and e.message == "The pot holds only 40,000 credits."
@@ -79,7 +80,7 @@ test "withdrawing an invitation returns its credits to the pot, even while bids 
   play(() => {
     pat = started()
     bid(funded("bo", 10), 1, 100, 1)
-    pat.send(Server.people.invite("ann", "ann@example.com", :member))
+    _ = invite(pat, "ann")
     pat.send(Server.credits.grant([id_of(pat, "ann")], 100))
     pat.send(Server.people.withdraw(id_of(pat, "ann")))
     expect books(pat) == "pot 99990, Pat 0, bo 10"

@@ -5,47 +5,25 @@ import random
 import tasks
 import test_tabs { css }
 import extra/data_table { Query }
-import server/scenarios { TestClient, anonymous, checkpoint, kill, start, wait }
-import ./account { mailed_code, signed_in }
+import server/scenarios { TestClient, checkpoint, kill, start, wait }
+import ./account
 import ./bids { bid }
 import ./credits { books, funded }
+import ./helpers/accounts {
+  accepts, everyone, id_of, invite, joined, mailed_code, open_invitations, reset_code, signed_in,
+}
 import ./main { Lag, play }
-import ./names { everyone }
-import ./people { id_of, invited }
-import ./reset
+import ./people
 import ./roles { Role }
 import ./rounds { started }
 import ./statement
 
 with scenarios
 
-// Invites them, and returns the code in their link.
-pub fn link_for(sender: TestClient, name: Str, role: Role = :member) -> Text {
-  since = checkpoint()
-  sender.send(Server.people.invite(name, "{name.lower_ascii()}@example.com", role))
-  mailed_code(name, since)
-}
-
-// Uses the link, and returns whether it worked.
-pub fn accepts(code: Str) -> Bool {
-  anonymous().send(Server.reset.set_password(code, "a-password")) catch e {
-    expect e.code == "bad-link"
-    return false
-  }
-
-  true
-}
-
 // The ledger, newest first.
 pub fn ledger_of(member: TestClient) -> List<Text> {
   member.send(Server.statement.lines(Query { page_size: 100 })).rows
     .map(it => "{it.member} {it.movement.name} {it.amount}")
-}
-
-pub fn open_invitations(postmaster: TestClient) -> List<Text> {
-  postmaster.send(Server.people.list())
-    .filter(it => it.is_invited)
-    .map(it => "{it.name} by {it.invited_by else "nobody"}")
 }
 
 type Removal = disabling | demoting
@@ -59,11 +37,11 @@ fn Removal.call(self, id: Str, is_undone: Bool = false) -> calls.ExportCall<()> 
 
 test "removing a postmaster withdraws her open invitations, and restoring her brings none back" {
   play(() => {
-    (pat, (ines, _), ann) = (started(), invited("ines", :postmaster), funded("ann", 1_000))
-    (spare, cy) = (link_for(pat, "Spare", :postmaster), link_for(pat, "Cy"))
+    (pat, ines, ann) = (started(), joined("ines", :postmaster), funded("ann", 1_000))
+    (spare, cy) = (invite(pat, "Spare", :postmaster), invite(pat, "Cy"))
     pat.send(Server.credits.grant([id_of(pat, "cy")], 500))
-    expect accepts(link_for(pat, "Bo"))
-    di = link_for(ines, "Di")
+    expect accepts(invite(pat, "Bo"))
+    di = invite(ines, "Di")
     bid(ann, 1, 600, 12)
 
     (removal, pat_id) = (each(Removal.disabling, Removal.demoting), id_of(ines, "admin"))
@@ -82,9 +60,9 @@ test "removing a postmaster withdraws her open invitations, and restoring her br
 
 test "an invitation's sender is whoever last invited that address" {
   play(() => {
-    (pat, (ines, _)) = (signed_in("admin"), invited("ines", :postmaster))
-    (_, _) = (link_for(pat, "Cy"), link_for(ines, "Di"))
-    (cy, di) = (link_for(ines, "Cy"), link_for(pat, "Di"))
+    (pat, ines) = (signed_in("admin"), joined("ines", :postmaster))
+    (_, _) = (invite(pat, "Cy"), invite(ines, "Di"))
+    (cy, di) = (invite(ines, "Cy"), invite(pat, "Di"))
     ines.send(Server.people.set_disabled(id_of(ines, "admin"), true))
     expect accepts(cy) and not accepts(di)
   })
@@ -93,7 +71,7 @@ test "an invitation's sender is whoever last invited that address" {
 test "a member's address can't be invited again, even in other capitals" {
   play(() => {
     (pat, ann) = (started(), funded("ann", 1_000))
-    expect pat.send(Server.people.invite("Annie", "ANN@example.com", :postmaster)) fails e
+    expect invite(pat, "Annie", :postmaster, email: "ANN@example.com") fails e
       and e.message == "That name or email address already has an account."
     me = ann.send(Server.account.me())
     expect me.name == "ann" and not me.is_postmaster and everyone(pat) == "Pat, ann"
@@ -102,8 +80,8 @@ test "a member's address can't be invited again, even in other capitals" {
 
 test "an invitation that has expired is still listed, and is withdrawn with its sender" {
   play(() => {
-    (pat, _, _) = (started(), funded("ann", 1_000), invited("ines", :postmaster))
-    cy = link_for(pat, "Cy")
+    (pat, _, _) = (started(), funded("ann", 1_000), joined("ines", :postmaster))
+    cy = invite(pat, "Cy")
     pat.send(Server.credits.grant([id_of(pat, "cy")], 500))
     wait(24h * 8)
     ines = signed_in("ines")
@@ -117,12 +95,10 @@ test "an invitation that has expired is still listed, and is withdrawn with its 
 
 test "a link for a forgotten password accepts an invitation too, and ends with it" {
   play(() => {
-    (pat, (ines, _)) = (started(), invited("ines", :postmaster))
-    first = link_for(pat, "Cy")
+    (pat, ines) = (started(), joined("ines", :postmaster))
+    first = invite(pat, "Cy")
     wait(15m)
-    since = checkpoint()
-    anonymous().send(Server.reset.send_link("cy@example.com"))
-    second = mailed_code("cy", since)
+    second = reset_code("cy")
     disabling = Server.people.set_disabled(id_of(ines, "admin"), true)
 
     if each(false, true) {
@@ -140,10 +116,10 @@ test "a link for a forgotten password accepts an invitation too, and ends with i
 
 test "People shows the sender of each open invitation, and of no other" with test_tabs {
   play(() => {
-    (pat, (ines, _)) = (signed_in("admin"), invited("ines", :postmaster))
-    (_, _, _) = (link_for(pat, "Spare", :postmaster), link_for(pat, "Cy"), link_for(pat, "Di"))
-    expect accepts(link_for(pat, "Bo"))
-    _ = link_for(ines, "Di")
+    (pat, ines) = (signed_in("admin"), joined("ines", :postmaster))
+    (_, _, _) = (invite(pat, "Spare", :postmaster), invite(pat, "Cy"), invite(pat, "Di"))
+    expect accepts(invite(pat, "Bo"))
+    _ = invite(ines, "Di")
     tab = ines.open_tab("/people")
     expect tab.texts(css("td:nth-child(1)")) == ["Pat", "ines", "Spare", "Cy", "Di", "Bo"]
     expect tab.texts(css("th:nth-child(4)")) == ["Invited by"]
@@ -156,8 +132,8 @@ test "nobody joins by a link that's sent or used while its sender is being remov
 ) {
   set_time_limit(2m)
   play(() => {
-    (pat, (ines, _)) = (signed_in("admin"), invited("ines", :postmaster))
-    (spare, since) = (link_for(pat, "Spare", :postmaster), checkpoint())
+    (pat, ines) = (signed_in("admin"), joined("ines", :postmaster))
+    (spare, since) = (invite(pat, "Spare", :postmaster), checkpoint())
     removing = each(Removal.disabling, Removal.demoting).call(id_of(ines, "admin"))
     simulate(only: [], () => {
       worked = tasks.map_index(3, i => {
@@ -173,7 +149,8 @@ test "nobody joins by a link that's sent or used while its sender is being remov
       wait(1m)
       expect worked[0] and worked[2]
       expect everyone(ines) == if worked[1] { "Pat, ines, Spare" } else { "Pat, ines" }
-      expect since.outgoing_calls("MAIL cy@").is_empty() or not accepts(mailed_code("cy", since))
+      expect since.outgoing_calls("MAIL cy@").is_empty()
+        or not accepts(mailed_code("cy@example.com", since))
     })
   })
 }
@@ -199,7 +176,7 @@ test "whoever is removed or restored, an invitation stands just while its sender
     // Pat is left alone, so that there's always a postmaster. The others go by name.
     var rng = random.new(seed), listed = Map<Text, Listed>(), links = List<(Text, Text)>()
     for name in ["ines", "jo"] {
-      _ = invited(name, :postmaster)
+      _ = joined(name, :postmaster)
       listed[name] = Listed { role: :postmaster }
     }
 
@@ -210,7 +187,7 @@ test "whoever is removed or restored, an invitation stands just while its sender
       person = copy listed.get(name)
       if person is none or (person is some(it) and it.link is not none and rng.below(3) == 0) {
         sender = senders[rng.below(senders.size)]
-        link = link_for(if sender == "Pat" { copy pat } else { signed_in(sender) }, name, role)
+        link = invite(if sender == "Pat" { copy pat } else { signed_in(sender) }, name, role)
         links.push((name, copy link))
         listed[name] = Listed { role, sender, link, balance: person?.balance else 0 }
       } else if edit listed.get(name) is some(it) {

@@ -2,41 +2,30 @@
 import random
 import tasks
 import test_tabs
-import server/scenarios { TestClient, anonymous, checkpoint, start, wait }
-import ./account { mailed_code, signed_in }
+import server/scenarios { checkpoint, start, wait }
+import ./account
 import ./credits { books }
-import ./invitations { accepts, ledger_of, link_for }
+import ./helpers/accounts { accepts, everyone, id_of, invite, joined, signed_in }
+import ./invitations { ledger_of }
 import ./main { Lag, play }
-import ./people { id_of, invited }
-import ./reset
+import ./people
 
 with scenarios
 
 const taken = "Someone already has that name. Add something to tell them apart."
 
-// Returns "invited", or the refusal.
-pub fn invite(pat: TestClient, name: Str, email: Str) -> Text {
-  pat.send(Server.people.invite(name, email, :member)) catch e { return copy e.message }
-  "invited"
-}
-
-pub fn everyone(pat: TestClient) -> Text {
-  pat.send(Server.people.list()).map(person => person.name).join(", ")
-}
-
 test "a member's name is refused in any case or spacing, even once they're disabled" {
   play(() => {
     (pat, since) = (signed_in("admin"), checkpoint())
-    expect invite(pat, "Ann Lee", "ann@example.com") == "invited"
-    anonymous().send(Server.reset.set_password(mailed_code("ann", since), "a-password"))
+    expect accepts(invite(pat, "Ann Lee", email: "ann@example.com"))
     for is_disabled in [false, true] {
       pat.send(Server.people.set_disabled(id_of(pat, "ann"), is_disabled))
       before = pat.send(Server.people.list())
-      expect invite(pat, " ann  LEE ", "lee@example.com") == taken
+      expect invite(pat, " ann  LEE ", email: "lee@example.com") fails e and e.message == taken
       expect pat.send(Server.people.list()) == before
     }
 
-    expect invite(pat, "Ann Lee (Oakhost)", "oak@example.com") == "invited"
+    _ = invite(pat, "Ann Lee (Oakhost)", email: "oak@example.com")
     wait(1m)
     expect since.outgoing_calls("MAIL oak@example.com").size == 1
     expect since.outgoing_calls("MAIL lee@example.com").is_empty()
@@ -45,33 +34,27 @@ test "a member's name is refused in any case or spacing, even once they're disab
 
 test "an invitation holds its name for its own address, until it's withdrawn" {
   play(() => {
-    (pat, _) = (signed_in("admin"), invited("bo"))
-    links = [1, 2].map(_ => {
-      since = checkpoint()
-      expect invite(pat, "Cy", "cy@example.com") == "invited"
-      mailed_code("cy", since)
-    })
-
-    expect links[0] != links[1]
-    expect invite(pat, "Cy", "cy@example.org") == taken
-    expect invite(pat, "Bo", "cy@example.com") == taken
+    (pat, _) = (signed_in("admin"), joined("bo"))
+    expect invite(pat, "Cy") != invite(pat, "Cy")
+    expect invite(pat, "Cy", email: "cy@example.org") fails e and e.message == taken
+    expect invite(pat, "Bo", email: "cy@example.com") fails e and e.message == taken
     expect everyone(pat) == "Pat, bo, Cy"
     pat.send(Server.people.withdraw(id_of(pat, "cy")))
-    expect invite(pat, "Cy", "cy@example.org") == "invited"
+    _ = invite(pat, "Cy", email: "cy@example.org")
   })
 }
 
 test "of two postmasters who invite the same name at once, only one succeeds" (lags: [Lag; 2]) {
   set_time_limit(2m)
   play(() => {
-    postmasters = [signed_in("admin"), invited("ann", :postmaster).0]
+    postmasters = [signed_in("admin"), joined("ann", :postmaster)]
     simulate(only: [], () => {
-      answers = tasks.map_index(2, i => {
+      replies = tasks.map_index(2, i => {
         wait(1ms * lags[i])
-        invite(postmasters[i], "Di", "di{i}@example.com")
+        postmasters[i].post_call(Server.people.invite("Di", "di{i}@example.com", :member))
       })
 
-      expect answers.sorted() == [taken, "invited"]
+      expect replies.count(it => it.status() == 200) == 1 and replies.any(it => it.contains(taken))
       expect everyone(postmasters[0]) == "Pat, ann, Di"
     })
   })
@@ -79,22 +62,20 @@ test "of two postmasters who invite the same name at once, only one succeeds" (l
 
 test "inviting someone again under another's name doesn't end their link" {
   play(() => {
-    (pat, since) = (signed_in("admin"), checkpoint())
-    expect invite(pat, "Cy", "cy@example.com") == "invited"
-    code = mailed_code("cy", since)
-    expect invite(pat, "Pat", "cy@example.com") == taken
-    anonymous().send(Server.reset.set_password(code, "a-password"))
-    expect signed_in("cy").send(Server.account.me()).name == "Cy"
+    pat = signed_in("admin")
+    code = invite(pat, "Cy")
+    expect invite(pat, "Pat", email: "cy@example.com") fails e and e.message == taken
+    expect accepts(code) and signed_in("cy").send(Server.account.me()).name == "Cy"
   })
 }
 
 test "ADMIN_NAME may be someone else's, who keeps it when they're invited again" {
   play(() => {
-    expect invite(signed_in("admin"), "Cy", "cy@example.com") == "invited"
+    _ = invite(signed_in("admin"), "Cy")
     start(["ADMIN_NAME=Cy", "ADMIN_EMAIL=second@example.com"])
     second = signed_in("second")
-    expect invite(second, "Cy", "CY@example.com") == "invited"
-    expect invite(second, "Cy", "third@example.com") == taken
+    _ = invite(second, "Cy", email: "CY@example.com")
+    expect invite(second, "Cy", email: "third@example.com") fails e and e.message == taken
     expect everyone(second) == "Pat, Cy, Cy"
   })
 }
@@ -149,9 +130,13 @@ test "whoever comes and goes, a name is refused just if someone else has it" (se
         pat.send(Server.people.set_disabled(id_of(pat, who), not it.is_disabled))
         listed[who] = Listed { ..it, is_disabled: not it.is_disabled }
       } else {
-        is_taken = listed.any((other, it) => other != who and it.row == row)
-        expect invite(pat, name, "{who}@example.com") == if is_taken { taken } else { "invited" }
-        if not is_taken { listed[who] = Listed { row, name } }
+        email = "{who}@example.com"
+        if listed.any((other, it) => other != who and it.row == row) {
+          expect invite(pat, name, email: email) fails e and e.message == taken
+        } else {
+          _ = invite(pat, name, email: email)
+          listed[who] = Listed { row, name }
+        }
       }
 
       expect pat.send(Server.people.list()).map(it => it.name).sorted()
@@ -162,21 +147,21 @@ test "whoever comes and goes, a name is refused just if someone else has it" (se
 
 // ## Names in the ledger
 
-pub fn named_as(name: Str) -> Text {
+fn named_as(name: Str) -> Text {
   "The ledger already names them as {name}. Withdraw the invitation, and invite them afresh."
 }
 
 test "a name can be mended until the ledger has it, and after that takes a fresh invitation" {
   play(() => {
     pat = signed_in("admin")
-    expect invite(pat, "Dea", "dee@example.com") == "invited"
+    _ = invite(pat, "Dea", email: "dee@example.com")
     wait(1m)
-    first = link_for(pat, "Dee")
+    first = invite(pat, "Dee")
     pat.send(Server.credits.grant([id_of(pat, "dee")], 5_000))
 
     since = checkpoint()
     for name in ["Eve", "DEE", "Dee ", "Pat"] {
-      expect invite(pat, name, "dee@example.com") == named_as("Dee")
+      expect invite(pat, name, email: "dee@example.com") fails e and e.message == named_as("Dee")
     }
 
     wait(1m)
@@ -186,9 +171,9 @@ test "a name can be mended until the ledger has it, and after that takes a fresh
       return
     }
 
-    expect link_for(pat, "Dee") != first
+    expect invite(pat, "Dee") != first
     pat.send(Server.people.withdraw(id_of(pat, "dee")))
-    expect invite(pat, "Eve", "dee@example.com") == "invited"
+    _ = invite(pat, "Eve", email: "dee@example.com")
     expect books(pat) == "pot 100000, Pat 0, Eve 0"
     expect ledger_of(pat) == ["Dee reclaim 5000", "Dee grant 5000"]
   })
@@ -197,7 +182,7 @@ test "a name can be mended until the ledger has it, and after that takes a fresh
 test "the form says what the ledger names them" with test_tabs {
   play(() => {
     pat = signed_in("admin")
-    _ = link_for(pat, "Dee")
+    _ = invite(pat, "Dee")
     pat.send(Server.credits.grant([id_of(pat, "dee")], 1))
     tab = pat.open_tab("/people")
     tab.type("Their name", "Eve")

@@ -1,18 +1,17 @@
 // test/old_data/ was saved by a release that allowed shared names and oversized bids. Day 1 has
 // room for 1,000, and two members named Ann have 1,000 credits each. The second has the only bid.
 import calls { Seen }
-import server/scenarios { TestClient, anonymous, checkpoint, wait }
+import server/scenarios { TestClient, checkpoint, wait }
 import ../share/terms { Bid }
-import ./account { mailed_code, signed_in }
 import ./bids { bid, placing }
 import ./credits { books }
 import ./days
-import ./invitations { accepts, link_for, open_invitations }
+import ./helpers/accounts {
+  accepts, everyone, id_of, invite, open_invitations, reset_code, signed_in,
+}
 import ./main { play_on }
-import ./names { everyone, invite }
-import ./people { id_of }
+import ./people
 import ./reports { reporting }
-import ./reset
 import ./rounds
 import ./winner_mail { copy_for, inbox }
 
@@ -34,16 +33,14 @@ fn play_on_old_data(scene: fn(TestClient, TestClient)) {
 
 // A scene can't check a password that the real server hashed.
 fn with_new_password(name: Str) -> TestClient {
-  since = checkpoint()
-  anonymous().send(Server.reset.send_link("{name}@example.com"))
-  anonymous().send(Server.reset.set_password(mailed_code(name, since), "a-password"))
+  expect accepts(reset_code(name))
   signed_in(name)
 }
 
 test "shared names and an oversized bid still open, and the bid is priced as before" {
   play_on_old_data((pat, ann) => {
     expect everyone(pat) == "Pat, Ann, Ann"
-    expect invite(pat, "Cy", "cy@example.com") == "invited"
+    _ = invite(pat, "Cy")
     pat.send(Server.rounds.close(1))
     expect ann.send(Server.days.one(1)).placings.map(it => (it.awarded, it.paid)) == [(1_000, 500)]
     expect books(pat) == "pot 98500, Pat 0, Ann 1000, Ann 450+50, Cy 0"
@@ -146,7 +143,7 @@ test "an invitation that an earlier release saved has no sender, and stands" {
 
 test "it has a sender once its address is invited again" {
   play_on_old_invitation(ines => {
-    _ = link_for(ines, "Cy")
+    _ = invite(ines, "Cy")
     expect open_invitations(ines) == ["Cy by ines"]
   })
 }

@@ -1,23 +1,8 @@
 import test_tabs { open_tab }
-import server/scenarios { TestClient, anonymous, checkpoint }
-import ./account { mailed_code, signed_in }
+import server/scenarios { checkpoint }
+import ./helpers/accounts { accepts, id_of, joined, mailed_code, signed_in }
 import ./main { play }
 import ./people
-import ./reset
-import ./roles { Role }
-
-// Returns someone whom the postmaster has invited, and their account's id.
-pub fn invited(name: Str, role: Role = :member) -> (TestClient, Text) {
-  (admin, since) = (signed_in("admin"), checkpoint())
-  admin.send(Server.people.invite(name, "{name}@example.com", role))
-  anonymous().send(Server.reset.set_password(mailed_code(name, since), "a-password"))
-  (signed_in(name), id_of(admin, name))
-}
-
-pub fn id_of(staff: TestClient, name: Str) -> Text {
-  everyone = staff.send(Server.people.list())
-  copy (everyone.first_where(it => it.email == "{name}@example.com") else panic("not listed")).id
-}
 
 test "a postmaster invites another, demotes them, and disables them" with scenarios, test_tabs {
   play(() => {
@@ -27,7 +12,7 @@ test "a postmaster invites another, demotes them, and disables them" with scenar
     office.type("Their email", "ann@example.com")
     office.type("Their role", "postmaster")
     office.click("Invite")
-    anonymous().send(Server.reset.set_password(mailed_code("ann", since), "a-password"))
+    expect accepts(mailed_code("ann@example.com", since))
 
     ann = signed_in("ann")
     expect ann.send(Server.people.list()).size == 2
@@ -42,7 +27,8 @@ test "a postmaster invites another, demotes them, and disables them" with scenar
 
 test "a member can't invite anyone, give a role or disable anyone" with scenarios {
   play(() => {
-    ((ann, ann_id), (_, bo_id)) = (invited("ann"), invited("bo"))
+    (pat, ann, _) = (signed_in("admin"), joined("ann"), joined("bo"))
+    (ann_id, bo_id) = (id_of(pat, "ann"), id_of(pat, "bo"))
     inviting = Server.people.invite("cy", "cy@example.com", :member)
     expect ann.send(inviting) fails e and e.kind is :forbidden
     expect ann.send(Server.people.set_role(ann_id, :postmaster)) fails e and e.kind is :forbidden
@@ -52,9 +38,10 @@ test "a member can't invite anyone, give a role or disable anyone" with scenario
 
 test "a postmaster can disable another, even the first, but not themselves" with scenarios {
   play(() => {
-    ((ann, ann_id), first) = (invited("ann", :postmaster), signed_in("admin"))
+    (ann, first) = (joined("ann", :postmaster), signed_in("admin"))
     ann.send(Server.people.set_disabled(id_of(ann, "admin"), true))
     expect first.send(Server.people.list()) fails e and e.kind is :signed_out
-    expect ann.send(Server.people.set_disabled(ann_id, true)) fails e and e.kind is :forbidden
+    expect ann.send(Server.people.set_disabled(id_of(ann, "ann"), true)) fails e
+      and e.kind is :forbidden
   })
 }

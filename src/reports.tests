@@ -1,11 +1,10 @@
 import test_tabs { css }
 import server/scenarios { TestClient, kill, start, wait }
-import ./account { signed_in }
 import ./bids { bid, bidding }
 import ./credits { books, funded }
 import ./days { rows }
+import ./helpers/accounts { id_of, signed_in }
 import ./main { play }
-import ./people { id_of }
 import ./rounds { Coop, started, with_three_bids }
 
 with scenarios

@@ -3,10 +3,10 @@ import tasks
 import test_tabs { css }
 import server/scenarios { TestClient, becomes_true, wait }
 import ../share/terms { Bid }
-import ./account { joined, signed_in }
 import ./bids { bid, bidding, placing }
 import ./credits { books, funded }
 import ./days
+import ./helpers/accounts { joined, signed_in }
 import ./main { Lag, play }
 
 with scenarios

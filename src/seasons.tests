@@ -5,13 +5,13 @@ import extra/data_table { Query }
 import server/scenarios { Checkpoint, TestClient, checkpoint, kill, start, wait }
 import ../share/orders { Order }
 import ../share/terms { Bid }
-import ./account { signed_in }
 import ./bids
 import ./credits { books }
 import ./days { Day }
+import ./helpers/accounts { id_of, joined, signed_in }
 import ./main { play }
 import ./model { Account, Model, Offer, Plan, Sending, Step }
-import ./people { id_of, invited }
+import ./people
 import ./reports { Figures }
 import ./rounds
 import ./standing_bids { standing_order }
@@ -30,9 +30,8 @@ pub fn begin(names: [Str], allowance: Int, goal: Int) -> (Cast, Model) {
   var cast = Cast { ids: [id_of(pat, "admin")], clients: [pat] }
   var model = Model { accounts: [Account { name: "Pat" }], allowance, goal }
   for name in names {
-    (client, id) = invited(name)
-    cast.clients.push(client)
-    cast.ids.push(id)
+    cast.clients.push(joined(name))
+    cast.ids.push(id_of(pat, name))
     model.accounts.push(Account { name })
   }
 

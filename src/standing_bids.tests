@@ -5,12 +5,12 @@ import test_tabs { BrowserTab, css }
 import server/scenarios { Reply, TestClient, becomes_true, kill, start, wait }
 import ../share/orders
 import ../share/orders { Order, Plan }
-import ./account { signed_in }
 import ./bids { bid }
 import ./credits { books, funded }
 import ./days
+import ./helpers/accounts { id_of, signed_in }
 import ./main { Lag, play }
-import ./people { id_of }
+import ./people
 import ./reports { reporting }
 import ./rounds { started }
 

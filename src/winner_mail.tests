@@ -3,11 +3,11 @@ import tasks
 import test_tabs { css, open_tab }
 import server/scenarios { Checkpoint, TestClient, checkpoint, kill, set_peer, start, wait }
 import ../share/terms { Bid }
-import ./account { sign_in_by_form, signed_in }
 import ./bids { bid, placing }
 import ./credits { books, funded }
+import ./helpers/accounts { id_of, joined, sign_in_by_form, signed_in }
 import ./main { Lag, play }
-import ./people { id_of, invited }
+import ./people
 import ./reports { reporting }
 import ./rounds { Coop, started }
 import ./standing_bids { position, stand, stopping }
@@ -119,7 +119,7 @@ test "a winner who is disabled still wins and pays, but isn't mailed" {
 
 test "a postmaster gets no copy of her own mail, unless another closed the round" {
   play(() => {
-    (pat, (di, _)) = (with_pats_bid(), invited("di", :postmaster))
+    (pat, di) = (with_pats_bid(), joined("di", :postmaster))
     (closer, expected) = each((pat, "admin 1"), (di, "admin 1, di 1"))
     expect tally(close(closer, 1)) == expected
   })
@@ -128,7 +128,7 @@ test "a postmaster gets no copy of her own mail, unless another closed the round
 test "if two postmasters close at once, the copies go to the one who is accepted" (lags: [Lag; 2]) {
   set_time_limit(2m)
   play(() => {
-    closers = [with_spring_bids().pat, invited("di", :postmaster).0]
+    closers = [with_spring_bids().pat, joined("di", :postmaster)]
     since = checkpoint()
     accepted = simulate(only: [], () => tasks.map_index(2, i => {
       wait(1ms * lags[i])
@@ -319,7 +319,7 @@ test "a mail that a slow relay has begun to take is broken off if the results ar
 
 test "mail that's waiting is dropped for someone who is disabled meanwhile" {
   play(() => {
-    (pat, (di, _)) = (with_spring_bids().pat, invited("di", :postmaster))
+    (pat, di) = (with_spring_bids().pat, joined("di", :postmaster))
     set_peer("smtp", :down)
     since = close(di, 1)
     (leaver, expected) = each(("bo", "ann 1, di 1"), ("di", "ann 1, bo 1"))
