@@ -5,7 +5,6 @@ import server/private_rows { Private }
 import server/store
 import ../share/results { Report }
 import ../share/standing { Ending, Morning, Standing }
-import ../share/terms { Volume }
 import ./auction { Entrant }
 import ./renewals
 import ./state { Envelope, StandingBid, State }

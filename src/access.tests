@@ -1,17 +1,18 @@
-import calls { Edit, Seen }
+import calls { Edit }
 import server/access_test { Customer }
 import server/scenarios { TestClient, anonymous }
 import server/two_worlds
-import ../share/orders
-import ../share/terms { Bid }
-import ./bids { bid, bidding, placing }
+import ../share/orders { Order }
 import ./credits { funded }
 import ./helpers/accounts { id_of, joined, signed_in }
+import ./helpers/bidding {
+  bid, current_order, ordinary_order, placing, stand, standing_order, stopping, withdrawing,
+}
 import ./main { play }
 import ./people
 import ./reports { Figures, reporting }
 import ./rounds { started }
-import ./standing_bids { saving, standing_order, stopping }
+import ./bids
 
 // This finds each export by itself, and fails if a member can see or change what's another's, or
 // use what's only for a postmaster. What the whole cooperative is meant to see is listed here.
@@ -42,8 +43,9 @@ test "only a postmaster can tell what a member's email address is" with scenario
     )
 
     // A whole day goes by, so that every call has been seen to work.
-    bo.send(Server.bids.withdraw(1, Seen.of(bo.send(bidding(1, 100, 1))?.as_ordinary() else never)))
-    _ = bo.send(saving(bo, 1, standing_order(2_000, 10)))
+    bid(bo, 1, 100, 1)
+    bo.send(withdrawing(bo, 1))
+    stand(bo, 1, 2_000, 10)
     bo.send(stopping(bo))
     bid(bo, 1, 500, 10)
     bo.send(Server.credits.give_back(1))
@@ -57,16 +59,13 @@ test "only a postmaster can tell what a member's email address is" with scenario
   })
 }
 
-const all_in = Bid { mailing: "Secret sale", messages: 1_000, price: 95 }  // It pledges 1,000.
-const token = Bid { mailing: "News", messages: 100, price: 1 }
-
 // Ann has 1,000 credits. She pledges all of them in one world, and 6 in the other.
 fn bid_secretly(edit worlds: two_worlds.Worlds, ann: TestClient, outsiders: [TestClient]) {
   _ = worlds.secretly_either(
     owner: ann,
     outsiders: outsiders,
-    () => ann.post_call(placing(1, none, all_in)),
-    () => ann.post_call(placing(1, none, token)),
+    () => ann.post_call(placing(1, ordinary_order(1_000, 95, mailing: "Secret sale"))),
+    () => ann.post_call(placing(1, ordinary_order(100, 1))),
   )
 
   // She reads it now, in case she's signed out before the end.
@@ -82,9 +81,9 @@ fn probe(pat: TestClient, bo: TestClient) {
   pat.send(Server.people.set_disabled(di_id, true))
   for rival in [bo, pat] {
     _ = rival.post_call(Server.credits.grant([ann_id, id_of(pat, "admin")], 500))
-    placed = rival.send(bidding(1, 500, 10))?.as_ordinary() else panic("it was placed")
-    rival.send(Server.bids.withdraw(1, Seen.of(placed)))
-    _ = rival.send(saving(rival, 1, standing_order(2_000, 10)))
+    bid(rival, 1, 500, 10)
+    rival.send(withdrawing(rival, 1))
+    stand(rival, 1, 2_000, 10)
     rival.send(stopping(rival))
     rival.send(Server.credits.give_back(1))
     _ = rival.post_call(Server.rounds.set_goal(Edit.of(10_000, 1_000)))
@@ -128,8 +127,8 @@ test "nothing that the postmaster or a rival does tells them who has bid" with s
       _ = worlds.secretly_either(
         owner: ann,
         outsiders: [pat, bo, anonymous()],
-        () => ann.post_call(bidding(1, 100, 1)),
-        () => cy.post_call(bidding(1, 100, 1)),
+        () => ann.post_call(placing(1, ordinary_order(100, 1))),
+        () => cy.post_call(placing(1, ordinary_order(100, 1))),
       )
 
       _ = ann.send(Server.bids.mine())
@@ -151,8 +150,8 @@ test "a bid that was replaced is still secret once the day is closed and settled
     (pat, ann, bo) = (started(), funded("ann", 1_000), funded("bo", 1_000))
     bid_secretly(edit worlds, ann, [pat, bo, anonymous()])
     probe(pat, bo)
-    last = Bid { mailing: "Second thoughts", messages: 600, price: 12 }
-    _ = ann.send(placing(1, ann.send(Server.bids.mine()).bid, last))
+    last = ordinary_order(600, 12, mailing: "Second thoughts")
+    _ = ann.send(placing(1, last, was: current_order(ann)))
     bid(bo, 1, 700, 8)
     pat.send(Server.rounds.close(1))
     pat.send(reporting(pat, 1, [(600, 13), (400, 0)]))
@@ -163,9 +162,9 @@ test "a bid that was replaced is still secret once the day is closed and settled
 // ## Standing bids
 
 // On day 1, all three of these ask for 1,000 at 10.
-fn anns_order(kind: Int) -> orders.Order {
+fn anns_order(kind: Int) -> Order {
   match kind {
-    0 => orders.Order { mailing: "News", kind: :ordinary(1_000), price: 10 }
+    0 => ordinary_order(1_000, 10)
     1 => standing_order(2_350, 10)
     else => standing_order(9_000, 10, limit: 1_200)
   }
@@ -180,8 +179,8 @@ fn stand_secretly(
   _ = worlds.secretly_either(
     owner: ann,
     outsiders: [pat, bo, anonymous()],
-    () => ann.post_call(saving(ann, 1, anns_order(kinds.0))),
-    () => ann.post_call(saving(ann, 1, anns_order(kinds.1))),
+    () => ann.post_call(placing(1, anns_order(kinds.0))),
+    () => ann.post_call(placing(1, anns_order(kinds.1))),
   )
 
   _ = ann.send(Server.bids.mine())
@@ -243,7 +242,7 @@ test "nobody else can tell that a standing bid was stopped, or why it ended" wit
   set_time_limit(5m)
   two_worlds.run(play, worlds => {
     (pat, ann, bo) = (started(), funded("ann", 1_000), funded("bo", 1_000))
-    _ = ann.send(saving(ann, 1, anns_order(1)))
+    _ = ann.send(placing(1, anns_order(1)))
     probe(pat, bo)
     close_and_reclaim(pat)
     _ = worlds.secretly(
@@ -269,13 +268,12 @@ fn set_up_users(name: Str) -> Customer {
   leaver = joined("left-{name}", :postmaster)
   leaver_id = id_of(postmaster, "left-{name}")
 
-  bid = Bid { mailing: "{name} news", messages: 100, price: 7 }
-  _ = member.send(placing(1, none, bid))
-  member.send(Server.bids.withdraw(1, Seen.of(bid)))
-  order = orders.Order { ..standing_order(2_350, 7), mailing: bid.mailing }
-  _ = member.send(saving(member, 1, order))
+  bid(member, 1, 100, 7, mailing: "{name} news")
+  member.send(withdrawing(member, 1))
+  order = standing_order(2_350, 7, mailing: "{name} news")
+  _ = member.send(placing(1, order))
   member.send(stopping(member))
-  _ = member.send(saving(member, 1, order))
+  _ = member.send(placing(1, order))
   Customer {
     people: [member],
     staff: [copy postmaster],

@@ -4,6 +4,7 @@ import server/scenarios { TestClient, anonymous, becomes_true, wait }
 import ./credits { books, funded }
 import ./days
 import ./helpers/accounts { id_of, sign_in_by_form, signed_in }
+import ./helpers/bidding { bid, current_order, ordinary_order, placing }
 import ./main { Lag, play }
 import ./people
 import ./reports { reporting }
@@ -11,27 +12,10 @@ import ./rounds { started }
 
 with scenarios
 
-// The call that a window makes to replace the ordinary bid that it shows, if any, with another.
-pub fn placing(day: Int, was: Bid?, bid: Bid?) -> calls.ExportCall<Order?> {
-  Server.bids.place(
-    day,
-    Edit.of(was.map(it => orders.behind(it, none)), bid.map(it => orders.behind(it, none))),
-  )
-}
-
-// The call that a window makes when it shows no bid yet.
-pub fn bidding(day: Int, messages: Int, price: Int) -> calls.ExportCall<Order?> {
-  placing(day, none, Bid { mailing: "News", messages, price })
-}
-
-pub fn bid(member: TestClient, day: Int, messages: Int, price: Int) {
-  _ = member.send(bidding(day, messages, price))
-}
-
 test "a bid may pledge a member's whole balance, counting the deposit, and no more" {
   play(() => {
     (_, ann) = (started(), funded("ann", 100))
-    expect ann.send(bidding(1, 500, 16)) fails e
+    expect ann.send(placing(1, ordinary_order(500, 16))) fails e
       and e.message == "That bid pledges 105 credits, and you have 100."
     bid(ann, 1, 500, 15)
     expect ann.send(Server.credits.give_back(1)) fails e
@@ -40,15 +24,10 @@ test "a bid may pledge a member's whole balance, counting the deposit, and no mo
   })
 }
 
-fn changing(member: TestClient, day: Int, messages: Int, price: Int) -> calls.ExportCall<Order?> {
-  was = member.send(Server.bids.mine()).bid
-  placing(day, was, Bid { mailing: "News", messages, price })
-}
-
 test "a bid may ask for the whole of its day's allowance, and no more" {
   play(() => {
     (pat, ann) = (started(), funded("ann", 1_000))
-    expect ann.send(bidding(1, 1_100, 50)) fails e
+    expect ann.send(placing(1, ordinary_order(1_100, 50))) fails e
       and e.message == "Day 1 has room for only 1,000 messages."
     expect ann.send(Server.bids.count()) == 0
     bid(ann, 1, 1_000, 50)
@@ -59,7 +38,7 @@ test "a bid may ask for the whole of its day's allowance, and no more" {
     // She can't afford the change either, but it's the room that she's told about.
     pat.send(reporting(pat, 1, [(1_000, 0)]))
     bid(ann, 2, 1_500, 10)
-    expect ann.send(changing(ann, 2, 1_600, 100)) fails e
+    expect ann.send(placing(2, ordinary_order(1_600, 100), was: current_order(ann))) fails e
       and e.message == "Day 2 has room for only 1,500 messages."
   })
 }
@@ -71,7 +50,7 @@ test "a change that asks for too much leaves the earlier bid, and its place in a
     wait(1s)
     bid(bo, 1, 600, 8)
     wait(1s)
-    expect ann.send(changing(ann, 1, 1_100, 8)) fails e
+    expect ann.send(placing(1, ordinary_order(1_100, 8), was: current_order(ann))) fails e
       and e.message == "Day 1 has room for only 1,000 messages."
     pat.send(Server.rounds.close(1))
     placings = bo.send(Server.days.one(1)).placings
@@ -83,10 +62,11 @@ test "a change that asks for too much leaves the earlier bid, and its place in a
 test "nobody can bid for a day that hasn't opened, or without signing in" {
   play(() => {
     ann = funded("ann", 100)
-    expect ann.send(bidding(0, 100, 1)) fails e and e.kind is :invalid
+    expect ann.send(placing(0, ordinary_order(100, 1))) fails e and e.kind is :invalid
     _ = started()
-    expect ann.send(bidding(2, 100, 1)) fails e and e.message == "Bidding for day 2 hasn't opened."
-    expect anonymous().send(bidding(1, 100, 1)) fails e and e.kind is :signed_out
+    expect ann.send(placing(2, ordinary_order(100, 1))) fails e
+      and e.message == "Bidding for day 2 hasn't opened."
+    expect anonymous().send(placing(1, ordinary_order(100, 1))) fails e and e.kind is :signed_out
   })
 }
 
@@ -98,7 +78,7 @@ test "of several windows that spend the same credits at once, only one succeeds"
       replies = tasks.map_index(4, window => {
         wait(1ms * lags[window])
         if window % 2 == 0 {
-          ann.post_call(bidding(1, 500, 10 + window))
+          ann.post_call(placing(1, ordinary_order(500, 10 + window)))
         } else {
           ann.post_call(Server.credits.give_back(60))
         }

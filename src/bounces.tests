@@ -1,13 +1,12 @@
 // The bounces that a winner is told they're allowed. Ann has a standing bid at 10.
 import test_tabs { BrowserTab, css }
 import server/scenarios
-import ./bids { bid }
 import ./credits { books, funded }
 import ./days
+import ./helpers/bidding { bid, stand }
 import ./main { play }
 import ./reports { reporting }
 import ./rounds { started }
-import ./standing_bids { stand }
 import ./winner_mail { close, inbox }
 
 with scenarios, test_tabs

@@ -1,7 +1,7 @@
 import test_tabs { css }
 import server/scenarios { TestClient, becomes_true }
-import ./bids { bid }
 import ./helpers/accounts { id_of, invite, joined, signed_in }
+import ./helpers/bidding { bid }
 import ./helpers/forcing { move }
 import ./main { play }
 import ./people

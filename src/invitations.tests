@@ -7,16 +7,17 @@ import test_tabs { css }
 import extra/data_table { Query }
 import server/scenarios { TestClient, checkpoint, kill, start, wait }
 import ./account
-import ./bids { bid }
 import ./credits { books, funded }
 import ./helpers/accounts {
   accepts, everyone, id_of, invite, joined, mailed_code, open_invitations, reset_code, signed_in,
 }
+import ./helpers/bidding { bid }
 import ./main { Lag, play }
 import ./people
 import ./roles { Role }
 import ./rounds { started }
 import ./statement
+import ./bids
 
 with scenarios
 

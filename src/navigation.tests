@@ -1,8 +1,8 @@
 // The navigation bar, and the other links between the screens.
 import test_tabs { BrowserTab, css }
 import server/scenarios
-import ./bids { bid }
 import ./credits { funded }
+import ./helpers/bidding { bid }
 import ./main { play }
 import ./reports { reporting, with_two_senders }
 import ./rounds { Coop, started }

@@ -3,17 +3,18 @@
 import calls { Seen }
 import server/scenarios { TestClient, checkpoint, wait }
 import ../share/terms { Bid }
-import ./bids { bid, placing }
 import ./credits { books }
 import ./days
 import ./helpers/accounts {
   accepts, everyone, id_of, invite, open_invitations, reset_code, signed_in,
 }
+import ./helpers/bidding { bid, ordinary_order, placing }
 import ./main { play_on }
 import ./people
 import ./reports { reporting }
 import ./rounds
 import ./winner_mail { copy_for, inbox }
+import ./bids
 
 with scenarios
 
@@ -49,15 +50,15 @@ test "shared names and an oversized bid still open, and the bid is priced as bef
 
 test "an oversized bid can be saved as it is, withdrawn or made to fit, but not otherwise changed" {
   play_on_old_data((_, ann) => {
-    expect ann.send(placing(1, oversized, oversized))?.as_ordinary() == oversized
-    cheaper = Bid { ..oversized, price: 49 }
-    expect ann.send(placing(1, oversized, cheaper)) fails e
+    was = ordinary_order(1_100, 50)
+    expect ann.send(placing(1, was, was: was)) == was
+    expect ann.send(placing(1, ordinary_order(1_100, 49), was: was)) fails e
       and e.message == "Day 1 has room for only 1,000 messages."
     fitting: Bid? = each(none, some(Bid { ..oversized, messages: 1_000 }))
     if fitting is none {
       ann.send(Server.bids.withdraw(1, Seen.of(oversized)))
     } else {
-      _ = ann.send(placing(1, oversized, fitting))
+      _ = ann.send(placing(1, ordinary_order(1_000, 50), was: was))
     }
 
     expect ann.send(Server.bids.mine()).bid == fitting

@@ -1,8 +1,8 @@
 import test_tabs { BrowserTab, css }
 import server/scenarios
-import ./bids { bid }
 import ./days { rows }
 import ./helpers/accounts { joined }
+import ./helpers/bidding { bid }
 import ./main { play }
 import ./reports { reporting, with_two_senders }
 import ./rounds { Coop }

@@ -1,11 +1,12 @@
 import test_tabs { css }
 import server/scenarios { TestClient, kill, start, wait }
-import ./bids { bid, bidding }
 import ./credits { books, funded }
 import ./days { rows }
 import ./helpers/accounts { id_of, signed_in }
+import ./helpers/bidding { bid, ordinary_order, placing }
 import ./main { play }
 import ./rounds { Coop, started, with_three_bids }
+import ./bids
 
 with scenarios
 
@@ -121,7 +122,8 @@ test "a screen that's a day behind can't bid in, close or settle the new round" 
     entering = reporting(pat, 1, [(600, 0), (400, 0)])
     pat.send(entering)
     bid(bo, 2, 100, 1)
-    expect ann.send(bidding(1, 100, 1)) fails e and e.message == "Bidding for day 1 has closed."
+    expect ann.send(placing(1, ordinary_order(100, 1))) fails e
+      and e.message == "Bidding for day 1 has closed."
     expect pat.send(Server.rounds.close(1)) fails e and e.message.contains("already been closed")
     expect pat.send(entering) fails e and e.message.contains("already been entered")
     expect pat.send(Server.reports.enter(2, [])) fails e and e.message.starts_with("Close day 2")

@@ -1,13 +1,12 @@
-import calls { Seen }
 import tasks
 import test_tabs { css }
 import server/scenarios { TestClient, becomes_true, wait }
-import ../share/terms { Bid }
-import ./bids { bid, bidding, placing }
 import ./credits { books, funded }
 import ./days
 import ./helpers/accounts { joined, signed_in }
+import ./helpers/bidding { bid, current_order, ordinary_order, placing, withdrawing }
 import ./main { Lag, play }
+import ./bids
 
 with scenarios
 
@@ -95,13 +94,13 @@ test "closing charges each winner once, even if the server crashes or its disk f
 test "only a postmaster closes a round, and after that no bid can come or go" {
   play(() => {
     Coop { pat, ann, cy, .. } = with_three_bids()
-    anns_bid = ann.send(Server.bids.mine()).bid else panic("she has bid")
+    withdrawal = withdrawing(ann, 1)
     expect ann.send(Server.rounds.close(1)) fails e and e.kind is :forbidden
     pat.send(Server.rounds.close(1))
 
     too_late = "Bidding for day 1 has closed."
-    expect cy.send(bidding(1, 100, 99)) fails e and e.message == too_late
-    expect ann.send(Server.bids.withdraw(1, Seen.of(anns_bid))) fails e and e.message == too_late
+    expect cy.send(placing(1, ordinary_order(100, 99))) fails e and e.message == too_late
+    expect ann.send(withdrawal) fails e and e.message == too_late
     expect pat.send(Server.rounds.close(1)) fails e
       and e.message == "Day 1 has already been closed."
     expect books(cy) == books_after_closing
@@ -118,12 +117,12 @@ test "a round with no bids stays open" {
 test "a bid that's changed loses its place in a tie, and one that's only saved again keeps it" {
   play(() => {
     (pat, ann, bo) = (started(), funded("ann", 500), funded("bo", 500))
-    first = ann.send(bidding(1, 800, 5))?.as_ordinary()
+    bid(ann, 1, 800, 5)
     wait(1s)
     bid(bo, 1, 800, 5)
     wait(1s)
     (messages, expected) = each((800, "ann 800, bo 200"), (900, "bo 800, ann 200"))
-    _ = ann.send(placing(1, first, Bid { mailing: "News", messages, price: 5 }))
+    _ = ann.send(placing(1, ordinary_order(messages, 5), was: current_order(ann)))
     pat.send(Server.rounds.close(1))
     expect awards_on(bo, 1) == expected
   })
@@ -139,7 +138,7 @@ test "a bid that races the close either counts or is refused" (lags: [Lag; 2]) {
         if i == 0 {
           pat.post_call(Server.rounds.close(1))
         } else {
-          di.post_call(bidding(1, 300, 10))
+          di.post_call(placing(1, ordinary_order(300, 10)))
         }
       })
 

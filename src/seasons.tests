@@ -9,12 +9,12 @@ import ./bids
 import ./credits { books }
 import ./days { Day }
 import ./helpers/accounts { id_of, joined, signed_in }
+import ./helpers/bidding { ordinary_order, placing, standing_order }
 import ./main { play }
 import ./model { Account, Model, Offer, Plan, Sending, Step }
 import ./people
 import ./reports { Figures }
 import ./rounds
-import ./standing_bids { standing_order }
 import ./statement
 import ./winner_mail { inbox }
 
@@ -43,7 +43,7 @@ fn bid_of(offer: Offer) -> Bid {
 }
 
 fn order_of(offer: Offer) -> Order {
-  plan = offer.plan else return orders.behind(bid_of(offer), none)
+  plan = offer.plan else return ordinary_order(offer.blocks * 100, offer.price)
   standing_order(plan.left, offer.price, plan.limit)
 }
 
@@ -54,8 +54,7 @@ pub fn Cast.send(self, step: Step) -> Bool {
     :grant(member, amount) => pat.post_call(Server.credits.grant([@ids[member]], amount))
     :give_back(member, amount) => @clients[member].post_call(Server.credits.give_back(amount))
     :place(day, was, offer) => {
-      change = Edit<Order?>.of(was.map(order_of), order_of(offer))
-      @clients[offer.member].post_call(Server.bids.place(day, change))
+      @clients[offer.member].post_call(placing(day, order_of(offer), was: was.map(order_of)))
     }
     :withdraw(day, was) => {
       @clients[was.member].post_call(Server.bids.withdraw(day, Seen.of(bid_of(was))))

@@ -1,42 +1,23 @@
 // Standing bids, by way of the server's calls. Day 1 has room for 1,000 messages.
-import calls { Edit, Seen }
+import calls { Edit }
 import tasks
 import test_tabs { BrowserTab, css }
 import server/scenarios { Reply, TestClient, becomes_true, kill, start, wait }
-import ../share/orders
-import ../share/orders { Order, Plan }
-import ./bids { bid }
+import ../share/orders { Order }
 import ./credits { books, funded }
 import ./days
 import ./helpers/accounts { id_of, signed_in }
+import ./helpers/bidding {
+  bid, current_order, keep_bidding, ordinary_order, placing, stand, standing_order, stopping,
+  withdrawing,
+}
 import ./main { Lag, play }
 import ./people
 import ./reports { reporting }
 import ./rounds { started }
+import ./bids
 
 with scenarios
-
-pub fn standing_order(left: Int, price: Int, limit: Int? = none) -> Order {
-  Order { mailing: "News", kind: :standing(Plan { left, daily_limit: limit }), price }
-}
-
-// The call that saves this order from a window that's up to date.
-pub fn saving(member: TestClient, day: Int, order: Order) -> calls.ExportCall<Order?> {
-  mine = member.send(Server.bids.mine())
-  Server.bids.place(
-    day,
-    Edit<Order?>.of(mine.bid.map(it => orders.behind(it, mine.standing)), order),
-  )
-}
-
-pub fn stand(member: TestClient, day: Int, left: Int, price: Int, limit: Int? = none) {
-  wait(1ms)  // so that no two bids are placed at the same moment
-  _ = member.send(saving(member, day, standing_order(left, price, limit)))
-}
-
-pub fn stopping(member: TestClient) -> calls.ExportCall<()> {
-  Server.bids.stop(Seen.of(member.send(Server.bids.mine()).standing else panic("it's running")))
-}
 
 // Describes a member's own bid, as in "asks 1000, pledges 150; 2350 left".
 pub fn position(member: TestClient) -> Text {
@@ -89,7 +70,7 @@ test "one that can't pledge 100 messages is refused, and the earlier bid stays" 
   play(() => {
     (_, ann) = (started(), funded("ann", 104))
     stand(ann, 1, 5_000, 99)
-    expect ann.send(saving(ann, 1, standing_order(4_000, 100))) fails e
+    expect ann.send(placing(1, standing_order(4_000, 100), was: current_order(ann))) fails e
       and e.message == "Even 100 messages would pledge 105 credits, and you have 104."
     expect position(ann) == "asks 100, pledges 104; 5000 left"
   })
@@ -123,16 +104,16 @@ test "an order is sent as it always was, and is refused if it has no size or bot
 test "a switch either way seals a bid anew, even if the day's bid is the same" {
   play(() => {
     (pat, ann, bo) = (started(), funded("ann", 1_000), funded("bo", 1_000))
-    (ordinary, standing) =
-      (Order { mailing: "News", kind: :ordinary(1_000), price: 8 }, standing_order(1_000, 8))
+    (ordinary, standing) = (ordinary_order(1_000, 8), standing_order(1_000, 8))
     (first, second, shown) = each(
       (copy ordinary, copy standing, "asks 1000, pledges 130; 1000 left"),
       (copy standing, copy ordinary, "asks 1000, pledges 130"),
     )
-    _ = ann.send(saving(ann, 1, first))
+    _ = ann.send(placing(1, first, was: current_order(ann)))
     stand(bo, 1, 1_000, 8)
     wait(1s)
-    expect ann.send(saving(ann, 1, second)) == second and position(ann) == shown
+    expect ann.send(placing(1, second, was: current_order(ann))) == second
+      and position(ann) == shown
     expect close(pat, 1) == "bo 1000 for 80, ann 0 for 0"
   })
 }
@@ -154,7 +135,7 @@ test "a window that shows an ordinary bid can't replace a standing one" {
   play(() => {
     (_, ann) = (started(), funded("ann", 1_000))
     bid(ann, 1, 1_000, 10)
-    late = saving(ann, 1, Order { mailing: "News", kind: :ordinary(500), price: 10 })
+    late = placing(1, ordinary_order(500, 10), was: current_order(ann))
     stand(ann, 1, 2_350, 10)
     expect ann.send(late) fails e and e.code == "changed_elsewhere"
     expect position(ann) == "asks 1000, pledges 150; 2350 left"
@@ -167,8 +148,7 @@ test "stopping it during bidding withdraws the day's bid, and withdrawing that s
   play(() => {
     (_, ann) = (started(), funded("ann", 1_000))
     stand(ann, 1, 2_350, 10)
-    sealed = ann.send(Server.bids.mine()).bid else panic("she has bid")
-    ann.send(each(stopping(ann), Server.bids.withdraw(1, Seen.of(sealed))))
+    ann.send(each(stopping(ann), withdrawing(ann, 1)))
     expect position(ann) == "" and ann.send(Server.bids.count()) == 0
   })
 }
@@ -180,9 +160,9 @@ test "a late stop doesn't take away a bid that's been given other terms, or made
     late = stopping(ann)
     (order, why) = each(
       (standing_order(2_350, 11), "has changed since you saw it"),
-      (Order { mailing: "News", kind: :ordinary(1_000), price: 10 }, "is an ordinary one now"),
+      (ordinary_order(1_000, 10), "is an ordinary one now"),
     )
-    _ = ann.send(saving(ann, 1, order))
+    _ = ann.send(placing(1, order, was: current_order(ann)))
     expect ann.send(late) fails e and e.message.contains(why)
     expect ann.send(Server.bids.count()) == 1
   })
@@ -192,7 +172,7 @@ test "after the close it pledges nothing, and can be stopped but not changed" {
   play(() => {
     (_, ann) = with_ann_sending()
     expect position(ann) == "2350 left" and ann.send(Server.bids.count()) == 0
-    expect ann.send(saving(ann, 1, standing_order(9_000, 10))) fails e
+    expect ann.send(placing(1, standing_order(9_000, 10), was: current_order(ann))) fails e
       and e.message == "Bidding for day 1 has closed."
     ann.send(Server.credits.give_back(940))
     ann.send(stopping(ann))
@@ -315,7 +295,7 @@ test "it ends for lack of credits, counting that day's refund and share" {
     }
 
     expect settle(pat, 1, [(100, 0), (900, 0)]) == "room for 1500, 0 sealed"
-    expect ann.send(saving(ann, 2, standing_order(4_900, 100))) fails e
+    expect ann.send(placing(2, standing_order(4_900, 100), was: current_order(ann))) fails e
       and e.message == "Even 100 messages would pledge 105 credits, and you have 20."
     expect position(ann) == "no_credits with 4900 left"
   })
@@ -373,8 +353,6 @@ test "if its member is only disabled once a day has opened, that day's bid stand
 }
 
 // ## Through the page
-
-pub const keep_bidding = "Keep bidding until it's sent"
 
 fn terms_shown(tab: BrowserTab) -> List<Text> { tab.texts(css(".standing dd")) }
 

@@ -1,14 +1,14 @@
 // Ann edits her bid in one window, while another saves a different one. All her bids are at 12.
 import test_tabs { BrowserTab, css }
 import server/scenarios { wait }
-import ../share/orders
 import ../share/orders { Order }
-import ../share/terms { Bid }
-import ./bids { bid }
 import ./credits { funded }
+import ./helpers/bidding {
+  bid, current_order, keep_bidding, ordinary_order, placing, stand, standing_order,
+}
 import ./main { play }
 import ./rounds { started }
-import ./standing_bids { close, keep_bidding, position, saving, stand, standing_order }
+import ./standing_bids { close, position }
 
 with scenarios, test_tabs
 
@@ -63,10 +63,7 @@ fn Sized.field(self) -> Str {
 }
 
 fn Sized.order(self) -> Order {
-  orders.behind(
-    Bid { mailing: "News", messages: @number, price: 12 },
-    if @is_standing { standing_order(@number, 12).as_standing() } else { none },
-  )
+  if @is_standing { standing_order(@number, 12) } else { ordinary_order(@number, 12) }
 }
 
 fn Sized.position(self) -> Text {
@@ -81,7 +78,10 @@ test "whichever kinds of bid meet, the one that's chosen is shown, and then save
     was = each(none, some(false), some(true)).map(is_standing => Sized { is_standing, number: 600 })
     mine = Sized { is_standing: each(false, true), number: 300 }
     theirs = Sized { is_standing: each(false, true), number: 800 }
-    if was is some(it) { _ = ann.send(saving(ann, 1, it.order())) }
+    if was is some(it) {
+      _ = ann.send(placing(1, it.order(), was: current_order(ann)))
+    }
+
     tab = ann.open_tab("/")
     tab.type("Mailing", "News")
     tab.type("Credits per 100", "12")
@@ -95,7 +95,7 @@ test "whichever kinds of bid meet, the one that's chosen is shown, and then save
       tab.click(if was is none { "Seal bid" } else { "Change bid" })
     }
 
-    _ = ann.send(saving(ann, 1, theirs.order()))
+    _ = ann.send(placing(1, theirs.order(), was: current_order(ann)))
     wait(20s)
     tab.set_network(:ok)
     tab.click("Change bid")

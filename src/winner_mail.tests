@@ -2,22 +2,21 @@
 import tasks
 import test_tabs { css, open_tab }
 import server/scenarios { Checkpoint, TestClient, checkpoint, kill, set_peer, start, wait }
-import ../share/terms { Bid }
-import ./bids { bid, placing }
 import ./credits { books, funded }
 import ./helpers/accounts { id_of, joined, sign_in_by_form, signed_in }
+import ./helpers/bidding { bid, stand, stopping }
 import ./main { Lag, play }
 import ./people
 import ./reports { reporting }
 import ./rounds { Coop, started }
-import ./standing_bids { position, stand, stopping }
+import ./standing_bids { position }
 
 with scenarios
 
 // When day 1 is closed, Ann will win 600 messages, Bo 400 and Cy none, at a price of 8.
 fn with_spring_bids() -> Coop {
   (pat, ann, bo, cy) = (started(), funded("ann", 1_000), funded("bo", 1_000), funded("cy", 1_000))
-  _ = ann.send(placing(1, none, Bid { mailing: "Spring news", messages: 600, price: 12 }))
+  bid(ann, 1, 600, 12, mailing: "Spring news")
   bid(bo, 1, 700, 8)
   bid(cy, 1, 300, 3)
   Coop { pat, ann, bo, cy }
@@ -150,7 +149,7 @@ test "a mailing's name can't add a line to the mail, or keep it from going" {
       ("A\u{0}B\rC\u{85}D\u{2028}E", "A B C D E"),
       ("Zoë’s <b>ニュース</b>", "Zoë’s <b>ニュース</b>"),
     )
-    _ = ann.send(placing(1, none, Bid { mailing, messages: 100, price: 1 }))
+    bid(ann, 1, 100, 1, mailing: mailing)
     expect inbox("ann", close(pat, 1)).map(it => Text(it.lines()[3]))
       == ["You won room on day 1 for “{shown}”."]
   })
