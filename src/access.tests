@@ -3,16 +3,17 @@ import server/access_test { Customer }
 import server/scenarios { TestClient, anonymous }
 import server/two_worlds
 import ../share/orders { Order }
-import ./credits { funded }
+import ./bids
 import ./helpers/accounts { id_of, joined, signed_in }
 import ./helpers/bidding {
   bid, current_order, ordinary_order, placing, stand, standing_order, stopping, withdrawing,
 }
+import ./helpers/warm_up { funded, reporting, started }
 import ./main { play }
 import ./people
-import ./reports { Figures, reporting }
-import ./rounds { started }
-import ./bids
+import ./reports { Figures }
+import ./credits
+import ./rounds
 
 // This finds each export by itself, and fails if a member can see or change what's another's, or
 // use what's only for a postmaster. What the whole cooperative is meant to see is listed here.

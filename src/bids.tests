@@ -1,14 +1,15 @@
 import tasks
 import test_tabs { BrowserTab, css }
 import server/scenarios { TestClient, anonymous, becomes_true, wait }
-import ./credits { books, funded }
 import ./days
 import ./helpers/accounts { id_of, sign_in_by_form, signed_in }
 import ./helpers/bidding { bid, current_order, ordinary_order, placing }
+import ./helpers/reading { books }
+import ./helpers/warm_up { close, funded, reporting, started }
 import ./main { Lag, play }
 import ./people
-import ./reports { reporting }
-import ./rounds { started }
+import ./credits
+import ./rounds
 
 with scenarios
 
@@ -52,10 +53,7 @@ test "a change that asks for too much leaves the earlier bid, and its place in a
     wait(1s)
     expect ann.send(placing(1, ordinary_order(1_100, 8), was: current_order(ann))) fails e
       and e.message == "Day 1 has room for only 1,000 messages."
-    pat.send(Server.rounds.close(1))
-    placings = bo.send(Server.days.one(1)).placings
-    expect placings.map(it => "{it.name} {it.awarded} for {it.paid}")
-      == ["ann 600 for 48", "bo 400 for 32"]
+    expect close(pat, 1) == "ann 600 for 48, bo 400 for 32"
   })
 }
 

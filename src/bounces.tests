@@ -1,13 +1,11 @@
 // The bounces that a winner is told they're allowed. Ann has a standing bid at 10.
 import test_tabs { BrowserTab, css }
 import server/scenarios
-import ./credits { books, funded }
 import ./days
 import ./helpers/bidding { bid, stand }
+import ./helpers/reading { books, inbox }
+import ./helpers/warm_up { close_and_mail, funded, reporting, started }
 import ./main { play }
-import ./reports { reporting }
-import ./rounds { started }
-import ./winner_mail { close, inbox }
 
 with scenarios, test_tabs
 
@@ -35,10 +33,11 @@ test "a winner with less left than they won is told the bounces for that too" {
     (pat, ann) = (started(), funded("ann", 1_000))
     stand(ann, 1, 2_350, 10)
     first: List<Text> = ["Bounces allowed, if you send them all: 20", rule]
-    expect told_by(inbox("ann", close(pat, 1))) == first and told_on(ann.open_tab("/")) == first
+    expect told_by(inbox("ann", close_and_mail(pat, 1))) == first
+      and told_on(ann.open_tab("/")) == first
 
     pat.send(reporting(pat, 1, [(1_000, 0)]))
-    since = close(pat, 2)
+    since = close_and_mail(pat, 2)
     second: List<Text> = [
       "Bounces allowed, if you send them all: 28",
       "Bounces allowed, if you send the 1,350 that you have left: 27",
@@ -71,7 +70,8 @@ test "the second figure may be 0, and there's none if what's left fills the room
       (600, ["Bounces allowed, if you send them all: 12", rule]),
     )
     stand(ann, 1, left, 10)
-    expect told_by(inbox("ann", close(pat, 1))) == told and told_on(ann.open_tab("/")) == told
+    expect told_by(inbox("ann", close_and_mail(pat, 1))) == told
+      and told_on(ann.open_tab("/")) == told
   })
 }
 
@@ -79,7 +79,7 @@ test "the page that a mail links to gives the 2% rule, and a stop takes the seco
   play(() => {
     (pat, ann) = (started(), funded("ann", 1_000))
     stand(ann, 1, 49, 10)
-    _ = close(pat, 1)
+    _ = close_and_mail(pat, 1)
     tab = ann.open_tab("/ramp/1")
     told: List<Text> = ["Bounces allowed, if you send them all: 2", rule]
     expect told_on(tab) == told
@@ -103,7 +103,7 @@ test "the lowest figure that a winner is told is the most that keeps their depos
     stand(ann, 1, left, 10)
     if has_rival { bid(funded("bo", 1_000), 1, 300, 11) }
 
-    told = told_by(inbox("ann", close(pat, 1)))
+    told = told_by(inbox("ann", close_and_mail(pat, 1)))
     expect told_on(ann.open_tab("/")) == told
     lowest = told.filter_map(it => it.cut_last(' ').1?.to_int()).min() else panic("there's one")
     mine = pat.send(Server.days.one(1)).placings.last() else panic("she has bid")

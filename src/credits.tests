@@ -3,31 +3,12 @@ import server/scenarios { TestClient, becomes_true }
 import ./helpers/accounts { id_of, invite, joined, signed_in }
 import ./helpers/bidding { bid }
 import ./helpers/forcing { move }
+import ./helpers/reading { books }
+import ./helpers/warm_up { funded, started, with_two_senders }
 import ./main { play }
 import ./people
-import ./reports { with_two_senders }
-import ./rounds { started }
 
 with scenarios
-
-// Returns a new member, whom the postmaster has granted some credits.
-pub fn funded(name: Str, amount: Amount) -> TestClient {
-  (member, pat) = (joined(name), signed_in("admin"))
-  pat.send(Server.credits.grant([id_of(pat, name)], amount))
-  member
-}
-
-// Describes where every credit is, as in "pot 99000, Pat 0, ann 950+50".
-pub fn books(member: TestClient) -> Text {
-  Holdings { pot, holders } = member.send(Server.credits.holdings())
-  var text = "pot {pot}"
-  for holder in holders {
-    text.add(", {holder.name} {holder.balance}")
-    if holder.deposit > 0 { text.add("+{holder.deposit}") }
-  }
-
-  text
-}
 
 test "every credit starts in the common pot" with test_tabs {
   play(() => {

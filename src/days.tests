@@ -1,16 +1,10 @@
 import test_tabs { BrowserTab, css }
 import server/scenarios { becomes_true }
+import ./helpers/reading { rows }
+import ./helpers/warm_up { Coop, reporting, with_three_bids, with_two_senders }
 import ./main { play }
-import ./reports { reporting, with_two_senders }
-import ./rounds { Coop, with_three_bids }
 
 with scenarios
-
-// Reads the table that has this class, with a bar between each row's cells.
-pub fn rows(tab: BrowserTab, class: Str) -> List<Text> {
-  cells = tab.texts(css(".{class} td"))
-  cells.chunks(tab.count(css(".{class} th"))).map(row => row.join(" | "))
-}
 
 test "closing the round fills everyone's gauge, highest bid first" with test_tabs {
   play(() => {
@@ -30,7 +24,7 @@ test "closing the round fills everyone's gauge, highest bid first" with test_tab
     expect bo.attribute(css(".band.rank-2"), "stroke-dasharray") == "40.00 200"
     expect bo.attribute(css(".band.rank-2"), "stroke-dashoffset") == "-60.00"
     expect rows(bo, "placings") == [
-      "ann News | 12 | 600 | 600 | 48 | 30 | Filled",
+      "ann Spring news | 12 | 600 | 600 | 48 | 30 | Filled",
       "bo News | 8 | 700 | 400 | 32 | 20 | Partly filled",
       "cy News | 4 | 300 | 0 | 0 | 0 | No room",
     ]
@@ -44,7 +38,7 @@ test "a day's record shows what became of each deposit" with test_tabs {
     tab = ann.open_tab("/ramp/1")
     expect tab.texts(css(".own dd")) == ["48", "30", "20"] and tab.is_visible("Deposit returned")
     expect rows(tab, "placings") == [
-      "ann News | 12 | 600 | 600 | 48 | 30 | 2 of 550 | Clean 30 back, plus 20",
+      "ann Spring news | 12 | 600 | 600 | 48 | 30 | 2 of 550 | Clean 30 back, plus 20",
       "bo News | 8 | 700 | 400 | 32 | 20 | 9 of 400 | Dirty 20 lost",
       "cy News | 4 | 300 | 0 | 0 | 0 | – | No room",
     ]
@@ -59,10 +53,10 @@ test "a day's record shows what became of each deposit" with test_tabs {
 
 test "someone who didn't bid is told what happens next" with test_tabs {
   play(() => {
-    pat = reports.with_two_senders().pat
+    pat = with_two_senders().pat
     tab = pat.open_tab("/")
     expect tab.screen().contains("enters their results, bidding opens for day 2")
-    pat.send(reports.reporting(pat, 1, [(600, 0), (400, 0)]))
+    pat.send(reporting(pat, 1, [(600, 0), (400, 0)]))
     tab.visit("/ramp/1")
     expect tab.is_visible("You didn't bid on this day")
     expect tab.screen().contains("the warm-up has moved on")

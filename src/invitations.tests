@@ -4,28 +4,21 @@ import calls
 import random
 import tasks
 import test_tabs { css }
-import extra/data_table { Query }
-import server/scenarios { TestClient, checkpoint, kill, start, wait }
+import server/scenarios { checkpoint, kill, start, wait }
 import ./account
-import ./credits { books, funded }
+import ./bids
 import ./helpers/accounts {
   accepts, everyone, id_of, invite, joined, mailed_code, open_invitations, reset_code, signed_in,
 }
 import ./helpers/bidding { bid }
+import ./helpers/reading { books, ledger_of }
+import ./helpers/warm_up { funded, started }
 import ./main { Lag, play }
 import ./people
 import ./roles { Role }
-import ./rounds { started }
-import ./statement
-import ./bids
+import ./credits
 
 with scenarios
-
-// The ledger, newest first.
-pub fn ledger_of(member: TestClient) -> List<Text> {
-  member.send(Server.statement.lines(Query { page_size: 100 })).rows
-    .map(it => "{it.member} {it.movement.name} {it.amount}")
-}
 
 type Removal = disabling | demoting
 

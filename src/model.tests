@@ -158,7 +158,8 @@ fn Model.record(
   @accounts[member].balance += balance
   @accounts[member].deposit += deposit
   @pot -= balance + deposit
-  @ledger.push("{@accounts[member].name} {movement.name} {amount} {day}")
+  line = "{@accounts[member].name} {movement.name} {amount}"
+  @ledger.push(if day == 0 { line } else { "{line} on day {day}" })
 }
 
 // Hands out the allowance a block at a time.
@@ -260,7 +261,7 @@ fn Model.carry_on(edit self, lines: [Sending]) {
     ]
 
     if reasons.first_where(it => it.1) is some((reason, _)) {
-      @accounts[offer.member].ending = " ended {reason} {left}"
+      @accounts[offer.member].ending = "{reason} with {left} left"
     } else {
       @offers.push(next)
     }
@@ -295,11 +296,16 @@ pub fn Model.today(self) -> Text {
 
 // What only this member is shown.
 pub fn Model.position(self, member: Int) -> Text {
-  var text = copy @accounts[member].name
-  if @offer_of(member) is some(offer) { text.add(" bids {offer.blocks * 100} at {offer.price}") }
-  if @standing_of(member) is some(offer) and offer.plan is some(plan) {
-    text.add(" stands {plan.left} at {offer.price} by {plan.limit else 0}")
+  var parts = List<Text>()
+  if @offer_of(member) is some(offer) {
+    parts.push("asks {offer.blocks * 100}, pledges {pledge(offer)}")
   }
 
-  text + @accounts[member].ending
+  if @standing_of(member) is some(offer) and offer.plan is some(plan) {
+    limit = if plan.limit is some(most) { ", {most} a day" } else { "" }
+    parts.push("{plan.left} left at {offer.price}{limit}")
+  }
+
+  if not @accounts[member].ending.is_empty() { parts.push(@accounts[member].ending) }
+  parts.join("; ")
 }

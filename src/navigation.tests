@@ -1,11 +1,10 @@
 // The navigation bar, and the other links between the screens.
 import test_tabs { BrowserTab, css }
 import server/scenarios
-import ./credits { funded }
 import ./helpers/bidding { bid }
+import ./helpers/warm_up { Coop, funded, reporting, started, with_two_senders }
 import ./main { play }
-import ./reports { reporting, with_two_senders }
-import ./rounds { Coop, started }
+import ./rounds
 
 with scenarios, test_tabs
 

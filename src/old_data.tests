@@ -3,18 +3,17 @@
 import calls { Seen }
 import server/scenarios { TestClient, checkpoint, wait }
 import ../share/terms { Bid }
-import ./credits { books }
+import ./bids
 import ./days
 import ./helpers/accounts {
   accepts, everyone, id_of, invite, open_invitations, reset_code, signed_in,
 }
 import ./helpers/bidding { bid, ordinary_order, placing }
+import ./helpers/reading { books, copy_for, inbox }
+import ./helpers/warm_up { reporting }
 import ./main { play_on }
 import ./people
-import ./reports { reporting }
 import ./rounds
-import ./winner_mail { copy_for, inbox }
-import ./bids
 
 with scenarios
 

@@ -1,11 +1,11 @@
 import test_tabs { BrowserTab, css }
 import server/scenarios
-import ./days { rows }
 import ./helpers/accounts { joined }
 import ./helpers/bidding { bid }
+import ./helpers/reading { rows }
+import ./helpers/warm_up { Coop, reporting, with_two_senders }
 import ./main { play }
-import ./reports { reporting, with_two_senders }
-import ./rounds { Coop }
+import ./rounds
 
 with scenarios
 

@@ -1,32 +1,15 @@
 import test_tabs { css }
 import server/scenarios { TestClient, kill, start, wait }
-import ./credits { books, funded }
-import ./days { rows }
+import ./bids
 import ./helpers/accounts { id_of, signed_in }
 import ./helpers/bidding { bid, ordinary_order, placing }
+import ./helpers/reading { books, rows }
+import ./helpers/warm_up { Coop, funded, reporting, started, with_two_senders }
 import ./main { play }
-import ./rounds { Coop, started, with_three_bids }
-import ./bids
+import ./days
+import ./credits
 
 with scenarios
-
-// The call that reports what each winner sent and how much of it bounced, with the best bid first.
-pub fn reporting(pat: TestClient, day: Int, figures: [(Int, Int)]) -> calls.ExportCall<()> {
-  placings = pat.send(Server.days.one(day)).placings
-  var lines = List<Figures>()
-  for i, (sent, bounced) in figures {
-    lines.push(Figures { member_id: placings[i].member_id, sent, bounced })
-  }
-
-  Server.reports.enter(day, lines)
-}
-
-// Day 1 is closed. Ann has won 600 messages, with a deposit of 30, and Bo 400, with one of 20.
-pub fn with_two_senders() -> Coop {
-  coop = with_three_bids()
-  coop.pat.send(Server.rounds.close(1))
-  coop
-}
 
 fn open_round(member: TestClient) -> Text {
   day = member.send(Server.days.current()) else panic("the warm-up has started")

@@ -1,44 +1,14 @@
 import tasks
 import test_tabs { css }
 import server/scenarios { TestClient, becomes_true, wait }
-import ./credits { books, funded }
-import ./days
+import ./bids
 import ./helpers/accounts { joined, signed_in }
 import ./helpers/bidding { bid, current_order, ordinary_order, placing, withdrawing }
+import ./helpers/reading { awards_on, books }
+import ./helpers/warm_up { Coop, close, funded, started, with_three_bids }
 import ./main { Lag, play }
-import ./bids
 
 with scenarios
-
-// Returns the postmaster, who has opened day 1 with room for 1,000 messages, and a goal of 10,000.
-pub fn started() -> TestClient {
-  pat = signed_in("admin")
-  pat.send(Server.rounds.start(1_000, 10_000))
-  pat
-}
-
-pub data Coop { pat: TestClient, ann: TestClient, bo: TestClient, cy: TestClient }
-
-// Three members have 1,000 credits each, and have bid for more than day 1's allowance. When it's
-// closed, Ann will win 600 messages, Bo 400 and Cy none, at Bo's price of 8.
-pub fn with_three_bids() -> Coop {
-  coop = Coop {
-    pat: started(),
-    ann: funded("ann", 1_000),
-    bo: funded("bo", 1_000),
-    cy: funded("cy", 1_000),
-  }
-
-  bid(coop.cy, 1, 300, 4)
-  bid(coop.ann, 1, 600, 12)
-  bid(coop.bo, 1, 700, 8)
-  coop
-}
-
-fn awards_on(member: TestClient, day: Int) -> Text {
-  placings = member.send(Server.days.one(day)).placings
-  placings.map(placing => "{placing.name} {placing.awarded}").join(", ")
-}
 
 // ## Starting
 
@@ -86,7 +56,7 @@ test "closing charges each winner once, even if the server crashes or its disk f
     same_call = pat.with_header("idempotency-key", "close")
     _ = simulate(() => same_call.post_call(Server.rounds.close(1)))
     same_call.send(Server.rounds.close(1))
-    expect awards_on(cy, 1) == "ann 600, bo 400, cy 0"
+    expect awards_on(cy, 1) == "ann 600 for 48, bo 400 for 32, cy 0 for 0"
     expect books(cy) == books_after_closing
   })
 }
@@ -121,10 +91,10 @@ test "a bid that's changed loses its place in a tie, and one that's only saved a
     wait(1s)
     bid(bo, 1, 800, 5)
     wait(1s)
-    (messages, expected) = each((800, "ann 800, bo 200"), (900, "bo 800, ann 200"))
+    (messages, expected) =
+      each((800, "ann 800 for 40, bo 200 for 10"), (900, "bo 800 for 40, ann 200 for 10"))
     _ = ann.send(placing(1, ordinary_order(messages, 5), was: current_order(ann)))
-    pat.send(Server.rounds.close(1))
-    expect awards_on(bo, 1) == expected
+    expect close(pat, 1) == expected
   })
 }
 
@@ -144,9 +114,9 @@ test "a bid that races the close either counts or is refused" (lags: [Lag; 2]) {
 
       expect awards_on(di, 1)
         == if replies[1].status() == 200 {
-          "ann 600, di 300, bo 100, cy 0"
+          "ann 600 for 48, di 300 for 24, bo 100 for 8, cy 0 for 0"
         } else {
-          "ann 600, bo 400, cy 0"
+          "ann 600 for 48, bo 400 for 32, cy 0 for 0"
         }
 
       expect di.send(Server.bids.count()) == 0

@@ -1,22 +1,20 @@
 // Runs the real server through many days of drawn calls, beside the model in model.tests.
 import calls { Edit, Seen }
 import random
-import extra/data_table { Query }
 import server/scenarios { Checkpoint, TestClient, checkpoint, kill, start, wait }
 import ../share/orders { Order }
 import ../share/terms { Bid }
 import ./bids
-import ./credits { books }
 import ./days { Day }
 import ./helpers/accounts { id_of, joined, signed_in }
 import ./helpers/bidding { ordinary_order, placing, standing_order }
+import ./helpers/reading { books, inbox, ledger_of, position }
 import ./main { play }
 import ./model { Account, Model, Offer, Plan, Sending, Step }
 import ./people
 import ./reports { Figures }
 import ./rounds
-import ./statement
-import ./winner_mail { inbox }
+import ./credits
 
 with scenarios
 
@@ -91,21 +89,9 @@ pub fn Cast.take_step(edit self, edit model: Model, step: Step) {
   expect @shows() == model_shows(model)
   for member, Account { name, is_disabled, .. } in model.accounts {
     if not is_disabled {
-      expect name + position(@clients[member]) == model.position(member)
+      expect (name, position(@clients[member])) == (name, model.position(member))
     }
   }
-}
-
-fn position(member: TestClient) -> Text {
-  mine = member.send(Server.bids.mine())
-  var text = ""
-  if mine.bid is some(bid) { text.add(" bids {bid.messages} at {bid.price}") }
-  if mine.standing is some(it) {
-    text.add(" stands {it.left} at {it.price} by {it.daily_limit else 0}")
-  }
-
-  if mine.ending is some(it) { text.add(" ended {it.reason.name} {it.left}") }
-  text
 }
 
 pub fn Cast.shows(self) -> Text {
@@ -131,16 +117,6 @@ fn described(day: Day) -> Text {
   }
 
   text
-}
-
-fn whole_ledger(member: TestClient) -> List<Text> {
-  var lines = List<Text>(), page = 1
-  loop {
-    found = member.send(Server.statement.lines(Query { page, page_size: 100 }))
-    lines.extend(found.rows.map(it => "{it.member} {it.movement.name} {it.amount} {it.day else 0}"))
-    if lines.size >= found.total { return lines }
-    page += 1
-  }
 }
 
 // Everyone's mail, as the model has it.
@@ -237,7 +213,7 @@ test "over many days, the server accepts, refuses, shows and mails just what the
 
     pat = cast.clients[0]
     for i, record in model.records { expect described(pat.send(Server.days.one(i + 1))) == record }
-    expect whole_ledger(pat).sorted() == model.ledger.sorted()
+    expect ledger_of(pat).sorted() == model.ledger.sorted()
     expect whole_mail(model, since).sorted() == model.mails.sorted()
   })
 }

@@ -4,52 +4,25 @@ import tasks
 import test_tabs { BrowserTab, css }
 import server/scenarios { Reply, TestClient, becomes_true, kill, start, wait }
 import ../share/orders { Order }
-import ./credits { books, funded }
+import ./bids
 import ./days
 import ./helpers/accounts { id_of, signed_in }
 import ./helpers/bidding {
   bid, current_order, keep_bidding, ordinary_order, placing, stand, standing_order, stopping,
   withdrawing,
 }
+import ./helpers/reading { books, position }
+import ./helpers/warm_up { close, funded, reporting, started, with_ann_sending }
 import ./main { Lag, play }
 import ./people
-import ./reports { reporting }
-import ./rounds { started }
-import ./bids
+import ./credits
 
 with scenarios
-
-// Describes a member's own bid, as in "asks 1000, pledges 150; 2350 left".
-pub fn position(member: TestClient) -> Text {
-  mine = member.send(Server.bids.mine())
-  var parts = List<Text>()
-  if mine.bid is some(bid) { parts.push("asks {bid.messages}, pledges {bid.pledge()}") }
-  if mine.standing is some(standing) { parts.push("{standing.left} left") }
-  if mine.ending is some(ending) { parts.push("{ending.reason.name} with {ending.left} left") }
-  parts.join("; ")
-}
-
-// Closes the day, and says who won what.
-pub fn close(pat: TestClient, day: Int) -> Text {
-  pat.send(Server.rounds.close(day))
-  pat.send(Server.days.one(day)).placings
-    .map(it => "{it.name} {it.awarded} for {it.paid}")
-    .join(", ")
-}
 
 // Enters the day's results, and describes the day that opens.
 fn settle(pat: TestClient, day: Int, figures: [(Int, Int)]) -> Text {
   pat.send(reporting(pat, day, figures))
   "room for {pat.send(Server.days.one(day + 1)).allowance}, {pat.send(Server.bids.count())} sealed"
-}
-
-// Returns the postmaster, and Ann. Her standing bid of 2,350 at 10 has won all of day 1.
-pub fn with_ann_sending() -> (TestClient, TestClient) {
-  (pat, ann) = (started(), funded("ann", 1_000))
-  stand(ann, 1, 2_350, 10)
-  expect position(ann) == "asks 1000, pledges 150; 2350 left"
-  expect close(pat, 1) == "ann 1000 for 10"
-  (pat, ann)
 }
 
 // ## Placing and changing
@@ -72,7 +45,7 @@ test "one that can't pledge 100 messages is refused, and the earlier bid stays" 
     stand(ann, 1, 5_000, 99)
     expect ann.send(placing(1, standing_order(4_000, 100), was: current_order(ann))) fails e
       and e.message == "Even 100 messages would pledge 105 credits, and you have 104."
-    expect position(ann) == "asks 100, pledges 104; 5000 left"
+    expect position(ann) == "asks 100, pledges 104; 5000 left at 99"
   })
 }
 
@@ -96,7 +69,7 @@ test "an order is sent as it always was, and is refused if it has no size or bot
     }
 
     (size, saved) =
-      each((messages, "asks 300, pledges 45"), (plan, "asks 500, pledges 75; 500 left"))
+      each((messages, "asks 300, pledges 45"), (plan, "asks 500, pledges 75; 500 left at 10"))
     expect post_order(ann, size).status() == 200 and position(ann) == saved
   })
 }
@@ -106,7 +79,7 @@ test "a switch either way seals a bid anew, even if the day's bid is the same" {
     (pat, ann, bo) = (started(), funded("ann", 1_000), funded("bo", 1_000))
     (ordinary, standing) = (ordinary_order(1_000, 8), standing_order(1_000, 8))
     (first, second, shown) = each(
-      (copy ordinary, copy standing, "asks 1000, pledges 130; 1000 left"),
+      (copy ordinary, copy standing, "asks 1000, pledges 130; 1000 left at 8"),
       (copy standing, copy ordinary, "asks 1000, pledges 130"),
     )
     _ = ann.send(placing(1, first, was: current_order(ann)))
@@ -138,7 +111,7 @@ test "a window that shows an ordinary bid can't replace a standing one" {
     late = placing(1, ordinary_order(500, 10), was: current_order(ann))
     stand(ann, 1, 2_350, 10)
     expect ann.send(late) fails e and e.code == "changed_elsewhere"
-    expect position(ann) == "asks 1000, pledges 150; 2350 left"
+    expect position(ann) == "asks 1000, pledges 150; 2350 left at 10"
   })
 }
 
@@ -171,7 +144,7 @@ test "a late stop doesn't take away a bid that's been given other terms, or made
 test "after the close it pledges nothing, and can be stopped but not changed" {
   play(() => {
     (_, ann) = with_ann_sending()
-    expect position(ann) == "2350 left" and ann.send(Server.bids.count()) == 0
+    expect position(ann) == "2350 left at 10" and ann.send(Server.bids.count()) == 0
     expect ann.send(placing(1, standing_order(9_000, 10), was: current_order(ann))) fails e
       and e.message == "Bidding for day 1 has closed."
     ann.send(Server.credits.give_back(940))
@@ -214,7 +187,7 @@ test "it bids each day until it's all sent, through a restart" {
     kill()
     start([])
     expect settle(pat, 1, [(1_000, 0)]) == "room for 1500, 1 sealed"
-    expect position(ann) == "asks 1400, pledges 210; 1350 left"
+    expect position(ann) == "asks 1400, pledges 210; 1350 left at 10"
     expect close(pat, 2) == "ann 1400 for 14"
     expect settle(pat, 2, [(1_350, 0)]) == "room for 2200, 0 sealed"
     expect position(ann) == "all_sent with 0 left" and books(ann) == "pot 99024, Pat 0, ann 976"
@@ -228,7 +201,7 @@ test "what was sent comes off once, even if the server crashes or its disk fails
       (pat.with_header("idempotency-key", "day-1"), reporting(pat, 1, [(1_000, 0)]))
     _ = simulate(() => same_call.post_call(entering))
     same_call.send(entering)
-    expect position(ann) == "asks 1400, pledges 210; 1350 left"
+    expect position(ann) == "asks 1400, pledges 210; 1350 left at 10"
   })
 }
 
@@ -239,11 +212,11 @@ test "it carries on after winning nothing, and only what was sent comes off" {
     bid(bo, 1, 1_000, 9)
     expect close(pat, 1) == "bo 1000 for 80, ann 0 for 0"
     expect settle(pat, 1, [(1_000, 0)]) == "room for 1500, 1 sealed"
-    expect position(ann) == "asks 600, pledges 78; 2000 left"
+    expect position(ann) == "asks 600, pledges 78; 2000 left at 8, 600 a day"
     bid(bo, 2, 1_200, 8)
     expect close(pat, 2) == "ann 600 for 48, bo 900 for 72"
     expect settle(pat, 2, [(450, 0), (900, 0)]) == "room for 2200, 1 sealed"
-    expect position(ann) == "asks 600, pledges 78; 1550 left" and position(bo) == ""
+    expect position(ann) == "asks 600, pledges 78; 1550 left at 8, 600 a day" and position(bo) == ""
   })
 }
 
@@ -254,8 +227,8 @@ test "in a tie, it counts as sealed when its member last changed it" {
     stand(ann, 1, 5_000, 8)
     expect close(pat, 1) == "bo 1000 for 80, ann 0 for 0"
     expect settle(pat, 1, [(1_000, 0)]) == "room for 1500, 2 sealed"
-    expect position(ann) == "asks 1500, pledges 195; 5000 left"
-    expect position(bo) == "asks 1500, pledges 195; 4000 left"
+    expect position(ann) == "asks 1500, pledges 195; 5000 left at 8"
+    expect position(bo) == "asks 1500, pledges 195; 4000 left at 8"
     (left, awards) =
       each((4_000, "bo 1500 for 120, ann 0 for 0"), (4_500, "ann 1500 for 120, bo 0 for 0"))
     stand(bo, 2, left, 8)
@@ -267,16 +240,16 @@ test "it asks for what the balance can pledge, and a grant only counts once it's
   play(() => {
     (pat, ann, bo) = (started(), funded("ann", 200), funded("bo", 1_000))
     stand(ann, 1, 5_000, 20)
-    expect position(ann) == "asks 800, pledges 200; 5000 left"
+    expect position(ann) == "asks 800, pledges 200; 5000 left at 20"
     bid(bo, 1, 1_000, 15)
     expect close(pat, 1) == "ann 800 for 120, bo 200 for 30"
     _ = settle(pat, 1, [(800, 0), (200, 0)])
     expect ann.send(Server.bids.mine()).balance == 80
-    expect position(ann) == "asks 300, pledges 75; 4200 left"
+    expect position(ann) == "asks 300, pledges 75; 4200 left at 20"
     pat.send(Server.credits.grant([id_of(pat, "ann")], 100))
-    expect position(ann) == "asks 300, pledges 75; 4200 left"
+    expect position(ann) == "asks 300, pledges 75; 4200 left at 20"
     stand(ann, 2, 4_200, 20)
-    expect position(ann) == "asks 700, pledges 175; 4200 left"
+    expect position(ann) == "asks 700, pledges 175; 4200 left at 20"
   })
 }
 
@@ -290,7 +263,7 @@ test "it ends for lack of credits, counting that day's refund and share" {
     if is_richer {
       // Her 55 credits, her deposit of 5 and Bo's of 45 are just enough.
       expect settle(pat, 1, [(100, 0), (900, 19)]) == "room for 700, 1 sealed"
-      expect position(ann) == "asks 100, pledges 105; 4900 left"
+      expect position(ann) == "asks 100, pledges 105; 4900 left at 100"
       return
     }
 
@@ -305,7 +278,7 @@ test "it ends for a dirty list, or if it won room and sent nothing" {
   play(() => {
     (pat, ann) = with_ann_sending()
     (figures, opened, shown) = each(
-      ((1_000, 20), "room for 1500, 1 sealed", "asks 1400, pledges 210; 1350 left"),
+      ((1_000, 20), "room for 1500, 1 sealed", "asks 1400, pledges 210; 1350 left at 10"),
       ((1_000, 21), "room for 700, 0 sealed", "dirty_list with 1350 left"),
       ((0, 0), "room for 1000, 0 sealed", "nothing_sent with 2350 left"),
     )
@@ -400,7 +373,7 @@ test "a member switches between the two kinds, and stops a standing bid" with te
     expect tab.is_visible("Enter a multiple of 100, from 100 to 1,000,000.")
     tab.type("Daily limit (optional)", "600")
     tab.click("Change bid")
-    expect position(ann) == "asks 600, pledges 90; 900 left"
+    expect position(ann) == "asks 600, pledges 90; 900 left at 10, 600 a day"
     expect tab.is_visible("Sealed") and terms_shown(tab) == ["900", "10", "600"]
 
     if each(false, true) {
@@ -433,7 +406,7 @@ test "the form checks the number by the kind of bid that's chosen" with test_tab
     expect tab.is_visible("Enter a multiple of 100, from 100 to 1,000,000.")
     tab.click(keep_bidding)
     tab.click("Seal bid")
-    expect position(ann) == "asks 300, pledges 45; 250 left"
+    expect position(ann) == "asks 300, pledges 45; 250 left at 10"
   })
 }
 
@@ -460,7 +433,7 @@ test "a first bid's typing lasts through a reload, and a daily limit through a s
     tab.type("Daily limit (optional)", "200")
     for _ in 0..2 { tab.click(keep_bidding) }
     tab.click("Seal bid")
-    expect position(ann) == "asks 200, pledges 30; 400 left"
+    expect position(ann) == "asks 200, pledges 30; 400 left at 10, 200 a day"
   })
 }
 
@@ -474,7 +447,7 @@ test "the form shows what a grant would add, and when credits are too few" with 
     expect tab.screen().contains("Its bid for day 1 is sealed, for 300 messages.")
     expect tab.is_visible("On day 1 it would ask for 700 messages.")
     tab.click("Change bid")
-    expect tab.is_visible("Sealed") and position(ann) == "asks 700, pledges 175; 4200 left"
+    expect tab.is_visible("Sealed") and position(ann) == "asks 700, pledges 175; 4200 left at 20"
     tab.type("Credits per 100", "176")
     expect tab.is_visible("You can't pledge even 100 messages at that price.")
   })

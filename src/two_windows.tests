@@ -2,13 +2,12 @@
 import test_tabs { BrowserTab, css }
 import server/scenarios { wait }
 import ../share/orders { Order }
-import ./credits { funded }
 import ./helpers/bidding {
   bid, current_order, keep_bidding, ordinary_order, placing, stand, standing_order,
 }
+import ./helpers/reading { position }
+import ./helpers/warm_up { close, funded, started }
 import ./main { play }
-import ./rounds { started }
-import ./standing_bids { close, position }
 
 with scenarios, test_tabs
 
@@ -33,7 +32,7 @@ test "“Keep mine” keeps an ordinary bid that another window has made standin
 
     (choice, saved, won) = each(
       ("Keep mine", "asks 300, pledges 51", "ann 300 for 3"),
-      ("Use theirs", "asks 1000, pledges 170; 5000 left", "ann 1000 for 10"),
+      ("Use theirs", "asks 1000, pledges 170; 5000 left at 12", "ann 1000 for 10"),
     )
     save_choosing(first, choice)
     expect position(ann) == saved and close(pat, 1) == won
@@ -50,7 +49,7 @@ test "“Keep mine” keeps a standing bid that another window has made ordinary
     second.type("Messages", "600")
     second.click("Change bid")
     save_choosing(first, "Keep mine")
-    expect position(ann) == "asks 1000, pledges 170; 3000 left"
+    expect position(ann) == "asks 1000, pledges 170; 3000 left at 12"
   })
 }
 
@@ -68,7 +67,7 @@ fn Sized.order(self) -> Order {
 
 fn Sized.position(self) -> Text {
   asked = "asks {@number}, pledges {@number / 100 * 17}"
-  if @is_standing { "{asked}; {@number} left" } else { asked }
+  if @is_standing { "{asked}; {@number} left at 12" } else { asked }
 }
 
 test "whichever kinds of bid meet, the one that's chosen is shown, and then saved" {

@@ -2,25 +2,16 @@
 import tasks
 import test_tabs { css, open_tab }
 import server/scenarios { Checkpoint, TestClient, checkpoint, kill, set_peer, start, wait }
-import ./credits { books, funded }
 import ./helpers/accounts { id_of, joined, sign_in_by_form, signed_in }
 import ./helpers/bidding { bid, stand, stopping }
+import ./helpers/reading { books, copy_for, inbox, position }
+import ./helpers/warm_up { Coop, close_and_mail, funded, reporting, started, with_three_bids }
 import ./main { Lag, play }
 import ./people
-import ./reports { reporting }
-import ./rounds { Coop, started }
-import ./standing_bids { position }
+import ./credits
+import ./rounds
 
 with scenarios
-
-// When day 1 is closed, Ann will win 600 messages, Bo 400 and Cy none, at a price of 8.
-fn with_spring_bids() -> Coop {
-  (pat, ann, bo, cy) = (started(), funded("ann", 1_000), funded("bo", 1_000), funded("cy", 1_000))
-  bid(ann, 1, 600, 12, mailing: "Spring news")
-  bid(bo, 1, 700, 8)
-  bid(cy, 1, 300, 3)
-  Coop { pat, ann, bo, cy }
-}
 
 // The postmaster has the only bid, for 100 messages.
 fn with_pats_bid() -> TestClient {
@@ -28,21 +19,6 @@ fn with_pats_bid() -> TestClient {
   pat.send(Server.credits.grant([id_of(pat, "admin")], 1_000))
   bid(pat, 1, 100, 1)
   pat
-}
-
-// Closes the day, and gives its mail time to go. Returns the moment before.
-pub fn close(postmaster: TestClient, day: Int) -> Checkpoint {
-  since = checkpoint()
-  postmaster.send(Server.rounds.close(day))
-  wait(1m)
-  since
-}
-
-// The subject and the text of each mail that they've had, in alphabetical order.
-pub fn inbox(name: Str, since: Checkpoint) -> List<Text> {
-  since.outgoing_calls("MAIL {name}@example.com")
-    .map(it => "{it.header("subject")}\n{it.body.lines().join("\n")}")
-    .sorted()
 }
 
 // How many mails each person has had, as in "ann 1, bo 1". Nobody else may have had any.
@@ -84,19 +60,14 @@ const bos_mail = """
   See day 1: https://app.example/ramp/1
   """
 
-pub fn copy_for(name: Str, original: Str) -> Text {
-  opening = "This is your copy of the mail to {name}. Copies never tell of a standing bid."
-  original.replace("\nHello", "\n{opening}\n\nHello")
-}
-
 const both_copies: List<Text> = [copy_for("bo", bos_mail), copy_for("ann", anns_mail)]
 
 // ## Who is mailed, and what
 
 test "each winner is mailed at the close, with a copy to the postmaster, and results send no more" {
   play(() => {
-    pat = with_spring_bids().pat
-    since = close(pat, 1)
+    pat = with_three_bids().pat
+    since = close_and_mail(pat, 1)
     expect inbox("ann", since) == [anns_mail] and inbox("bo", since) == [bos_mail]
     expect inbox("admin", since) == both_copies
     pat.send(reporting(pat, 1, [(600, 0), (400, 0)]))
@@ -107,9 +78,9 @@ test "each winner is mailed at the close, with a copy to the postmaster, and res
 
 test "a winner who is disabled still wins and pays, but isn't mailed" {
   play(() => {
-    pat = with_spring_bids().pat
+    pat = with_three_bids().pat
     pat.send(Server.people.set_disabled(id_of(pat, "bo"), true))
-    since = close(pat, 1)
+    since = close_and_mail(pat, 1)
     expect books(pat) == "pot 97080, Pat 0, ann 922+30, bo 948+20, cy 1000"
     expect tally(since) == "admin 1, ann 1"
     expect inbox("admin", since) == [copy_for("ann", anns_mail)]
@@ -120,14 +91,14 @@ test "a postmaster gets no copy of her own mail, unless another closed the round
   play(() => {
     (pat, di) = (with_pats_bid(), joined("di", :postmaster))
     (closer, expected) = each((pat, "admin 1"), (di, "admin 1, di 1"))
-    expect tally(close(closer, 1)) == expected
+    expect tally(close_and_mail(closer, 1)) == expected
   })
 }
 
 test "if two postmasters close at once, the copies go to the one who is accepted" (lags: [Lag; 2]) {
   set_time_limit(2m)
   play(() => {
-    closers = [with_spring_bids().pat, joined("di", :postmaster)]
+    closers = [with_three_bids().pat, joined("di", :postmaster)]
     since = checkpoint()
     accepted = simulate(only: [], () => tasks.map_index(2, i => {
       wait(1ms * lags[i])
@@ -150,7 +121,7 @@ test "a mailing's name can't add a line to the mail, or keep it from going" {
       ("Zoë’s <b>ニュース</b>", "Zoë’s <b>ニュース</b>"),
     )
     bid(ann, 1, 100, 1, mailing: mailing)
-    expect inbox("ann", close(pat, 1)).map(it => Text(it.lines()[3]))
+    expect inbox("ann", close_and_mail(pat, 1)).map(it => Text(it.lines()[3]))
       == ["You won room on day 1 for “{shown}”."]
   })
 }
@@ -159,7 +130,7 @@ test "a mailing's name can't add a line to the mail, or keep it from going" {
 
 test "the dialog and the house rules say that winners are mailed" with test_tabs {
   play(() => {
-    tab = with_spring_bids().pat.open_tab("/")
+    tab = with_three_bids().pat.open_tab("/")
     tab.click("Close the round")
     expect tab.is_visible(
       "The winners will be charged and mailed, and everyone will see every bid. This can't be undone."
@@ -173,7 +144,7 @@ test "the dialog and the house rules say that winners are mailed" with test_tabs
 test "a mail's link leads to the same figures, even for a winner who has to sign in"
     with test_tabs {
   play(() => {
-    since = close(with_spring_bids().pat, 1)
+    since = close_and_mail(with_three_bids().pat, 1)
     tab = open_tab(inbox("ann", since)[0].cut_text("https://app.example").1 else panic("no link"))
     sign_in_by_form(tab, "ann", "a-password")
     expect tab.is_visible("You won room for 600 messages")
@@ -188,7 +159,7 @@ test "a standing bid's mail says what will be left of it, or that nothing will" 
     pat = started()
     pat.send(Server.credits.grant([id_of(pat, "admin")], 1_000))
     stand(pat, 1, 2_350, 10)
-    expect inbox("admin", close(pat, 1)) == [
+    expect inbox("admin", close_and_mail(pat, 1)) == [
       """
         Day 1: you won room for 1,000 messages
         Hello Pat,
@@ -209,7 +180,7 @@ test "a standing bid's mail says what will be left of it, or that nothing will" 
     ]
 
     pat.send(reporting(pat, 1, [(1_000, 0)]))
-    expect inbox("admin", close(pat, 2)) == [
+    expect inbox("admin", close_and_mail(pat, 2)) == [
       """
         Day 2: you won room for 1,400 messages
         Hello Pat,
@@ -232,9 +203,9 @@ test "a standing bid's mail says what will be left of it, or that nothing will" 
   })
 }
 
-// As `with_spring_bids`, but Bo's 700 at 8 is the day's bid of a standing one.
+// As `with_three_bids`, but Bo's 700 at 8 is the day's bid of a standing one.
 fn with_bo_standing(left: Int) -> Coop {
-  coop = with_spring_bids()
+  coop = with_three_bids()
   stand(coop.bo, 1, left, 8, limit: 700)
   coop
 }
@@ -242,7 +213,7 @@ fn with_bo_standing(left: Int) -> Coop {
 test "the postmaster's copy is the same whether or not a bid is standing" {
   play(() => {
     (left, rest) = each((2_350, "1,950 messages"), (601, "201 messages"))
-    since = close(with_bo_standing(left).pat, 1)
+    since = close_and_mail(with_bo_standing(left).pat, 1)
     expect inbox("admin", since) == both_copies and inbox("ann", since) == [anns_mail]
     expect since.places_reached("{rest} will be left") == [:mail("bo@example.com")]
   })
@@ -252,7 +223,7 @@ test "mail that's waiting leaves out a standing bid that's stopped meanwhile" {
   play(() => {
     Coop { pat, bo, .. } = with_bo_standing(2_350)
     set_peer("smtp", :down)
-    since = close(pat, 1)
+    since = close_and_mail(pat, 1)
     bo.send(stopping(bo))
     set_peer("smtp", :ok)
     wait(1h)
@@ -265,7 +236,7 @@ test "mail that's waiting leaves out a standing bid that's stopped meanwhile" {
 test "closing doesn't wait for the relay, and the mail goes when it's back, even after a restart" {
   set_time_limit(2m)
   play(() => {
-    pat = with_spring_bids().pat
+    pat = with_three_bids().pat
     set_peer("smtp", each(:down, :stall, :status(451), :status(550)))
     before = Clock.now()
     pat.send(Server.rounds.close(1))
@@ -285,12 +256,12 @@ test "closing doesn't wait for the relay, and the mail goes when it's back, even
 
 test "what hasn't gone when the results are entered never goes, though the next day's mail does" {
   play(() => {
-    Coop { pat, cy, .. } = with_spring_bids()
+    Coop { pat, cy, .. } = with_three_bids()
     set_peer("smtp", :down)
-    since = close(pat, 1)
+    since = close_and_mail(pat, 1)
     pat.send(reporting(pat, 1, [(600, 0), (400, 0)]))
     bid(cy, 2, 300, 3)
-    _ = close(pat, 2)
+    _ = close_and_mail(pat, 2)
     set_peer("smtp", :ok)
     wait(24h)
     expect tally(since) == "admin 1, cy 1"
@@ -318,9 +289,9 @@ test "a mail that a slow relay has begun to take is broken off if the results ar
 
 test "mail that's waiting is dropped for someone who is disabled meanwhile" {
   play(() => {
-    (pat, di) = (with_spring_bids().pat, joined("di", :postmaster))
+    (pat, di) = (with_three_bids().pat, joined("di", :postmaster))
     set_peer("smtp", :down)
-    since = close(di, 1)
+    since = close_and_mail(di, 1)
     (leaver, expected) = each(("bo", "ann 1, di 1"), ("di", "ann 1, bo 1"))
     pat.send(Server.people.set_disabled(id_of(pat, leaver), true))
     set_peer("smtp", :ok)
@@ -335,21 +306,21 @@ test "someone who was only disabled for the close is never mailed, but their bid
     stand(funded("ann", 1_000), 1, 2_350, 10)
     pat.send(Server.people.set_disabled(id_of(pat, "ann"), true))
     set_peer("smtp", :down, optional: true)  // No mail is due, so nothing calls the relay.
-    since = close(pat, 1)
+    since = close_and_mail(pat, 1)
     pat.send(Server.people.set_disabled(id_of(pat, "ann"), false))
     set_peer("smtp", :ok)
     wait(24h)
     expect tally(since) == ""
 
     pat.send(reporting(pat, 1, [(1_000, 0)]))
-    expect position(signed_in("ann")) == "asks 1400, pledges 210; 1350 left"
+    expect position(signed_in("ann")) == "asks 1400, pledges 210; 1350 left at 10"
   })
 }
 
 test "whatever fails, each mail goes at least once, and a repeat has the same id" {
   set_time_limit(5m)
   play(() => {
-    same_call = with_spring_bids().pat.with_header("idempotency-key", "close")
+    same_call = with_three_bids().pat.with_header("idempotency-key", "close")
     since = checkpoint()
     simulate(() => {
       _ = same_call.post_call(Server.rounds.close(1))
@@ -370,7 +341,8 @@ test "with no mail settings it's printed, and with a wrong one the rounds go on 
     sender = each("", "nobody")
     start(["SMTP=", "SITE_URL=", "MAIL_FROM={sender}"])
     pat = with_pats_bid()
-    expect close(pat, 1).was_logged("Day 1: you won room for 100 messages") == sender.is_empty()
+    expect close_and_mail(pat, 1).was_logged("Day 1: you won room for 100 messages")
+      == sender.is_empty()
     expect is_mail_waiting() != sender.is_empty()
     pat.send(reporting(pat, 1, [(100, 0)]))
     expect not is_mail_waiting()
