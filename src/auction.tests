@@ -1,5 +1,5 @@
 // Runs an auction of bids that were placed in this order, each a name, a size and a price.
-fn outcome(allowance: Volume, bids: [(Str, Int, Int)]) -> Text {
+fn awards_for(allowance: Volume, bids: [(Str, Int, Int)]) -> Text {
   var entrants = List<Entrant>()
   for i, (member_id, messages, price) in bids {
     bid = Bid { mailing: "News", messages, price }
@@ -13,21 +13,22 @@ fn outcome(allowance: Volume, bids: [(Str, Int, Int)]) -> Text {
 }
 
 test "the bid that straddles the allowance is cut short, and sets the price" {
-  expect outcome(1_000, [("cy", 300, 4), ("ann", 600, 12), ("bo", 700, 8)])
+  expect awards_for(1_000, [("cy", 300, 4), ("ann", 600, 12), ("bo", 700, 8)])
     == "ann 600, bo 400, cy 0 at 8"
 }
 
 test "if the winners fit exactly, the best loser sets the price" {
-  expect outcome(1_000, [("ann", 600, 12), ("bo", 400, 8), ("cy", 300, 4)])
+  expect awards_for(1_000, [("ann", 600, 12), ("bo", 400, 8), ("cy", 300, 4)])
     == "ann 600, bo 400, cy 0 at 4"
 }
 
 test "if there's room for everyone, they pay the least price" {
-  expect outcome(each(1_000, 5_000), [("ann", 600, 12), ("bo", 400, 8)]) == "ann 600, bo 400 at 1"
+  expect awards_for(each(1_000, 5_000), [("ann", 600, 12), ("bo", 400, 8)])
+    == "ann 600, bo 400 at 1"
 }
 
 test "a tie goes to the earlier bid" {
-  expect outcome(1_000, [("zed", 800, 5), ("ann", 800, 5)]) == "zed 800, ann 200 at 5"
+  expect awards_for(1_000, [("zed", 800, 5), ("ann", 800, 5)]) == "zed 800, ann 200 at 5"
 }
 
 test "bids that are equal in price and time keep the order of their members' ids" {

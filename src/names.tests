@@ -112,14 +112,14 @@ const spellings: List<List<Text>> = [
 ]
 
 // Someone under People. `row` is their name's, in `spellings`.
-data Listed { row: Int, name: Text, is_disabled: Bool = false }
+data Named { row: Int, name: Text, is_disabled: Bool = false }
 
 test "whoever comes and goes, a name is refused just if someone else has it" (seed: u32) {
   set_time_limit(2m)
   play(() => {
     pat = signed_in("admin")
-    var rng = random.new(seed), listed = Map<Text, Listed>()  // by the start of their address
-    listed["admin"] = Listed { row: 0, name: "Pat" }
+    var rng = random.new(seed), listed = Map<Text, Named>()  // by the start of their address
+    listed["admin"] = Named { row: 0, name: "Pat" }
     for _ in 0..30 {
       (who, row) = ("guest{rng.below(4)}", rng.below(spellings.size))
       (name, person) = (spellings[row][rng.below(spellings[row].size)], copy listed.get(who))
@@ -128,14 +128,14 @@ test "whoever comes and goes, a name is refused just if someone else has it" (se
         _ = listed.swap_remove(who)
       } else if person is some(it) and (it.is_disabled or rng.below(4) == 0) {
         pat.send(Server.people.set_disabled(id_of(pat, who), not it.is_disabled))
-        listed[who] = Listed { ..it, is_disabled: not it.is_disabled }
+        listed[who] = Named { ..it, is_disabled: not it.is_disabled }
       } else {
         email = "{who}@example.com"
         if listed.any((other, it) => other != who and it.row == row) {
           expect invite(pat, name, email: email) fails e and e.message == taken
         } else {
           _ = invite(pat, name, email: email)
-          listed[who] = Listed { row, name }
+          listed[who] = Named { row, name }
         }
       }
 

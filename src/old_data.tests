@@ -1,5 +1,4 @@
-// test/old_data/ was saved by a release that allowed shared names and oversized bids. Day 1 has
-// room for 1,000, and two members named Ann have 1,000 credits each. The second has the only bid.
+// Each folder in test/old_data/ is a data folder that an earlier release saved.
 import calls { Seen }
 import server/scenarios { TestClient, checkpoint, wait }
 import ../share/terms { Bid }
@@ -17,18 +16,14 @@ import ./rounds
 
 with scenarios
 
-const state_0: [u8] = embed "../test/old_data/state.0"
-const state_1: [u8] = embed "../test/old_data/state.1"
-const state_end: [u8] = embed "../test/old_data/state.end"
+const old_data = embed "../test/old_data/"
 
-const oversized = Bid { mailing: "News", messages: 1_100, price: 50 }
-
-// Hands the scene the postmaster, and the Ann who has bid.
-fn play_on_old_data(scene: fn(TestClient, TestClient)) {
-  play_on(
-    [("data/state.0", state_0), ("data/state.1", state_1), ("data/state.end", state_end)],
-    () => { scene(with_new_password("admin"), with_new_password("ann2")) },
-  )
+// Starts the server on one of those folders, and runs a scene.
+fn play_on_old(folder: Str, scene: fn()) {
+  files =
+    old_data.filter_map(((path, bytes)) => ("data/{try path.strip_prefix("{folder}/")}", bytes))
+  expect not files.is_empty()
+  play_on(files.map(((path, bytes)) => (path[..], bytes)), scene)
 }
 
 // A scene can't check a password that the real server hashed.
@@ -37,8 +32,15 @@ fn with_new_password(name: Str) -> TestClient {
   signed_in(name)
 }
 
+// ## Shared names and an oversized bid
+
+// Day 1 has room for 1,000, and two members named Ann have 1,000 credits each. The second has the
+// only bid.
+const oversized = Bid { mailing: "News", messages: 1_100, price: 50 }
+
 test "shared names and an oversized bid still open, and the bid is priced as before" {
-  play_on_old_data((pat, ann) => {
+  play_on_old("bidding", () => {
+    (pat, ann) = (with_new_password("admin"), with_new_password("ann2"))
     expect everyone(pat) == "Pat, Ann, Ann"
     _ = invite(pat, "Cy")
     pat.send(Server.rounds.close(1))
@@ -48,8 +50,8 @@ test "shared names and an oversized bid still open, and the bid is priced as bef
 }
 
 test "an oversized bid can be saved as it is, withdrawn or made to fit, but not otherwise changed" {
-  play_on_old_data((_, ann) => {
-    was = ordinary_order(1_100, 50)
+  play_on_old("bidding", () => {
+    (ann, was) = (with_new_password("ann2"), ordinary_order(1_100, 50))
     expect ann.send(placing(1, was, was: was)) == was
     expect ann.send(placing(1, ordinary_order(1_100, 49), was: was)) fails e
       and e.message == "Day 1 has room for only 1,000 messages."
@@ -65,7 +67,8 @@ test "an oversized bid can be saved as it is, withdrawn or made to fit, but not 
 }
 
 test "a bid that an earlier release saved is an ordinary one" {
-  play_on_old_data((pat, ann) => {
+  play_on_old("bidding", () => {
+    (pat, ann) = (with_new_password("admin"), with_new_password("ann2"))
     mine = ann.send(Server.bids.mine())
     expect mine.bid == oversized and mine.standing is none
     pat.send(Server.rounds.close(1))
@@ -76,11 +79,7 @@ test "a bid that an earlier release saved is an ordinary one" {
 
 // ## A round that was closed before winners were mailed
 
-// The last release without that mail saved these. Ann has won 600 on day 1, Bo 400 and Cy none.
-const closed_0: [u8] = embed "../test/old_data/closed/state.0"
-const closed_1: [u8] = embed "../test/old_data/closed/state.1"
-const closed_end: [u8] = embed "../test/old_data/closed/state.end"
-
+// Ann has won 600 on day 1, Bo 400 and Cy none.
 const cys_mail = """
   Day 2: you won room for 300 messages
   Hello cy,
@@ -98,51 +97,38 @@ const cys_mail = """
   """
 
 test "a round that an earlier release closed sends nothing, and the next one does" {
-  play_on(
-    [("data/state.0", closed_0), ("data/state.1", closed_1), ("data/state.end", closed_end)],
-    () => {
-      wait(1h)
-      expect scenarios.Checkpoint {}.outgoing_calls("MAIL").is_empty()
-      (pat, cy) = (with_new_password("admin"), with_new_password("cy"))
-      expect books(pat) == "pot 97080, Pat 0, ann 922+30, bo 948+20, cy 1000"
+  play_on_old("closed", () => {
+    wait(1h)
+    expect scenarios.Checkpoint {}.outgoing_calls("MAIL").is_empty()
+    (pat, cy) = (with_new_password("admin"), with_new_password("cy"))
+    expect books(pat) == "pot 97080, Pat 0, ann 922+30, bo 948+20, cy 1000"
 
-      since = checkpoint()
-      pat.send(reporting(pat, 1, [(600, 0), (400, 0)]))
-      bid(cy, 2, 300, 3)
-      pat.send(Server.rounds.close(2))
-      wait(1h)
-      expect since.outgoing_calls("MAIL").size == 2
-      expect inbox("cy", since) == [cys_mail]
-        and inbox("admin", since) == [copy_for("cy", cys_mail)]
-    },
-  )
+    since = checkpoint()
+    pat.send(reporting(pat, 1, [(600, 0), (400, 0)]))
+    bid(cy, 2, 300, 3)
+    pat.send(Server.rounds.close(2))
+    wait(1h)
+    expect since.outgoing_calls("MAIL").size == 2
+    expect inbox("cy", since) == [cys_mail] and inbox("admin", since) == [copy_for("cy", cys_mail)]
+  })
 }
 
 // ## An invitation from before senders were saved
 
 // Pat and Ines are postmasters. Pat has invited Cy, whose link has this code, and granted her 500.
-const invited_0: [u8] = embed "../test/old_data/invited/state.0"
-const invited_1: [u8] = embed "../test/old_data/invited/state.1"
-const invited_end: [u8] = embed "../test/old_data/invited/state.end"
 const cys_code = "d6199d74cd017905508be472af42e72n"
 
-// Hands the scene Ines.
-fn play_on_old_invitation(scene: fn(TestClient)) {
-  play_on(
-    [("data/state.0", invited_0), ("data/state.1", invited_1), ("data/state.end", invited_end)],
-    () => { scene(with_new_password("ines")) },
-  )
-}
-
 test "an invitation that an earlier release saved has no sender, and stands" {
-  play_on_old_invitation(ines => {
+  play_on_old("invited", () => {
+    ines = with_new_password("ines")
     ines.send(Server.people.set_disabled(id_of(ines, "admin"), true))
     expect open_invitations(ines) == ["Cy by nobody"] and accepts(cys_code)
   })
 }
 
 test "it has a sender once its address is invited again" {
-  play_on_old_invitation(ines => {
+  play_on_old("invited", () => {
+    ines = with_new_password("ines")
     _ = invite(ines, "Cy")
     expect open_invitations(ines) == ["Cy by ines"]
   })
