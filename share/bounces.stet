@@ -15,13 +15,13 @@ pub type Limit {
     report.sent != @messages or (report.verdict() is :dirty) == (report.bounced > @bounces)
   }
 
-// `left` is what's left of the winner's standing bid, if they have one and are the reader.
-pub fn limits_for(won: Messages, left: Messages?) -> List<Limit> {
+// `left_before_sending` is of the winner's standing bid, if they have one and are the reader.
+pub fn limits_for(won: Messages, left_before_sending: Messages?) -> List<Limit> {
   claim result.map(it => it.messages)
-    == if left is some(rest) and rest < won { [won, rest] } else { [won] }
+    == if left_before_sending is some(rest) and rest < won { [won, rest] } else { [won] }
 
   var limits: List<Limit> = [limit_for(won, "them all")]
-  if left is some(rest) and rest < won {
+  if left_before_sending is some(rest) and rest < won {
     limits.push(limit_for(rest, "the {rest.with_commas()} that you have left"))
   }
 

@@ -6,9 +6,9 @@ import server/store
 import ../share/results { Report }
 import ../share/standing { Ending, Morning, Standing }
 import ./auction { Entrant }
-import ./renewals
+import ./round_checks
+import ./standing_checks
 import ./state { Envelope, StandingBid, State }
-import ./turns
 
 pub fn own_envelope(db: State, user: User) -> Envelope? { own(user, try db.bids.get(user.id)) }
 
@@ -47,7 +47,10 @@ pub fn unseal_bids(edit db: State, _postmaster: Staff) -> List<Entrant> {
     store.panic_missing_row,
   ]
   claim result.size == (old db).bids.size() and result.all_distinct(entrant => entrant.member_id)
-  claim every it in result { turns.stood(old db, it.member_id, it.bid, it.placed_at) }
+  claim every it in result {
+    round_checks.stood(old db, it.member_id, it.bid, it.placed_at)
+  }
+
   claim db.bids.size() == 0
 
   entrants = db.bids.all().to_list().map(((member_id, sealed)) => {
@@ -83,8 +86,8 @@ pub fn carry_on(edit db: State, tx: Tx) fails nothing {
   }
 
   // These are what `State.rules` asks of it.
-  claim if (old db).bids.size() == 0 { renewals.carry_on_rightly(old db, db, tx.members) }
-  claim every id: Text { renewals.is_on_terms(db, id) }
+  claim if (old db).bids.size() == 0 { standing_checks.carry_on_rightly(old db, db, tx.members) }
+  claim every id: Text { standing_checks.is_on_terms(db, id) }
   claim db.bids.has_same_origin((old db).bids)
     and db.standing.has_same_origin((old db).standing)
     and db.endings.has_same_origin((old db).endings)
@@ -114,12 +117,12 @@ pub fn carry_on(edit db: State, tx: Tx) fails nothing {
 
   // These steps lead the prover from each member's rows to the rules' own checks.
   prove every id: Text { is_carried(old db, db, id, morning_for(db, tx, id, reports)) }
-  prove every id: Text { renewals.is_on_terms(db, id) }
+  prove every id: Text { standing_checks.is_on_terms(db, id) }
   prove identical(reports, db.last_reports())
   prove every id: Text {
     (old db).bids.row(id) is not none
       or (old db).standing.row(id) is none
-      or renewals.has_stepped(old db, db, id, morning_for(db, tx, id, reports))
+      or standing_checks.has_stepped(old db, db, id, morning_for(db, tx, id, reports))
   } by {
     if (old db).bids.row(id) is none {
       carried_has_stepped(old db, db, id, morning_for(db, tx, id, reports))
@@ -159,5 +162,5 @@ pub spec fn has_same_rows(one: State, other: State, id: Str) -> Bool {
 
 proof fn carried_has_stepped(was: State, now: State, id: Str, morning: Morning) {
   require is_carried(was, now, id, morning) and was.bids.row(id) is none
-  claim was.standing.row(id) is none or renewals.has_stepped(was, now, id, morning)
+  claim was.standing.row(id) is none or standing_checks.has_stepped(was, now, id, morning)
 }

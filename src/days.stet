@@ -5,7 +5,7 @@ import server/backend { User }
 import ../share/results { Outcome }
 import ../share/terms { Bid, cost, deposit_for }
 import ./account
-import ./records
+import ./record_checks
 import ./state { Auction, Round, State }
 
 pub type Stage = bidding | sending | settled
@@ -101,7 +101,7 @@ fn placings_of(db: State, round: Round) -> List<Placing> {
 // Each bidder is shown by name, with their own bid, award and charge. Once the results are in, the
 // winners and nobody else have an outcome, and it accounts for that winner's deposit.
 pub proof fn placings_show_the_record(db: State, round: Round, auction: Auction) {
-  require round.auction == auction and records.has_fair_outcomes(round)
+  require round.auction == auction and record_checks.has_fair_outcomes(round)
 
   spec placings = placings_of(db, round)
   claim placings.size == auction.awards.size and every i, placing in placings {

@@ -57,7 +57,7 @@ data Win {
   paid: Int,
   deposit: Int,
   limits: List<Limit>,
-  left: Int?,  // of their standing bid, once they've sent them all
+  left_after_sending: Int?,  // of their standing bid, once they've sent all that they won
 }
 
 // The award that a notice is about, if it won room that can still be used.
@@ -116,8 +116,8 @@ fn win_in(round: Round, db: State, notice: Notice) -> Win? {
   if award.messages == 0 { return none }
 
   // A postmaster mustn't learn whether a bid is standing, even from her copy.
-  standing = if notice.copy_to is none {
-    access.standing_for_mail(db, award.member_id)
+  left_before_sending = if notice.copy_to is none {
+    access.standing_for_mail(db, award.member_id)?.left
   } else {
     none
   }
@@ -132,8 +132,8 @@ fn win_in(round: Round, db: State, notice: Notice) -> Win? {
     price: auction.price,
     paid: cost(award.messages, auction.price),
     deposit: deposit_for(award.messages),
-    limits: bounces.limits_for(award.messages, standing?.left),
-    left: standing.map(it => max(0, it.left - award.messages)),
+    limits: bounces.limits_for(award.messages, left_before_sending),
+    left_after_sending: left_before_sending.map(left => max(0, left - award.messages)),
   }
 }
 
@@ -155,7 +155,7 @@ fn text_of(win: Win, link: Href, is_copy: Bool = false) -> Text {
   text.add("Deposit held: {credits(win.deposit)}\n")
   for limit in win.limits { text.add("{limit.label}: {limit.bounces.with_commas()}\n") }
   text.add("{bounces.rule}\n\n")
-  if win.left is some(left) {
+  if win.left_after_sending is some(left) {
     rest = if left == 0 { "nothing" } else { left.with_noun("message", "messages") }
     text.add("Once you've sent them all, {rest} will be left of your standing bid.\n\n")
   }

@@ -16,11 +16,11 @@ import ./access
 import ./people
 import ./progress  // so that a release proves it
 import ./reports
+import ./round_checks
 import ./rounds
 import ./routes
 import ./secrecy  // so that a release proves it
 import ./state { database }
-import ./turns
 import ./winner_mail
 
 // Nothing else can look inside a sealed bid.
@@ -43,8 +43,8 @@ claim never uses access.standing_for_mail except [winner_mail.send]
 // Nor can anything test a guess at one. `==` could, given a second envelope in the bidder's name.
 // But `seal` only makes one in the caller's, `carry_on` only from their own standing bid, and
 // `stood` is only for the rules.
-claim never uses private_rows.Private.new except [access.carry_on, access.seal, turns.stood]
-claim never uses turns.stood except [state.State.rules]
+claim never uses private_rows.Private.new except [access.carry_on, access.seal, round_checks.stood]
+claim never uses round_checks.stood except [state.State.rules]
 
 fn main() {
   system.private_file_modes()  // so that this machine's other users can't read what it saves

@@ -6,10 +6,10 @@ import ../share/terms { Messages, deposit_for }
 import ./access
 import ./auction { Award }
 import ./ledger
-import ./records
+import ./record_checks
+import ./round_checks
 import ./rounds
 import ./state { State }
-import ./turns
 import ./winner_mail
 
 // What the postmaster types for one winner.
@@ -34,9 +34,9 @@ export mutation enter(_: Staff, edit db: State, edit tx: Tx, day: Int, lines: Li
   access.carry_on(edit db, tx)
 
   // These steps lead the prover to the rule that the credits moved as the record shows.
-  spec (awards, dues) = (auction.awards, turns.payouts(outcomes))
-  prove turns.touches_only(old db, db, day, awards, dues)
-  prove if records.are_orderly(awards) {
+  spec (awards, dues) = (auction.awards, round_checks.payouts(outcomes))
+  prove round_checks.touches_only(old db, db, day, awards, dues)
+  prove if record_checks.are_orderly(awards) {
     every i, due in dues {
       db.wallet(awards[i].member_id).balance
         == (old db).wallet(awards[i].member_id).balance + due.gain()
@@ -44,8 +44,8 @@ export mutation enter(_: Staff, edit db: State, edit tx: Tx, day: Int, lines: Li
   }
 
   prove db.wallets.has_same_origin((old db).wallets) and db.ledger.has_same_origin((old db).ledger)
-  prove if (old db).is_valid() { day == (old db).day and records.are_orderly(awards) }
-  prove if (old db).is_valid() and turns.credits_follow_record(old db, db) returns follows {
+  prove if (old db).is_valid() { day == (old db).day and record_checks.are_orderly(awards) }
+  prove if (old db).is_valid() and round_checks.credits_follow_record(old db, db) returns follows {
     follows
   }
 }
@@ -76,8 +76,10 @@ fn outcomes_for(lines: [Figures], awards: [Award]) -> List<Outcome> {
   }
 
   claim if succeeds { are_shares_covered(result) }
-  claim succeeds or not records.are_orderly(awards) or not are_possible(lines, awards)
-  claim if succeeds and records.are_orderly(awards) { records.is_settled_fairly(awards, result) }
+  claim succeeds or not record_checks.are_orderly(awards) or not are_possible(lines, awards)
+  claim if succeeds and record_checks.are_orderly(awards) {
+    record_checks.is_settled_fairly(awards, result)
+  }
 
   first_loser = awards.find_where(award => award.messages == 0) else awards.size
   prove first_loser <= terms.max_messages by {
@@ -136,8 +138,8 @@ inline fn pay_out(edit db: State, tx: Tx, day: Int, awards: [Award], outcomes: [
   for at, outcome in outcomes {
     invariant db.pot == (old db).pot + outcomes[..at].sum(it => it.forfeit)
     invariant if (old db).has_whole_books() { db.has_whole_books() }
-    invariant turns.touches_only(old db, db, day, awards, turns.payouts(outcomes))
-    invariant if records.are_orderly(awards) {
+    invariant round_checks.touches_only(old db, db, day, awards, round_checks.payouts(outcomes))
+    invariant if record_checks.are_orderly(awards) {
       every i, it in outcomes {
         spec (was, now) = ((old db).wallet(awards[i].member_id), db.wallet(awards[i].member_id))
         if i < at {
@@ -158,8 +160,8 @@ inline fn pay_out(edit db: State, tx: Tx, day: Int, awards: [Award], outcomes: [
     invariant db.pot >= outcomes[at..].sum(it => it.share)
     invariant at == outcomes.size or db.pot >= outcomes[at].share
     invariant if (old db).has_whole_books() { db.has_whole_books() }
-    invariant turns.touches_only(old db, db, day, awards, turns.payouts(outcomes))
-    invariant if records.are_orderly(awards) {
+    invariant round_checks.touches_only(old db, db, day, awards, round_checks.payouts(outcomes))
+    invariant if record_checks.are_orderly(awards) {
       every i, it in outcomes {
         spec (was, now) = (refunded.wallet(awards[i].member_id), db.wallet(awards[i].member_id))
         now.deposit == was.deposit

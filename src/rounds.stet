@@ -7,9 +7,9 @@ import ./access
 import ./auction
 import ./auction { Award, Entrant }
 import ./ledger
-import ./records
+import ./record_checks
+import ./round_checks
 import ./state { Auction, Round, State }
-import ./turns
 import ./winner_mail
 
 export mutation start(_: Staff, edit db: State, allowance: Volume, goal: Volume) {
@@ -53,30 +53,30 @@ export mutation close(postmaster: Staff, edit db: State, edit tx: Tx, day: Int) 
   }
 
   decided = open_bids(edit db, postmaster, tx.now, round.allowance)
-  spec (awards, dues) = (decided.awards, turns.charges(decided.awards, decided.price))
+  spec (awards, dues) = (decided.awards, round_checks.charges(decided.awards, decided.price))
   spec unsealed = db
   charge(edit db, tx, day, decided.awards, decided.price)
-  prove turns.touches_only(unsealed, db, day, awards, dues)
+  prove round_checks.touches_only(unsealed, db, day, awards, dues)
   winner_mail.announce(edit tx, day, decided.awards, postmaster.id)
   round.auction = decided
   db.rounds.put(day, round)
 
   // These steps lead the prover to the rule that the credits moved as the record shows.
-  prove turns.touches_only(old db, db, day, awards, dues)
+  prove round_checks.touches_only(old db, db, day, awards, dues)
   prove every i, due in dues {
     db.wallet(awards[i].member_id).balance
       == (old db).wallet(awards[i].member_id).balance + due.gain()
   }
 
-  prove (old db).is_bidding() and records.are_orderly(awards)
+  prove (old db).is_bidding() and record_checks.are_orderly(awards)
   prove db.wallets.has_same_origin((old db).wallets) and db.ledger.has_same_origin((old db).ledger)
-  prove if turns.credits_follow_record(old db, db) returns follows { follows }
+  prove if round_checks.credits_follow_record(old db, db) returns follows { follows }
 }
 
 // This and `ledger.move` are inline so that progress.stet can prove that closing never panics.
 inline fn charge(edit db: State, tx: Tx, day: Int, awards: [Award], price: Price) {
   for at, award in awards {
-    invariant if records.are_orderly(awards) {
+    invariant if record_checks.are_orderly(awards) {
       every i, it in awards {
         spec was = (old db).wallet(it.member_id)
         spec won = if i < at { it.messages } else { 0 }
@@ -86,7 +86,13 @@ inline fn charge(edit db: State, tx: Tx, day: Int, awards: [Award], price: Price
     }
 
     invariant if (old db).has_whole_books() { db.has_whole_books() }
-    invariant turns.touches_only(old db, db, day, awards, turns.charges(awards, price))
+    invariant round_checks.touches_only(
+      old db,
+      db,
+      day,
+      awards,
+      round_checks.charges(awards, price),
+    )
 
     ledger.move(edit db, tx, award.member_id, :payment, cost(award.messages, price), day)
     ledger.move(edit db, tx, award.member_id, :hold, deposit_for(award.messages), day)
@@ -94,7 +100,7 @@ inline fn charge(edit db: State, tx: Tx, day: Int, awards: [Award], price: Price
 }
 
 spec fn can_all_pay(db: State, awards: [Award], price: Price) -> Bool {
-  db.has_whole_books() and records.are_orderly(awards) and every it in awards {
+  db.has_whole_books() and record_checks.are_orderly(awards) and every it in awards {
     cost(it.messages, price) + deposit_for(it.messages) <= db.wallet(it.member_id).balance
   }
 }
@@ -107,9 +113,12 @@ fn open_bids(edit db: State, postmaster: Staff, now: Moment, allowance: Volume) 
     store.panic_missing_row,
   ]
   claim db.bids.size() == 0 and result.awards.size == (old db).bids.size()
-  claim every it in result.awards { turns.stood(old db, it.member_id, it.bid, it.placed_at) }
-  claim records.are_orderly(result.awards) and result.awarded() <= allowance
-  claim result.awards.is_empty() or records.is_fair(result, allowance)
+  claim every it in result.awards {
+    round_checks.stood(old db, it.member_id, it.bid, it.placed_at)
+  }
+
+  claim record_checks.are_orderly(result.awards) and result.awarded() <= allowance
+  claim result.awards.is_empty() or record_checks.is_fair(result, allowance)
   claim if (old db).is_valid() { can_all_pay(db, result.awards, result.price) }
 
   decide(now, allowance, access.unseal_bids(edit db, postmaster))
@@ -117,8 +126,8 @@ fn open_bids(edit db: State, postmaster: Staff, now: Moment, allowance: Volume) 
 
 fn decide(now: Moment, allowance: Volume, entrants: [Entrant]) -> Auction {
   claim never panics
-  claim if entrants.size > 0 { records.is_fair(result, allowance) }
-  claim if entrants.all_distinct(it => it.member_id) { records.are_orderly(result.awards) }
+  claim if entrants.size > 0 { record_checks.is_fair(result, allowance) }
+  claim if entrants.all_distinct(it => it.member_id) { record_checks.are_orderly(result.awards) }
   claim every it in result.awards {
     cost(it.messages, result.price) + deposit_for(it.messages) <= it.bid.pledge()
   }

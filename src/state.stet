@@ -13,10 +13,10 @@ import ../share/standing { Ending, Standing }
 import ../share/terms { Bid, Credits, Price, Volume, deposit_for, max_messages, total_credits }
 import ./auction { Award }
 import ./names { has_taken_anothers }
-import ./records
-import ./renewals
+import ./record_checks
 import ./roles { Role }
-import ./turns
+import ./round_checks
+import ./standing_checks
 
 // A form shows the message that follows each `where`.
 pub type UserName = Text
@@ -58,13 +58,13 @@ pub fn Round.reports(self) -> Map<Text, Report> {
     any award in awards { award.member_id == id }
   }
 
-  claim if records.are_orderly(awards) {
+  claim if record_checks.are_orderly(awards) {
     every i, award in awards { result.get(award.member_id) == outcomes.get(i)?.report }
   }
 
   var reports = Map<Text, Report>()
   for at, award in @auction?.awards else [] {
-    invariant if records.are_orderly(awards) {
+    invariant if record_checks.are_orderly(awards) {
       every i, it in awards {
         reports.get(it.member_id) == if i < at { outcomes.get(i)?.report } else { none }
       }

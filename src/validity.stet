@@ -5,9 +5,9 @@ part of state
 pub spec fn State.is_valid(self) -> Bool {
   (every day: Int { @is_in_sequence(day) })
     and (every day: Int {
-      if @rounds.row(day) is some(round) { records.has_fair_outcomes(round) }
+      if @rounds.row(day) is some(round) { record_checks.has_fair_outcomes(round) }
     })
-    and records.are_orderly(@awards_being_sent())
+    and record_checks.are_orderly(@awards_being_sent())
     and @holds_deposits_of(@awards_being_sent())
     and @has_whole_books()
     and (@bids.size() == 0 or @is_bidding())

@@ -34,7 +34,7 @@ echo "export query guess(_user: User, $inputs) -> Bool { $guess }" >>src/bids.st
 expect_refused Private.new bids.guess
 
 # It's no different in a helper, even beside the functions that are let off.
-for module in access state turns new_module; do
+for module in access state round_checks new_module; do
   echo "pub fn is_bid($inputs) -> Bool { $guess }" >>src/$module.stet
   echo "export query guess(_user: User, $inputs) -> Bool {
   $module.is_bid(db, member_id, bid, placed_at)
@@ -51,7 +51,7 @@ expect_refused Private.new bids.place
 
 # The rules' own comparison would do as well.
 echo "export query guess(_user: User, $inputs) -> Bool {
-  turns.stood(db, member_id, bid, placed_at)
+  round_checks.stood(db, member_id, bid, placed_at)
 }" >>src/bids.stet
 expect_refused stood bids.guess
 

@@ -39,7 +39,7 @@ view PeopleTable(everyone: List<Person>) {
   <data_table.Table table={@table} label="Accounts">
     view cell(person, field) {
       match field {
-        "role" => <Standing person={person}/>
+        "role" => <RoleBadges person={person}/>
         "actions" => if person.may_change { <PersonMenu person={person}/> }
         else => "{@table.cell_text(person, field)}"
       }
@@ -47,7 +47,7 @@ view PeopleTable(everyone: List<Person>) {
   </data_table.Table>
 }
 
-view Standing(person: Person) {
+view RoleBadges(person: Person) {
   <span>
     <span class="badge" class.primary={person.role is :postmaster}>{person.role.name}</span>
     if person.is_invited { " " <span class="badge warning">"invited"</span> }

@@ -18,7 +18,7 @@ fn rules_about_credits(before: State, after: State, edit tx: saved_state.Tx) {
   kept_ledger = tx.keeps_rule("the ledger is never rewritten", is_only_added_to)
   proved require kept_ledger
 
-  follow_record = turns.credits_follow_record(before, after)
+  follow_record = round_checks.credits_follow_record(before, after)
   tx.guard_rule("a day's credits move as its record shows", follow_record)
   if not tx.skips_proof {
     proved require if before.is_valid() { follow_record }

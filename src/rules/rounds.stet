@@ -19,11 +19,11 @@ fn rules_about_rounds(before: State, after: State, edit tx: saved_state.Tx) {
   kept_history = tx.keeps_rule("what a round has decided never changes", is_history_fixed)
   proved require kept_history
 
-  are_the_bids = turns.awards_are_the_bids(before, after)
+  are_the_bids = round_checks.awards_are_the_bids(before, after)
   kept_bids = tx.keeps_rule("the awards come from the bids that stood", are_the_bids)
   proved require kept_bids
 
-  follows_results = turns.ramp_follows_results(before, after)
+  follows_results = round_checks.ramp_follows_results(before, after)
   tx.guard_rule("the next allowance follows from the day's results", follows_results)
   if not tx.skips_proof {
     proved require if before.is_valid() { follows_results }
@@ -42,17 +42,17 @@ fn invariants_about_rounds(before: State, after: State, edit checks: saved_state
   are_fair = after.rounds.all_new_values(
     before.rounds,
     round => (round.auction, round.allowance),
-    ((auction, allowance)) => records.is_fair(auction else return true, allowance),
+    ((auction, allowance)) => record_checks.is_fair(auction else return true, allowance),
   )
   kept_fair = checks.keeps_rule("the best bids get the room, at the clearing price", are_fair)
   proved require kept_fair
 
-  are_orderly = records.check_orderly(after.awards_being_sent())
+  are_orderly = record_checks.check_orderly(after.awards_being_sent())
   checks.guard_rule("nobody has two awards, and the winners come first", are_orderly)
   proved require if after.is_valid() { are_orderly }
 
   are_settled_fairly = after.rounds.all_changes(before.rounds, (_, _, round) => {
-    records.has_fair_outcomes(round else return true)
+    record_checks.has_fair_outcomes(round else return true)
   })
 
   checks.guard_rule("each winner's outcome follows from their figures", are_settled_fairly)

@@ -21,11 +21,11 @@ fn rules_about_standing_bids(before: State, after: State, edit tx: saved_state.T
     tx.keeps_rule("an ending is shown until its member next bids", stay_shown or is_opening)
   proved require kept_shown
 
-  are_on_terms = renewals.bids_are_on_terms(before, after)
+  are_on_terms = standing_checks.bids_are_on_terms(before, after)
   kept_terms = tx.keeps_rule("a standing bid bids just what its terms call for", are_on_terms)
   proved require kept_terms
 
-  carry_on = not is_opening or renewals.carry_on_rightly(before, after, tx.members)
+  carry_on = not is_opening or standing_checks.carry_on_rightly(before, after, tx.members)
   tx.guard_rule("each standing bid carries on or ends as the day's results call for", carry_on)
   if not tx.skips_proof {
     proved require if before.is_valid() { carry_on }

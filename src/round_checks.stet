@@ -1,10 +1,10 @@
 // Checks a change that closes a round or settles a day, against what was saved before it.
-// `State.rules` runs these, and records.stet checks the record that the change leaves.
+// `State.rules` runs these, and record_checks.stet checks the record that the change leaves.
 import server/private_rows { Private }
 import ../share/results { Outcome }
 import ../share/terms { Bid, Price, cost, deposit_for }
 import ./auction { Award }
-import ./records
+import ./record_checks
 import ./state { Auction, Entry, Envelope, State }
 
 // Nobody has two awards, so this leaves no bid out.
@@ -90,7 +90,7 @@ fn moves_just(before: State, after: State, awards: [Award], dues: [Dues]) -> Boo
   claim if after.wallets.has_same_origin(before.wallets)
       and after.ledger.has_same_origin(before.ledger)
       and dues.size <= awards.size
-      and records.are_orderly(awards) {
+      and record_checks.are_orderly(awards) {
     result
       == (touches_only(before, after, before.day, awards, dues) and every i, due in dues {
         after.wallet(awards[i].member_id).balance
@@ -101,7 +101,7 @@ fn moves_just(before: State, after: State, awards: [Award], dues: [Dues]) -> Boo
   if dues.size > awards.size { return false }
   var due_to = Map<Text, Dues>()
   for i, due in dues {
-    invariant if records.are_orderly(awards) {
+    invariant if record_checks.are_orderly(awards) {
       every k in 0..i { due_to.get(awards[k].member_id) == dues[k] }
     }
 
