@@ -1,13 +1,11 @@
-// Who may seal a bid, or look inside one. The claims in main.stet show that no query or mutation
-// has any other way.
+// The ways to seal a member's own bid, and to look inside one. The claims in main.stet show that a
+// query or a mutation has no other, apart from carrying standing bids on (renewals.stet).
 import server/backend { Staff, Tx, User }
 import server/private_rows { Private }
 import server/store
-import ../share/results { Report }
-import ../share/standing { Ending, Morning, Standing }
+import ../share/standing { Ending, Standing }
 import ./auction { Entrant }
 import ./round_checks
-import ./standing_checks
 import ./state { Envelope, StandingBid, State }
 
 pub fn own_envelope(db: State, user: User) -> Envelope? { own(user, try db.bids.get(user.id)) }
@@ -62,105 +60,9 @@ pub fn unseal_bids(edit db: State, _postmaster: Staff) -> List<Entrant> {
   entrants
 }
 
-// Ends each standing bid, or seals its bid for the day that has just opened. It returns nothing and
-// can't fail, so the postmaster learns nothing from it.
-pub fn carry_on(edit db: State, tx: Tx) fails nothing {
-  require db.is_bidding()
-  claim never panics except [
-    store.panic_too_many_rows,
-    store.panic_key_has_wrong_type,
-    store.panic_missing_row,
-  ]
-  claim identical(db, State { ..old db, bids: db.bids, standing: db.standing, endings: db.endings })
-  claim every id: Text {
-    is_carried(old db, db, id, morning_for(old db, tx, id, (old db).last_reports()))
-  }
-
-  // No bid that it seals is for more than the day holds, or than its member can pay.
-  claim every id: Text {
-    identical(db.bids.row(id), (old db).bids.row(id))
-      or (db.bids.row(id) is some(sealed)
-        and sealed.read(private_rows.read_as(id)) is some(envelope)
-        and envelope.bid.messages <= (db.rounds.row(db.day)?.allowance else 0)
-        and envelope.bid.pledge() <= db.wallet(id).balance)
-  }
-
-  // These are what `State.rules` asks of it.
-  claim if (old db).bids.size() == 0 { standing_checks.carry_on_rightly(old db, db, tx.members) }
-  claim every id: Text { standing_checks.is_on_terms(db, id) }
-  claim db.bids.has_same_origin((old db).bids)
-    and db.standing.has_same_origin((old db).standing)
-    and db.endings.has_same_origin((old db).endings)
-
-  (running, reports) = (db.standing.all().to_list(), db.last_reports())
-  for at, (id, sealed) in running {
-    invariant every it: Text {
-      if any i in 0..at { running[i].0 == it } {
-        is_carried(old db, db, it, morning_for(old db, tx, it, reports))
-      } else {
-        has_same_rows(old db, db, it)
-      }
-    }
-
-    StandingBid { terms, placed_at } = sealed.read(private_rows.read_as(sealed.owner)) else never
-    match terms.next(morning_for(db, tx, id, reports)) {
-      :carries_on(rest, bid) => {
-        db.standing.put(id, Private(id, StandingBid { terms: rest, placed_at }))
-        db.bids.put(id, Private(id, Envelope { bid, placed_at }))
-      }
-      :ends(ending) => {
-        db.standing.remove(id)
-        db.endings.put(id, Private(id, ending))
-      }
-    }
-  }
-
-  // These steps lead the prover from each member's rows to the rules' own checks.
-  prove every id: Text { is_carried(old db, db, id, morning_for(db, tx, id, reports)) }
-  prove every id: Text { standing_checks.is_on_terms(db, id) }
-  prove identical(reports, db.last_reports())
-  prove every id: Text {
-    (old db).bids.row(id) is not none
-      or (old db).standing.row(id) is none
-      or standing_checks.has_stepped(old db, db, id, morning_for(db, tx, id, reports))
-  } by {
-    if (old db).bids.row(id) is none {
-      carried_has_stepped(old db, db, id, morning_for(db, tx, id, reports))
-    }
-  }
-}
-
-fn morning_for(db: State, tx: Tx, id: Str, reports: Map<Text, Report>) -> Morning {
-  allowance = db.rounds.get(db.day)?.allowance else panic("a day has just opened")
-  is_disabled = tx.members.get(id)?.disabled != false
-  Morning { report: reports.get(id), is_disabled, balance: db.wallet(id).balance, allowance }
-}
-
-// A member's rows depend on nobody else's standing bid.
-spec fn is_carried(was: State, now: State, id: Str, morning: Morning) -> Bool {
-  sealed = was.standing.row(id) else return has_same_rows(was, now, id)
-  StandingBid { terms, placed_at } =
-    sealed.read(private_rows.read_as(sealed.owner)) else return false
-  match terms.next(morning) {
-    :carries_on(rest, bid) => identical(
-      now.standing.row(id),
-      some(Private(id, StandingBid { terms: rest, placed_at })),
-    )
-      and identical(now.bids.row(id), some(Private(id, Envelope { bid, placed_at })))
-      and identical(now.endings.row(id), was.endings.row(id))
-    :ends(ending) => now.standing.row(id) is none
-      and identical(now.bids.row(id), was.bids.row(id))
-      and identical(now.endings.row(id), some(Private(id, ending)))
-  }
-}
-
+// Whether this member's sealed rows are the same in both states.
 pub spec fn has_same_rows(one: State, other: State, id: Str) -> Bool {
   identical(one.bids.row(id), other.bids.row(id))
     and identical(one.standing.row(id), other.standing.row(id))
     and identical(one.endings.row(id), other.endings.row(id))
-}
-
-proof fn carried_has_stepped(was: State, now: State, id: Str, morning: Morning) {
-  require is_carried(was, now, id, morning) and was.bids.row(id) is none
-  claim was.standing.row(id) is none or standing_checks.has_stepped(was, now, id, morning)
 }

@@ -15,6 +15,7 @@ import server/saved_state
 import ./access
 import ./people
 import ./progress  // so that a release proves it
+import ./renewals
 import ./reports
 import ./round_checks
 import ./rounds
@@ -25,10 +26,10 @@ import ./winner_mail
 
 // Nothing else can look inside a sealed bid.
 claim never uses private_rows.read_as except [
-  access.carry_on,
   access.own,
   access.standing_for_mail,
   access.unseal_bids,
+  renewals.carry_on,
   state.State.invariants,
   state.State.rules,
 ]
@@ -36,14 +37,19 @@ claim never uses private_rows.read_as except [
 claim never uses private_rows.Private.read_for_index
 claim never uses access.unseal_bids except [rounds.close]
 claim never uses rounds.close except [rounds.add_routes]
-claim never uses access.carry_on except [reports.enter]
+claim never uses renewals.carry_on except [reports.enter]
 claim never uses reports.enter except [reports.add_routes]
 claim never uses access.standing_for_mail except [winner_mail.send]
 
 // Nor can anything test a guess at one. `==` could, given a second envelope in the bidder's name.
 // But `seal` only makes one in the caller's, `carry_on` only from their own standing bid, and
 // `stood` is only for the rules.
-claim never uses private_rows.Private.new except [access.carry_on, access.seal, round_checks.stood]
+claim never uses private_rows.Private.new except [
+  access.seal,
+  renewals.carry_on,
+  round_checks.stood,
+]
+
 claim never uses round_checks.stood except [state.State.rules]
 
 fn main() {

@@ -3,10 +3,10 @@ import calls
 import server/backend { Staff, Tx }
 import ../share/results { Outcome, Report, Sender }
 import ../share/terms { Messages, deposit_for }
-import ./access
 import ./auction { Award }
 import ./ledger
 import ./record_checks
+import ./renewals
 import ./round_checks
 import ./rounds
 import ./state { State }
@@ -31,7 +31,7 @@ export mutation enter(_: Staff, edit db: State, edit tx: Tx, day: Int, lines: Li
 
   reports = outcomes.map(outcome => outcome.report)
   rounds.open_next_round(edit db, results.next_allowance(round.allowance, db.goal, reports))
-  access.carry_on(edit db, tx)
+  renewals.carry_on(edit db, tx)
 
   // These steps lead the prover to the rule that the credits moved as the record shows.
   spec (awards, dues) = (auction.awards, round_checks.payouts(outcomes))

@@ -16,6 +16,7 @@ import ./credits
 import ./days
 import ./letters { Notice }
 import ./ramp
+import ./renewals
 import ./reports { Figures }
 import ./rounds
 import ./state { State }
@@ -182,8 +183,8 @@ pub fn carrying_on_shows_only_in_the_count(
   proved require look_alike_to(viewer, one, other) and one.is_bidding()
   claim result
 
-  access.carry_on(edit one, tx)
-  access.carry_on(edit other, tx)
+  renewals.carry_on(edit one, tx)
+  renewals.carry_on(edit other, tx)
   proof_only(look_alike_but_for_count(viewer, one, other))
 }
 

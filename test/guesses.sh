@@ -34,7 +34,7 @@ echo "export query guess(_user: User, $inputs) -> Bool { $guess }" >>src/bids.st
 expect_refused Private.new bids.guess
 
 # It's no different in a helper, even beside the functions that are let off.
-for module in access state round_checks new_module; do
+for module in access renewals state round_checks new_module; do
   echo "pub fn is_bid($inputs) -> Bool { $guess }" >>src/$module.stet
   echo "export query guess(_user: User, $inputs) -> Bool {
   $module.is_bid(db, member_id, bid, placed_at)
@@ -95,7 +95,7 @@ expect_refused Private.new bids.guess
 cat >>src/bids.stet <<'END'
 export mutation guess(_user: User, edit db: State, edit tx: backend.Tx) -> Int {
   var carried = copy db
-  access.carry_on(edit carried, tx)
+  renewals.carry_on(edit carried, tx)
   carried.bids.size()
 }
 END
