@@ -7,6 +7,7 @@ import ../share/terms { Amount }
 import ./access
 import ./account
 import ./ledger
+import ./membership
 import ./state { database, State, Wallet }
 
 pub data Holder { key id: Text, name: Text, balance: Int, deposit: Int, has_left: Bool }
@@ -76,7 +77,7 @@ export mutation grant(
 // Every refusal comes before any credits move, so that secrecy.stet can compare them.
 fn check_can_grant(tx: Tx, recipients: Set<Text>, amount: Amount, pot: Int) {
   for member_id in recipients {
-    if tx.members.get(member_id)?.disabled != false {
+    if membership.has_left(tx.members, member_id) {
       fail calls.invalid("Someone that you chose is no longer a member.")
     }
   }
@@ -112,9 +113,11 @@ export mutation give_back(user: User, edit db: State, edit tx: Tx, amount: Amoun
   ledger.move(edit db, tx, user.id, :gift, amount)
 }
 
-// Returns to the pot the balance of someone who has left.
+// Returns to the pot the balance of someone who has been disabled.
 export mutation reclaim(_: Staff, edit db: State, edit tx: Tx, member_id: Text) {
-  if tx.members.get(member_id)?.disabled != true {
+  // Withdrawing an invitation has already returned its credits, so an id with no account is
+  // refused.
+  if not membership.is_disabled(tx.members, member_id) {
     fail calls.invalid("Credits can only be taken back from someone who has been disabled.")
   }
 
@@ -128,8 +131,9 @@ export mutation reclaim(_: Staff, edit db: State, edit tx: Tx, member_id: Text) 
   return_balance(edit db, tx, member_id)
 }
 
+// This also serves for someone whose invitation has just been withdrawn.
 pub fn return_balance(edit db: State, tx: Tx, member_id: Str) {
-  has_left = tx.members.get(member_id)?.disabled != false
+  has_left = membership.has_left(tx.members, member_id)
   if not has_left or db.bids.has(member_id) { panic("this is only for a leaver who has no bid") }
 
   ledger.move(edit db, tx, member_id, :reclaim, db.wallet(member_id).balance)

@@ -68,6 +68,19 @@ test "withdrawing an invitation returns its credits to the pot, even while bids 
   })
 }
 
+test "once an invitation is withdrawn, credits can't be granted to its person or taken back" {
+  play(() => {
+    pat = signed_in("admin")
+    _ = invite(pat, "ann")
+    ann_id = id_of(pat, "ann")
+    pat.send(Server.people.withdraw(ann_id))
+    expect pat.send(Server.credits.grant([ann_id], 1)) fails e
+      and e.message == "Someone that you chose is no longer a member."
+    expect pat.send(Server.credits.reclaim(ann_id)) fails e
+      and e.message == "Credits can only be taken back from someone who has been disabled."
+  })
+}
+
 test "the postmaster grants credits, a member gives some back, and both see it" with test_tabs {
   play(() => {
     (ann, pat) = (joined("ann").open_tab("/credits"), signed_in("admin").open_tab("/credits"))

@@ -6,6 +6,7 @@ import server/store
 import ../share/results { Report }
 import ../share/standing { Morning }
 import ./access { has_same_rows }
+import ./membership
 import ./standing_checks
 import ./state { Envelope, StandingBid, State }
 
@@ -79,7 +80,7 @@ pub fn carry_on(edit db: State, tx: Tx) fails nothing {
 
 fn morning_for(db: State, tx: Tx, id: Str, reports: Map<Text, Report>) -> Morning {
   allowance = db.rounds.get(db.day)?.allowance else panic("a day has just opened")
-  is_disabled = tx.members.get(id)?.disabled != false
+  is_disabled = membership.has_left(tx.members, id)
   Morning { report: reports.get(id), is_disabled, balance: db.wallet(id).balance, allowance }
 }
 

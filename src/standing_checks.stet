@@ -30,7 +30,7 @@ pub fn carry_on_rightly(before: State, after: State, accounts: Members) -> Bool 
   have_stepped = after.day == 1 or before.standing.keys_in(:all).all(id => {
     morning = Morning {
       report: reports.get(id),
-      is_disabled: accounts.get(id)?.disabled != false,
+      is_disabled: accounts.get(id)?.disabled != false,  // or has no account
       balance: after.wallet(id).balance,
       allowance,
     }

@@ -9,6 +9,7 @@ import server/mail
 import ./auction { Award }
 import ./letters { Letter, Notice }
 import ./mail_settings { Mailer }
+import ./membership
 import ./state { database }
 
 data Outbox {}
@@ -24,7 +25,7 @@ fn owner_for(day: Int) -> Text { "day {day}" }
 // Each copy is a mail of its own, so that trouble with one address doesn't hold up the other.
 pub fn announce(edit tx: Tx, day: Int, awards: [Award], postmaster_id: Str) {
   for position, award in awards {
-    if award.messages == 0 or tx.members.get(award.member_id)?.disabled != false { continue }
+    if award.messages == 0 or membership.has_left(tx.members, award.member_id) { continue }
     Outbox {}.add(edit tx, owner_for(day), Notice { day, position, copy_to: none })
     if award.member_id != postmaster_id {
       Outbox {}.add(edit tx, owner_for(day), Notice { day, position, copy_to: postmaster_id })

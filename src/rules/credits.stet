@@ -24,6 +24,7 @@ fn rules_about_credits(before: State, after: State, edit tx: saved_state.Tx) {
     proved require if before.is_valid() { follow_record }
   }
 
+  // A leaver is disabled, or has no account because their invitation was withdrawn.
   are_allowed = ledger.all_changes(before.ledger, (_, _, line) => {
     entry = line else return false
     match entry.movement {
