@@ -1,8 +1,6 @@
 // What the bid form holds, which is either an ordinary bid or a standing one.
-import ./standing { Remaining, Standing }
+import ./standing { Plan, Standing }
 import ./terms { Bid, Mailing, Price, Volume }
-
-pub data Plan { left: Remaining, daily_limit: Volume? }
 
 // The kind of bid and its size are one part, so that when two windows' changes meet, the form keeps
 // all of one or all of the other.
@@ -36,7 +34,7 @@ pub Order is StandIn {
 }
 
 // The order that a member's bid for the day came from.
-pub fn behind(bid: Bid, standing: Standing?) -> Order {
+pub fn from_bid(bid: Bid, standing: Standing?) -> Order {
   claim result.as_standing() == standing
   claim if standing is none { result.as_ordinary() == bid }
 
@@ -46,7 +44,7 @@ pub fn behind(bid: Bid, standing: Standing?) -> Order {
   Order { mailing, kind: :standing(Plan { left, daily_limit }), price }
 }
 
-pub fn Order.as_ordinary(self) -> Bid? {
+spec fn Order.as_ordinary(self) -> Bid? {
   :ordinary(messages) = @kind else return none
   Bid { mailing: @mailing, messages, price: @price }
 }

@@ -22,10 +22,12 @@ pub fn Standing.bid_for(self, allowance: Volume, balance: Credits) -> Bid? {
       and not @allows(bid.messages + 100, allowance, balance)
   }
 
-  wanted = min(@left.ceil_div(block_size) * block_size, @daily_limit else allowance)
-  affordable = balance / (@price + deposit_per_block) * block_size
-  if affordable == 0 { return none }
-  Bid { mailing: @mailing, messages: min(wanted, min(allowance, affordable)), price: @price }
+  plan = Plan { left: @left, daily_limit: @daily_limit }
+  Bid {
+    mailing: @mailing,
+    messages: try plan.messages_for(@price, allowance, balance),
+    price: @price,
+  }
 }
 
 // The four limits, for a whole number of hundreds.
@@ -34,6 +36,17 @@ spec fn Standing.allows(self, messages: Int, allowance: Int, balance: Int) -> Bo
     and (if @daily_limit is some(limit) { messages <= limit })
     and messages <= allowance
     and messages * (@price + 5) <= balance * 100
+}
+
+// The terms that give a standing bid its size.
+pub data Plan { left: Remaining, daily_limit: Volume? }
+
+// What it asks for on a day, or none if the balance can't pledge one block.
+pub fn Plan.messages_for(self, price: Price, allowance: Volume, balance: Credits) -> Volume? {
+  wanted = min(@left.ceil_div(block_size) * block_size, @daily_limit else allowance)
+  affordable = balance / (price + deposit_per_block) * block_size
+  if affordable == 0 { return none }
+  min(wanted, min(allowance, affordable))
 }
 
 // ## Carrying on

@@ -41,12 +41,12 @@ export mutation place(
 ) -> Order? {
   allowance = open_round(db, day).allowance
   Position { bid: current, standing: current_standing, balance, .. } = mine(user, db)
-  order = change.over(current.map(it => orders.behind(it, current_standing)))
+  order = change.over(current.map(it => orders.from_bid(it, current_standing)))
     else fail calls.invalid("Fill in your bid.")
   (bid, standing) = (bid_from(order, allowance, balance), order.as_standing())
 
   // Saving a bid as it was mustn't lose it its place in a tie.
-  if bid == current and standing == current_standing { return orders.behind(bid, standing) }
+  if bid == current and standing == current_standing { return order }
 
   if bid.messages > allowance {
     fail calls.invalid("Day {day} has room for only {allowance.with_commas()} messages.")
@@ -66,20 +66,23 @@ export mutation place(
     db.standing.remove(user.id)
   }
 
-  orders.behind(bid, standing)
+  order
 }
 
+// The day's bid that an order calls for.
 fn bid_from(order: Order, allowance: Volume, balance: Credits) -> Bid {
-  standing = order.as_standing() else {
-    return order.as_ordinary() else fail calls.invalid("Fill in your bid.")
+  Order { mailing, kind, price } = order
+  messages = match kind {
+    :ordinary(messages) => messages
+    :standing(plan) => plan.messages_for(price, allowance, balance) else {
+      least = Bid { mailing, messages: terms.block_size, price }.pledge()
+      fail calls.invalid(
+        "Even 100 messages would pledge {least.with_commas()} credits, and you have {balance.with_commas()}."
+      )
+    }
   }
 
-  standing.bid_for(allowance, balance) else {
-    least = Bid { mailing: order.mailing, messages: terms.block_size, price: order.price }.pledge()
-    fail calls.invalid(
-      "Even 100 messages would pledge {least.with_commas()} credits, and you have {balance.with_commas()}."
-    )
-  }
+  Bid { mailing, messages, price }
 }
 
 // If the bid came from a standing one, this stops that too.

@@ -5,14 +5,14 @@ import editing { Draft }
 import icons { Icon }
 import widgets/toasts
 import ../../share/orders
-import ../../share/orders { Kind, Plan }
-import ../../share/standing { Standing }
+import ../../share/orders { Kind }
+import ../../share/standing { Plan }
 import ../../share/terms { Bid, cost, deposit_for }
 import ../../src/bids { Position }
 import ./layout { Field, Figure }
 
 pub view BidCard(day: Int, allowance: Int, position: Position) {
-  var draft = Draft.of(position.bid.map(bid => orders.behind(bid, position.standing)))
+  var draft = Draft.of(position.bid.map(bid => orders.from_bid(bid, position.standing)))
   live is_too_large = (@draft.kind.ordinary.value() else 0) > allowance
   live is_standing = @draft.kind.standing.is_on()
 
@@ -28,7 +28,7 @@ pub view BidCard(day: Int, allowance: Int, position: Position) {
     @messages == 0 and @draft.kind.standing.value() is not none and @draft.price.value() is not none
 
   live is_sealed = position.bid is some(bid)
-    and @draft.value() == orders.behind(bid, position.standing)
+    and @draft.value() == orders.from_bid(bid, position.standing)
     and @messages == bid.messages
 
   // The number that's been typed moves to the field that's now shown.
@@ -154,9 +154,7 @@ fn choose_standing(edit kind: Draft<Kind>, left: Str) {
 }
 
 fn days_messages(plan: Plan?, price: terms.Price?, allowance: Int, balance: Int) -> terms.Volume? {
-  Plan { left, daily_limit } = try plan
-  standing = Standing { mailing: "Unnamed", left, price: try price, daily_limit }
-  standing.bid_for(allowance, balance)?.messages
+  plan?.messages_for(try price, allowance, balance)
 }
 
 // Adds up what the bid that's being typed could take from the member's balance.

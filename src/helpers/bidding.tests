@@ -2,7 +2,8 @@
 import calls { Edit, Seen }
 import server/scenarios { TestClient, wait }
 import ../../share/orders
-import ../../share/orders { Order, Plan }
+import ../../share/orders { Order }
+import ../../share/standing { Plan }
 import ../bids
 
 // The label of the box that makes a bid a standing one.
@@ -24,7 +25,7 @@ pub fn placing(day: Int, order: Order, was: Order? = none) -> calls.ExportCall<O
 // What a window that's up to date shows.
 pub fn current_order(member: TestClient) -> Order? {
   mine = member.send(Server.bids.mine())
-  orders.behind(try mine.bid, mine.standing)
+  orders.from_bid(try mine.bid, mine.standing)
 }
 
 // Seals an ordinary bid, for a member who has none yet.
