@@ -3,7 +3,7 @@ import test_tabs { BrowserTab, css }
 import server/scenarios { wait }
 import ../share/orders { Order }
 import ./helpers/bidding {
-  bid, current_order, keep_bidding, ordinary_order, placing, stand, standing_order,
+  bid, current_order, keep_bidding, ordinary_order, placing, stand, standing_order, withdrawing,
 }
 import ./helpers/reading { position }
 import ./helpers/warm_up { close, funded, started }
@@ -50,6 +50,24 @@ test "“Keep mine” keeps a standing bid that another window has made ordinary
     second.click("Change bid")
     save_choosing(first, "Keep mine")
     expect position(ann) == "asks 1000, pledges 170; 3000 left at 12"
+  })
+}
+
+test "a window isn't warned of lost typing when another seals the number that it holds" {
+  play(() => {
+    (_, ann) = (started(), funded("ann", 1_000))
+    stand(ann, 1, 300, 12)
+    tab = ann.open_tab("/")
+    tab.type("Left to send", "100")
+    ann.send(withdrawing(ann, 1))
+    wait(20s)
+    tab.type("Credits per 100", "10")
+    tab.type("Left to send", "400")
+    tab.type("Left to send", "300")
+    bid(ann, 1, 300, 12)
+    wait(20s)
+    expect tab.value("Messages") == "300"
+    expect not tab.screen().contains("may not have been saved")
   })
 }
 
