@@ -1,12 +1,12 @@
 // The ways to seal a member's own bid, and to look inside one. The claims in main.stet show that a
 // query or a mutation has no other, apart from carrying standing bids on (renewals.stet).
-import server/backend { Staff, Tx, User }
+import server/backend { Staff, User }
 import server/private_rows { Private }
 import server/store
 import ../share/standing { Ending, Standing }
 import ./auction { Entrant }
 import ./round_checks
-import ./state { Envelope, StandingBid, State }
+import ./state { Envelope, State }
 
 pub fn own_envelope(db: State, user: User) -> Envelope? { own(user, try db.bids.get(user.id)) }
 

@@ -4,6 +4,7 @@ import server/scenarios { TestClient, anonymous }
 import server/two_worlds
 import ../share/orders { Order }
 import ./bids
+import ./credits
 import ./helpers/accounts { id_of, joined, signed_in }
 import ./helpers/bidding {
   bid, current_order, ordinary_order, placing, stand, standing_order, stopping, withdrawing,
@@ -12,7 +13,6 @@ import ./helpers/warm_up { funded, reporting, started }
 import ./main { play }
 import ./people
 import ./reports { Figures }
-import ./credits
 import ./rounds
 
 // This finds each export by itself, and fails if a member can see or change what's another's, or

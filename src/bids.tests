@@ -1,6 +1,7 @@
 import tasks
 import test_tabs { BrowserTab, css }
-import server/scenarios { TestClient, anonymous, becomes_true, wait }
+import server/scenarios { anonymous, becomes_true, wait }
+import ./credits
 import ./days
 import ./helpers/accounts { id_of, sign_in_by_form, signed_in }
 import ./helpers/bidding { bid, current_order, ordinary_order, placing }
@@ -8,7 +9,6 @@ import ./helpers/reading { books }
 import ./helpers/warm_up { close, funded, reporting, started }
 import ./main { Lag, play }
 import ./people
-import ./credits
 import ./rounds
 
 with scenarios

@@ -1,5 +1,5 @@
 import test_tabs { css }
-import server/scenarios { TestClient, becomes_true }
+import server/scenarios { becomes_true }
 import ./helpers/accounts { id_of, invite, joined, signed_in }
 import ./helpers/bidding { bid }
 import ./helpers/forcing { move }

@@ -1,4 +1,4 @@
-import test_tabs { BrowserTab, css }
+import test_tabs { css }
 import server/scenarios { becomes_true }
 import ./helpers/reading { rows }
 import ./helpers/warm_up { Coop, reporting, with_three_bids, with_two_senders }

@@ -7,6 +7,7 @@ import test_tabs { css }
 import server/scenarios { checkpoint, kill, start, wait }
 import ./account
 import ./bids
+import ./credits
 import ./helpers/accounts {
   accepts, everyone, id_of, invite, joined, mailed_code, open_invitations, reset_code, signed_in,
 }
@@ -16,7 +17,6 @@ import ./helpers/warm_up { funded, started }
 import ./main { Lag, play }
 import ./people
 import ./roles { Role }
-import ./credits
 
 with scenarios
 

@@ -4,11 +4,11 @@ import tasks
 import test_tabs
 import server/scenarios { checkpoint, start, wait }
 import ./account
+import ./credits
 import ./helpers/accounts { accepts, everyone, id_of, invite, joined, signed_in }
 import ./helpers/reading { books, ledger_of }
 import ./main { Lag, play }
 import ./people
-import ./credits
 
 with scenarios
 

@@ -1,13 +1,13 @@
 import test_tabs { css }
 import server/scenarios { TestClient, kill, start, wait }
 import ./bids
+import ./credits
+import ./days
 import ./helpers/accounts { id_of, signed_in }
 import ./helpers/bidding { bid, ordinary_order, placing }
 import ./helpers/reading { books, rows }
 import ./helpers/warm_up { Coop, funded, reporting, started, with_two_senders }
 import ./main { play }
-import ./days
-import ./credits
 
 with scenarios
 

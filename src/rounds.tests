@@ -1,6 +1,6 @@
 import tasks
 import test_tabs { css }
-import server/scenarios { TestClient, becomes_true, wait }
+import server/scenarios { becomes_true, wait }
 import ./bids
 import ./helpers/accounts { joined, signed_in }
 import ./helpers/bidding { bid, current_order, ordinary_order, placing, withdrawing }

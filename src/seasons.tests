@@ -5,6 +5,7 @@ import server/scenarios { Checkpoint, TestClient, checkpoint, kill, start, wait 
 import ../share/orders { Order }
 import ../share/terms { Bid }
 import ./bids
+import ./credits
 import ./days { Day }
 import ./helpers/accounts { id_of, joined, signed_in }
 import ./helpers/bidding { ordinary_order, placing, standing_order }
@@ -14,7 +15,6 @@ import ./model { Account, Model, Offer, Plan, Sending, Step }
 import ./people
 import ./reports { Figures }
 import ./rounds
-import ./credits
 
 with scenarios
 

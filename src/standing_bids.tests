@@ -5,6 +5,7 @@ import test_tabs { BrowserTab, css }
 import server/scenarios { Reply, TestClient, becomes_true, kill, start, wait }
 import ../share/orders { Order }
 import ./bids
+import ./credits
 import ./days
 import ./helpers/accounts { id_of, signed_in }
 import ./helpers/bidding {
@@ -15,7 +16,6 @@ import ./helpers/reading { books, position }
 import ./helpers/warm_up { close, funded, reporting, started, with_ann_sending }
 import ./main { Lag, play }
 import ./people
-import ./credits
 
 with scenarios
 

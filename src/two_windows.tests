@@ -1,5 +1,5 @@
 // Ann edits her bid in one window, while another saves a different one. All her bids are at 12.
-import test_tabs { BrowserTab, css }
+import test_tabs { BrowserTab }
 import server/scenarios { wait }
 import ../share/orders { Order }
 import ./helpers/bidding {

@@ -2,13 +2,13 @@
 import tasks
 import test_tabs { css, open_tab }
 import server/scenarios { Checkpoint, TestClient, checkpoint, kill, set_peer, start, wait }
+import ./credits
 import ./helpers/accounts { id_of, joined, sign_in_by_form, signed_in }
 import ./helpers/bidding { bid, stand, stopping }
 import ./helpers/reading { books, copy_for, inbox, position }
 import ./helpers/warm_up { Coop, close_and_mail, funded, reporting, started, with_three_bids }
 import ./main { Lag, play }
 import ./people
-import ./credits
 import ./rounds
 
 with scenarios
